@@ -1,0 +1,42 @@
+// tank-shell TANK
+import cli
+import io
+import system
+import ./tank
+
+// Lays out the plates of a cylindrical tank's wall.
+data Options {
+  tank: cli.File,  // the tank's description, in JSON
+}
+
+Options is cli.Cli { tank as "TANK" }
+
+table Exit    | code: u8 {
+  bad_input   | 2
+  output_lost | 3
+}
+
+data Failure { exit: Exit, message: Text }
+
+fn read_tank(path: Path) -> tank.Tank {
+  source = io.read(path) catch e { fail Failure { exit: :bad_input, message: "{e}" } }
+  tank.read(source) catch e { fail Failure { exit: :bad_input, message: e.message } }
+}
+
+fn run(options: Options) {
+  described = read_tank(options.tank.path())
+  io.write_stdout(
+    "{described.name}: {described.openings.size.with_noun("opening", "openings")}\n"
+  ) catch e {
+    fail Failure { exit: :output_lost, message: "{e}" }
+  }
+}
+
+fn main() -> u8 {
+  options = cli.read<Options>("tank-shell") catch e { return cli.report(e) }
+  run(options) catch failure {
+    return io.report(failure.exit.code, "tank-shell: {system.unquoted_line(failure.message)}")
+  }
+
+  0
+}

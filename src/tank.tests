@@ -1,0 +1,43 @@
+const source = """
+  \{"inside_diameter": 2000, "thickness": 2.5, "height": 3000,
+   "stock": [\{"width": 1500, "length": 3000}],
+   "openings": [
+     \{"name": "Valve", "angle": 22.5, "height": 200, "shape": \{"round": 60.3}},
+     \{"name": "Door", "angle": 0, "height": 600, "shape": \{"oval": [440, 310]}}]}
+  """
+
+// Returns why the tank is refused after one edit to its file.
+fn refusal(before: Str, after: Str) -> Text {
+  _ = read(source.replace(before, after)) catch e { return e.message }
+  "accepted"
+}
+
+test "reads a tank, with the usual rules if it gives none" {
+  tank = read(source)
+  expect tank.thickness == 2.5 and tank.stock == [Stock { width: 1500, length: 3000 }]
+  expect tank.rules.opening_clearance == 50 and tank.rules.seam_stagger == 300
+  expect tank.openings[0]
+    == Opening { name: "Valve", angle: 22.5, height: 200, shape: :round(60.3) }
+  expect tank.openings[1].shape.width() == 440 and tank.openings[1].shape.height() == 310
+}
+
+test "says what is wrong with a tank" {
+  expect refusal("Door", "Valve") == `two openings are named "Valve"`
+  expect refusal("440", "2000") == `"Door" must be narrower than the tank`
+  expect refusal("440", "1999.99") == "accepted"
+  expect refusal(`{"width": 1500, "length": 3000}`, "") == "the stock has no plate sizes"
+  expect refusal("22.5", "360.5").contains("openings[0].angle")
+  expect refusal("2000", "0").contains("inside_diameter")
+  expect refusal("Door", each(" ", `a\u001b`, `a\nb`, `\uffff`)).contains("openings[1].name")
+  expect refusal(`"stock"`, `"rules": {"stagger": 500}, "stock"`).contains("stagger")
+}
+
+test "a damaged file is read or refused, without a panic" (position: u16, new_byte: u8?) {
+  var damaged = copy source.bytes
+  index = Int(position) % damaged.size
+  if new_byte is some(byte) { damaged[index] = byte } else { damaged.truncate(index) }
+  _ = read(damaged) catch e {
+    expect not e.message.is_empty()
+    return
+  }
+}
