@@ -3,6 +3,8 @@ import cli
 import io
 import system
 import ./tank
+import ./wall
+import ./wall
 
 // Lays out the plates of a cylindrical tank's wall.
 data Options {
@@ -25,9 +27,8 @@ fn read_tank(path: Path) -> tank.Tank {
 
 fn run(options: Options) {
   described = read_tank(options.tank.path())
-  io.write_stdout(
-    "{described.name}: {described.openings.size.with_noun("opening", "openings")}\n"
-  ) catch e {
+  flat = wall.unroll(described)
+  io.write_stdout("{described.name}: {flat.circumference} x {flat.height} mm\n") catch e {
     fail Failure { exit: :output_lost, message: "{e}" }
   }
 }

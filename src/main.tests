@@ -11,9 +11,9 @@ fn with_tank(description: Str, scene: fn()) {
   scenarios.run(main, autostart: false, files: [("tank.json", description)], scene)
 }
 
-test "reads a tank" with scenarios {
+test "prints the size of the unrolled wall" with scenarios {
   with_tank(small_tank, () => {
-    expect run_command("tank.json") == CommandResult { stdout: "Vat: 1 opening\n" }
+    expect run_command("tank.json") == CommandResult { stdout: "Vat: 3148 x 1800 mm\n" }
   })
 }
 

@@ -1,0 +1,103 @@
+// The tank's wall, laid flat with its outside face up. x runs to the right from 0 degrees, and y
+// runs up from the bottom edge. Both are in millimeters.
+import math { pi, tau }
+import ./tank { Fine, Length, Opening, Rules, Stock, Tank }
+
+// How far a hole's outline may stray from the true curve between two of its points.
+const outline_tolerance = 0.02
+
+pub data Point { x: F64, y: F64 }
+
+// An opening as it's cut in the flat wall. Its four bounds are rounded outward to whole
+// millimeters. For a hole across 0 degrees, `left` is below 0 or `right` is past the circumference.
+pub data Hole {
+  opening: Opening,
+  center: Point,
+  flat_width: F64,
+  left: Int,
+  right: Int,
+  bottom: Int,
+  top: Int,
+} where left <= right and bottom <= top
+
+pub type Circumference = Int where it >= 1
+
+pub data Wall {
+  inside_diameter: Length,
+  circumference: Circumference,
+  height: Length,
+  stock: List<Stock>,
+  rules: Rules,
+  holes: List<Hole>,
+}
+
+fn to_float(number: Fine) -> F64 { F64(number.units) / 100.0 }
+
+fn whole(number: F64) -> Int { number.to_int() else panic("a tank's lengths are limited") }
+
+pub fn unroll(tank: Tank) -> Wall {
+  // Rolling stretches a plate's outside and squeezes its inside. Its middle keeps its length.
+  middle_diameter = F64(tank.inside_diameter) + to_float(tank.thickness)
+  var wall = Wall {
+    inside_diameter: tank.inside_diameter,
+    circumference: whole((pi * middle_diameter).round()),
+    height: tank.height,
+    stock: tank.stock,
+    rules: tank.rules,
+    holes: [],
+  }
+
+  for opening in tank.openings { wall.holes.push(wall.hole_for(opening)) }
+  wall
+}
+
+// Returns how far from a hole's center to cut, so that the rolled edge is `offset` to the side of
+// the pipe's axis. A square cut ends up pointing at the tank's axis, so the hole is tightest on the
+// inside face, and that's the face that has to fit.
+fn Wall.stretch(self, offset: F64) -> F64 {
+  angle = (2.0 * offset / F64(@inside_diameter)).asin()
+  F64(@circumference) * angle / tau
+}
+
+fn Wall.hole_for(self, opening: Opening) -> Hole {
+  center = Point { x: F64(@circumference * opening.angle.units) / 36_000.0, y: F64(opening.height) }
+  half_width = @stretch(to_float(opening.shape.width()) / 2.0)
+  half_height = to_float(opening.shape.height()) / 2.0
+  Hole {
+    opening,
+    center,
+    flat_width: 2.0 * half_width,
+    left: whole((center.x - half_width).floor()),
+    right: whole((center.x + half_width).ceil()),
+    bottom: whole((center.y - half_height).floor()),
+    top: whole((center.y + half_height).ceil()),
+  }
+}
+
+pub fn Hole.flat_height(self) -> F64 { to_float(@opening.shape.height()) }
+
+// Returns the polygon to cut for a hole, counterclockwise and measured from the hole's center.
+pub fn Wall.outline(self, hole: Hole) -> List<Point> {
+  half_height = hole.flat_height() / 2.0
+  if hole.opening.shape is :rectangle(_, _) {
+    corners: List<(F64, F64)> = [(1.0, 1.0), (-1.0, 1.0), (-1.0, -1.0), (1.0, -1.0)]
+    return corners.map(((x, y)) => Point { x: x * hole.flat_width / 2.0, y: y * half_height })
+  }
+
+  half_width = to_float(hole.opening.shape.width()) / 2.0
+  count = @point_count(half_width, half_height)
+  List.filled_by(count, index => {
+    turn = tau * F64(index) / F64(count)
+    Point { x: @stretch(half_width * turn.cos()), y: half_height * turn.sin() }
+  })
+}
+
+// Returns how many points keep an ellipse's outline within the tolerance. It's a multiple of four,
+// so that the outline reaches the hole's full width and height.
+fn Wall.point_count(self, half_width: F64, half_height: F64) -> Int {
+  // A chord strays from a curve by at most step^2 / 8 times the curve's second derivative.
+  share = 2.0 * half_width / F64(@inside_diameter)
+  sideways = F64(@circumference) / tau * share / (1.0 - share * share).sqrt()
+  step = (8.0 * outline_tolerance / sideways.hypot(half_height)).sqrt()
+  whole((tau / step).ceil()).round_up(4)
+}
