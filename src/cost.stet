@@ -1,0 +1,53 @@
+// What makes one layout better than another.
+import ./tank { Stock }
+
+// Costs are compared field by field, in this order. Welding is the dearest work, so it comes first.
+pub data Cost {
+  rings: Int = 0,
+  plates: Int = 0,
+  steel: Int = 0,    // The area of the stock plates, in square millimeters.
+  trimmed: Int = 0,  // How many plates have to be cut to length.
+}
+
+pub Cost is Ordered
+
+pub fn Cost.plus(self, other: Cost) -> Cost {
+  Cost {
+    rings: @rings + other.rings,
+    plates: @plates + other.plates,
+    steel: @steel + other.steel,
+    trimmed: @trimmed + other.trimmed,
+  }
+}
+
+// Returns the smallest size of stock that a plate can be cut from.
+pub fn stock_for(sizes: [Stock], length: Int, height: Int) -> Stock? {
+  claim (result is none) == every size in sizes { size.length < length or size.width < height }
+  claim if result is some(chosen) {
+    sizes.has(chosen) and chosen.length >= length and chosen.width >= height
+  }
+
+  sizes
+    .filter(size => size.length >= length and size.width >= height)
+    .min_by(size => size.width * size.length)
+}
+
+pub fn of_ring(sizes: [Stock], lengths: [Int], height: Int) -> Cost {
+  var cost = Cost { rings: 1, plates: lengths.size }
+  for length in lengths {
+    stock =
+      stock_for(sizes, length, height) else panic("rings are only proposed if they fit the stock")
+    cost.steel += stock.width * stock.length
+    if length < stock.length { cost.trimmed += 1 }
+  }
+
+  cost
+}
+
+test "a short closing plate comes from a smaller size" {
+  sizes = [Stock { width: 1500, length: 3000 }, Stock { width: 1000, length: 2000 }]
+  expect of_ring(sizes, [3000, 900], 1000)
+    == Cost { rings: 1, plates: 2, steel: 6_500_000, trimmed: 1 }
+  expect of_ring(sizes, [3000, 900], 1001).steel == 9_000_000
+  expect Cost { rings: 2, plates: 9 } < Cost { rings: 3, plates: 6 }
+}
