@@ -137,7 +137,7 @@ fn fits_stock(wall: Wall, ring: Ring) -> Bool {
   })
 }
 
-fn is_inside(wall: Wall, hole: Hole, bottom: Int, top: Int) -> Bool {
+pub fn is_inside(wall: Wall, hole: Hole, bottom: Int, top: Int) -> Bool {
   clearance = wall.rules.opening_clearance
   bottom + clearance <= hole.bottom and hole.top + clearance <= top
 }

@@ -1,0 +1,68 @@
+import ./planted
+import ./samples { pipe, tank_with }
+import ./tank { Degrees, Opening, Stock, Tank }
+import ./wall { unroll }
+
+fn rings_for(tank: Tank) -> List<Ring> {
+  found = find_layout(unroll(tank)) else panic("this tank has a layout")
+  found.rings
+}
+
+test "a bare tank has whole plates, turned well apart" {
+  rings = rings_for(tank_with([], height: 4500))
+  expect rings.map(ring => ring.top) == [1500, 3000, 4500]
+  for ring in rings {
+    expect layout.plate_lengths(ring.seams, 6293).sorted() == [300, 2993, 3000]
+  }
+
+  for below in rings[0].seams {
+    expect rings[1].seams.all(above => (above - below).abs() > 1000)
+  }
+}
+
+test "rings of one plate can be staggered by half a turn, and no more" {
+  var tank = Tank { ..tank_with([]), stock: [Stock { width: 1500, length: 7000 }] }
+  tank.rules.seam_stagger = 3146
+  expect rings_for(tank).map(ring => ring.seams.size) == [1, 1]
+  tank.rules.seam_stagger = 3147
+  expect find_layout(unroll(tank)) is none
+}
+
+test "narrow stock is used if the wide stock is too short for the stagger" {
+  stock: List<Stock> = [Stock { width: 1500, length: 2000 }, Stock { width: 1000, length: 6000 }]
+  var tank = Tank { ..tank_with([]), stock }
+  tank.rules.seam_stagger = 1200
+  expect rings_for(tank).map(ring => ring.top) == [1000, 2000, 3000]
+}
+
+test "an opening that's off the wall, or on its edge, leaves no layout" {
+  expect find_layout(unroll(tank_with([pipe("A", 0, each(0, 99, 2901, 5000), 100)]))) is none
+}
+
+test "a crowded tank that's known to have a layout gets one" {
+  tank = planted.crowded_tank(u64(each(0..30)), stagger: each(300, 700), drillings: 80)
+  expect find_layout(unroll(tank)) is not none
+}
+
+type Size200 = Int where 1 <= it <= 200
+
+// `find_layout` panics if it proposes rings that the proved check refuses.
+test "whatever is proposed follows the rules" (
+  size: (Size200, Size200),
+  stock: [(Size200, Size200); 2],
+  rules: (u8, u8, Size200, Size200),
+  openings: List<(Degrees, Size200)>,
+) {
+  var tank = Tank { ..tank_with([], height: 10 * size.1), inside_diameter: 100 + 5 * size.0 }
+  tank.stock =
+    stock.map(((width, length)) => Stock { width: 100 + 7 * width, length: 100 + 19 * length })
+  tank.rules.opening_clearance = rules.0 / 4
+  tank.rules.seam_stagger = rules.1
+  tank.rules.min_plate_length = rules.2
+  tank.rules.min_ring_height = rules.3
+  for (angle, level) in openings {
+    tank.openings.push(pipe("A", angle, tank.height * (50 + level) / 300, 21.3))
+  }
+
+  _ = find_layout(unroll(tank))
+}
