@@ -50,6 +50,11 @@ pub fn Track.placements(self) -> List<List<Int>> {
   Set.of(starts.filter_map(start => @walk_around(start))).keys()
 }
 
+// Returns the placement that has the most slack, of those with the fewest plates.
+pub fn Track.roomiest(self) -> List<Int>? {
+  @placements().min_by(seams => (seams.size, -@slack(seams)))
+}
+
 // Returns the fewest seams that go around from one at `start`, with plates as long as they can be.
 fn Track.walk_around(self, start: Int) -> List<Int>? {
   end = start + @circumference

@@ -11,11 +11,14 @@ import ./wall { Wall }
 const heights_kept = 6
 const stacks_per_height = 24
 const turns_per_ring = 8
+const forced_turns = 16
 
 // The lower part of a layout. `slack` is the least room that a seam has beyond what's required.
 data Stack { rings: List<Ring> = [], cost: Cost = Cost {}, slack: Int = Int.max_value() }
 
 fn Stack.top(self) -> Int { @rings.last()?.top else 0 }
+
+fn Stack.top_seams(self) -> List<Int> { @rings.last()?.seams else [] }
 
 fn Stack.rank(self) -> (Cost, Int) { (@cost, -@slack) }
 
@@ -46,7 +49,7 @@ fn add_a_ring(wall: Wall, heights: Stacking, stacks: [Stack]) -> List<Stack> {
 
   moves.sort_by(((at, step)) => (stacks[at].cost.plus(step.outlook), -stacks[at].slack))
 
-  var by_top = Map<Int, List<Stack>>()
+  var by_top = Map<Int, List<Stack>>(), forced = Set<(Int, Step)>()
   for (at, step) in moves {
     has_room = if by_top.get(step.top) is some(kept) {
       kept.size < stacks_per_height
@@ -55,7 +58,15 @@ fn add_a_ring(wall: Wall, heights: Stacking, stacks: [Stack]) -> List<Stack> {
     }
 
     if not has_room { continue }
-    for taller in take stacks[at].with_ring(wall, step) {
+    var grown = stacks[at].with_ring(wall, step)
+
+    // Forcing turns the rings below, so it needn't be tried on each way that they're turned now.
+    if grown.is_empty() and not forced.has((stacks[at].top(), step)) {
+      forced.add((stacks[at].top(), step))
+      grown = stacks[at].with_forced_ring(wall, step)
+    }
+
+    for taller in take grown {
       edit kept = by_top.get_or_insert(step.top, [])
       if not kept.any(other => other.rings.last() == taller.rings.last()) { kept.push(taller) }
     }
@@ -66,19 +77,59 @@ fn add_a_ring(wall: Wall, heights: Stacking, stacks: [Stack]) -> List<Stack> {
 
 // Returns the best few ways to put this ring on the stack.
 fn Stack.with_ring(self, wall: Wall, step: Step) -> List<Stack> {
-  bottom = @top()
-  below: List<Int> = @rings.last()?.seams else []
-  track = Track(wall, bottom, step.top, step.longest, below)
-  var taller = track.placements().map(seams => {
-    lengths = layout.plate_lengths(seams, wall.circumference)
-    Stack {
-      rings: @rings + [Ring { bottom, top: step.top, seams }],
-      cost: @cost.plus(cost.of_ring(wall.stock, lengths, step.top - bottom)),
-      slack: min(@slack, track.slack(seams)),
-    }
-  })
+  track = Track(wall, @top(), step.top, step.longest, @top_seams())
+  best_few(track.placements()
+    .map(seams => @plus(wall, track, Ring { bottom: @top(), top: step.top, seams })))
+}
 
-  taller.sort_by(stack => stack.rank())
-  taller.truncate(turns_per_ring)
-  taller
+// Like `with_ring`, but the new ring chooses its seams first, and those below make way. A crowded
+// ring may have so few places for its seams that the ring below is unlikely to miss them by luck.
+fn Stack.with_forced_ring(self, wall: Wall, step: Step) -> List<Stack> {
+  placements = Track(wall, @top(), step.top, step.longest, []).placements()
+  best_few(placements.sorted_by(seams => seams.size).first_items(forced_turns).filter_map(seams => {
+    rings = try make_way(wall, @rings + [Ring { bottom: @top(), top: step.top, seams }])
+    var stack = Stack {}
+    for ring in rings {
+      stack = stack.plus(wall, track_of(wall, ring, stack.top_seams()), ring)
+    }
+
+    stack
+  }))
+}
+
+// Turns the rings below the top one, from the top down, until one suits both of its neighbors.
+fn make_way(wall: Wall, take rings: List<Ring>) -> List<Ring>? {
+  for at in reverse 0..rings.size - 1 {
+    below: List<Int> = if at > 0 { rings[at - 1].seams } else { [] }
+    above = rings[at + 1].seams
+    if track_of(wall, rings[at], above + below).roomiest() is some(seams) {
+      rings[at].seams = seams
+      break
+    }
+
+    rings[at].seams = try track_of(wall, rings[at], above).roomiest()
+  }
+
+  rings
+}
+
+fn track_of(wall: Wall, ring: Ring, neighbors: [Int]) -> Track {
+  wide_enough = wall.stock.filter(stock => stock.width >= ring.top - ring.bottom)
+  longest = wide_enough.map(stock => stock.length).max() else panic("rings fit the stock")
+  Track(wall, ring.bottom, ring.top, longest, neighbors)
+}
+
+fn Stack.plus(self, wall: Wall, track: Track, ring: Ring) -> Stack {
+  lengths = layout.plate_lengths(ring.seams, wall.circumference)
+  Stack {
+    rings: @rings + [ring],
+    cost: @cost.plus(cost.of_ring(wall.stock, lengths, ring.top - ring.bottom)),
+    slack: min(@slack, track.slack(ring.seams)),
+  }
+}
+
+fn best_few(take stacks: List<Stack>) -> List<Stack> {
+  stacks.sort_by(stack => stack.rank())
+  stacks.truncate(turns_per_ring)
+  stacks
 }

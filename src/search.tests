@@ -44,6 +44,11 @@ test "a crowded tank that's known to have a layout gets one" {
   expect find_layout(unroll(tank)) is not none
 }
 
+test "so does one that's full of holes, where the rings below have to make way" {
+  tank = planted.crowded_tank(u64(each(0..50)), stagger: 500, drillings: 300)
+  expect find_layout(unroll(tank)) is not none
+}
+
 type Size200 = Int where 1 <= it <= 200
 
 // `find_layout` panics if it proposes rings that the proved check refuses.
