@@ -1,8 +1,8 @@
 {
-  "name": "Fermentatore 200 hl",
+  "name": "Fermentatore 190 hl",
   "inside_diameter": 2400,
   "thickness": 3,
-  "height": 4500,
+  "height": 4250,
   "stock": [
     {"width": 1000, "length": 2000},
     {"width": 1250, "length": 2500},
@@ -16,7 +16,7 @@
     {"name": "Passo d'uomo", "angle": 140, "height": 900, "shape": {"oval": [440, 310]}},
     {"name": "Assaggiavino", "angle": 20, "height": 1500, "shape": {"round": 21.3}},
     {"name": "Termometro", "angle": 340, "height": 1650, "shape": {"round": 26.9}},
-    {"name": "Rimontaggio", "angle": 200, "height": 2950, "shape": {"round": 88.9}},
-    {"name": "Livello", "angle": 285, "height": 4300, "shape": {"round": 33.7}}
+    {"name": "Rimontaggio", "angle": 200, "height": 2900, "shape": {"round": 88.9}},
+    {"name": "Livello", "angle": 285, "height": 4050, "shape": {"round": 33.7}}
   ]
 }

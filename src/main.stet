@@ -2,6 +2,8 @@
 import cli
 import io
 import system
+import ./cutting_list
+import ./search
 import ./tank
 import ./wall
 import ./wall
@@ -14,6 +16,7 @@ data Options {
 Options is cli.Cli { tank as "TANK" }
 
 table Exit    | code: u8 {
+  no_layout   | 1
   bad_input   | 2
   output_lost | 3
 }
@@ -28,7 +31,9 @@ fn read_tank(path: Path) -> tank.Tank {
 fn run(options: Options) {
   described = read_tank(options.tank.path())
   flat = wall.unroll(described)
-  io.write_stdout("{described.name}: {flat.circumference} x {flat.height} mm\n") catch e {
+  approved = search.find_layout(flat)
+    else fail Failure { exit: :no_layout, message: "no layout was found" }
+  io.write_stdout(cutting_list.text(described.name, approved)) catch e {
     fail Failure { exit: :output_lost, message: "{e}" }
   }
 }

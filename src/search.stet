@@ -87,7 +87,7 @@ fn Stack.with_ring(self, wall: Wall, step: Step) -> List<Stack> {
 fn Stack.with_forced_ring(self, wall: Wall, step: Step) -> List<Stack> {
   placements = Track(wall, @top(), step.top, step.longest, []).placements()
   best_few(placements.sorted_by(seams => seams.size).first_items(forced_turns).filter_map(seams => {
-    rings = try make_way(wall, @rings + [Ring { bottom: @top(), top: step.top, seams }])
+    rings = try make_way(wall, copy @rings + [Ring { bottom: @top(), top: step.top, seams }])
     var stack = Stack {}
     for ring in rings {
       stack = stack.plus(wall, track_of(wall, ring, stack.top_seams()), ring)
@@ -119,7 +119,7 @@ fn track_of(wall: Wall, ring: Ring, neighbors: [Int]) -> Track {
   Track(wall, ring.bottom, ring.top, longest, neighbors)
 }
 
-fn Stack.plus(self, wall: Wall, track: Track, ring: Ring) -> Stack {
+fn Stack.plus(take self, wall: Wall, track: Track, ring: Ring) -> Stack {
   lengths = layout.plate_lengths(ring.seams, wall.circumference)
   Stack {
     rings: @rings + [ring],

@@ -32,7 +32,7 @@ pub fn Spans.find(self, x: Int) -> Size? {
 
 pub fn Spans.has(self, x: Int) -> Bool { @find(x) is not none }
 
-pub fn Spans.union(self, other: Spans) -> Spans { Spans.of(@runs + other.runs) }
+pub fn Spans.union(take self, other: Spans) -> Spans { Spans.of(@runs + other.runs) }
 
 // Returns the members from `low` to `high`.
 pub fn Spans.within(self, low: Int, high: Int) -> Spans {

@@ -51,6 +51,8 @@ fn is_printable(text: Str) -> Bool {
     and text.chars.all(char => not char.is_unsafe_to_print() and Int(char) is not 0xFFFE | 0xFFFF)
 }
 
+pub fn Stock.text(self) -> Text { "{@width} x {@length}" }
+
 pub fn Shape.width(self) -> FineLength {
   match self {
     :round(width) | :oval(width, _) | :rectangle(width, _) => width

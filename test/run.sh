@@ -20,7 +20,7 @@ expect_text() {
 }
 
 expect_exit 0 "$PROGRAM" "$examples/fermenter.json"
-expect_text out 'Fermentatore 200 hl'
+expect_text out 'Fermentatore 190 hl'
 
 expect_exit 2 "$PROGRAM" missing
 expect_text err 'no such file or folder'

@@ -1,0 +1,38 @@
+import ./planted
+import ./samples { pipe, tank_with }
+import ./search
+import ./wall { unroll }
+
+test "the plate across 0 degrees gets the holes on both sides of it" {
+  openings = [pipe("Before", 350, 500, 50), pipe("On", 0, 700, 50), pipe("After", 10, 900, 50)]
+  ring = Ring { bottom: 0, top: 1500, seams: [1000, 3000, 5000] }
+  approved =
+    layout.approve(unroll(tank_with(openings, height: 1500)), [ring]) else panic("it's valid")
+  plates = of_layout(approved)
+  expect plates.map(plate => "{plate.label()} {plate.length} {plate.cutouts.size}").join(", ")
+    == "R1-P1 2000 0, R1-P2 2000 0, R1-P3 2293 3"
+  expect plates[2].cutouts.map(cutout => cutout.center.x.to_fixed(1)).join(" ")
+    == "1118.2 1293.0 1467.8"
+}
+
+test "each opening is cut once, in its place, and clear of its plate's edges" {
+  tank = planted.crowded_tank(u64(each(0..20)), stagger: 300, drillings: 80)
+  approved = search.find_layout(unroll(tank)) else panic("this tank has a layout")
+  var cut = List<Text>()
+  for plate in of_layout(approved) {
+    for cutout in plate.cutouts {
+      opening = tank.openings[cutout.number - 1]
+      cut.push(opening.name)
+      turns = (F64(plate.start) + cutout.center.x) / F64(approved.wall.circumference)
+        - F64(opening.angle.units) / 36_000.0
+      expect (turns - turns.round()).abs() < 0.000_000_001
+      expect F64(plate.bottom) + cutout.center.y == F64(opening.height)
+      for point in approved.wall.outline(cutout.hole) {
+        expect 50.0 <= cutout.center.x + point.x <= F64(plate.length - 50)
+        expect 50.0 <= cutout.center.y + point.y <= F64(plate.height - 50)
+      }
+    }
+  }
+
+  expect cut.sorted() == tank.openings.map(opening => "{opening.name}").sorted()
+}
