@@ -1,11 +1,10 @@
 // tank-shell TANK
 import cli
 import io
-import system
 import ./cutting_list
+import ./obstructions
 import ./search
 import ./tank
-import ./wall
 import ./wall
 
 // Lays out the plates of a cylindrical tank's wall.
@@ -31,8 +30,11 @@ fn read_tank(path: Path) -> tank.Tank {
 fn run(options: Options) {
   described = read_tank(options.tank.path())
   flat = wall.unroll(described)
-  approved = search.find_layout(flat)
-    else fail Failure { exit: :no_layout, message: "no layout was found" }
+  approved = search.find_layout(flat) else {
+    lines = obstructions.find(flat).map(obstruction => "\n  {obstruction.text(flat)}")
+    fail Failure { exit: :no_layout, message: "no layout was found{lines.join("")}" }
+  }
+
   io.write_stdout(cutting_list.text(described.name, approved)) catch e {
     fail Failure { exit: :output_lost, message: "{e}" }
   }
@@ -41,7 +43,8 @@ fn run(options: Options) {
 fn main() -> u8 {
   options = cli.read<Options>("tank-shell") catch e { return cli.report(e) }
   run(options) catch failure {
-    return io.report(failure.exit.code, "tank-shell: {system.unquoted_line(failure.message)}")
+    io.print_error("tank-shell: {failure.message}")
+    return failure.exit.code
   }
 
   0

@@ -38,3 +38,14 @@ test "a missing or invalid tank exits with 2" with scenarios {
       == CommandResult { exit_code: 2, stderr: "tank-shell: \"height\": must be 1 to 100000\n" }
   })
 }
+
+test "a tank with no layout exits with 1, and names what is in the way" with scenarios {
+  with_tank(small_tank.replace(`"round": 100`, `"round": 901`), () => {
+    stderr = """
+      tank-shell: no layout was found
+        "Valve": no place for the horizontal welds, with rings of at least 300 mm and stock up to 1000 mm wide
+
+      """
+    expect run_command("tank.json") == CommandResult { exit_code: 1, stderr }
+  })
+}

@@ -1,0 +1,83 @@
+import random
+import ./samples { pipe, tank_with }
+import ./tank { Degrees, FineLength, Opening, Stock, Tank }
+import ./wall { unroll }
+
+fn explain(tank: Tank) -> Text {
+  wall = unroll(tank)
+  find(wall).map(obstruction => obstruction.text(wall)).join("\n")
+}
+
+fn bystander() -> Opening { pipe("Bystander", 200, 2700, 50) }
+
+test "a tank that has a layout has no obstructions" {
+  expect explain(tank_with([bystander()])) == ""
+}
+
+test "openings at the bottom and top edges are named" {
+  expect explain(tank_with([pipe("Drain", 0, 70, 50), bystander(), pipe("Vent", 0, 3500, 50)]))
+    == """
+      "Drain": its edge must be at least 50 mm above the wall's bottom
+      "Vent": its edge must be at least 50 mm below the wall's top
+      """
+}
+
+test "openings that together are taller than the stock are named" {
+  expect explain(tank_with([pipe("Door", 0, 700, 800), bystander(), pipe("Hatch", 180, 1500, 800)]))
+    == `"Door", "Hatch": no place for the horizontal welds, with rings of at least 300 mm and stock up to 1500 mm wide`
+}
+
+test "openings that together are longer than the stock are named, across 0 degrees" {
+  row = [pipe("A", 300, 700, 1000), pipe("B", 0, 700, 1000), bystander(), pipe("C", 60, 700, 1000)]
+  expect explain(tank_with(copy row[..]))
+    == `"A", "B", "C": no place for the vertical seams, with plates of at least 300 mm and stock up to 3000 mm long`
+}
+
+test "openings that force two rings' seams together are named" {
+  // In each ring, five doors leave only the stretch around 0 degrees free.
+  var tank = Tank { ..tank_with([]), stock: [Stock { width: 1500, length: 7000 }] }
+  tank.rules.seam_stagger = 1200
+  for level in [750, 2250] {
+    for angle in 1..=5 {
+      tank.openings.push(pipe("{angle}@{level}", Degrees(angle * 60), level, 1000))
+    }
+  }
+
+  // A low ring could go between the two rows, until the rules forbid it.
+  expect explain(tank) == ""
+  tank.rules.min_ring_height = 401
+  [obstruction] = find(unroll(tank)) else panic("there's one obstruction")
+  expect obstruction.reason == :stagger and obstruction.holes.size == 10
+}
+
+test "no opening is blamed if the stock or the rules are at fault" {
+  var tank = tank_with([bystander()])
+  tank.rules.seam_stagger = 1600
+  expect explain(tank)
+    == "even with no openings: no way found to keep the seams of neighboring rings 1600 mm apart"
+  tank.rules.min_ring_height = 1501
+  expect explain(tank).starts_with("even with no openings: no place for the horizontal welds")
+  tank.rules.min_plate_length = 2500
+  expect explain(tank).starts_with("even with no openings: no place for the vertical seams")
+}
+
+test "each opening that's named is needed to block the layout, and the rest don't block it" {
+  var rng = random.new(u64(each(0..40))), tank = tank_with([], height: 4000)
+  for number in 0..12 {
+    angle = Degrees(rng.below(360))
+    tank.openings.push(pipe("N{number}", angle, rng.below(4000), FineLength(20 + rng.below(700))))
+  }
+
+  wall = unroll(tank)
+  found = find(wall)
+  for obstruction in found {
+    expect search.find_layout(Wall { ..wall, holes: obstruction.holes }) is none
+    for left_out in obstruction.holes {
+      holes = obstruction.holes.filter(hole => hole != left_out)
+      expect search.find_layout(Wall { ..wall, holes }) is not none
+    }
+  }
+
+  unnamed = wall.holes.filter(hole => not found.any(obstruction => obstruction.holes.has(hole)))
+  expect search.find_layout(Wall { ..wall, holes: unnamed }) is not none
+}
