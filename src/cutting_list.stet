@@ -4,7 +4,7 @@ import ./layout { Layout }
 import ./plates { Plate }
 import ./tank { Stock }
 
-pub fn text(name: Str, approved: Layout) -> Text {
+pub fn text(approved: Layout) -> Text {
   wall = approved.wall
   all_plates = plates.of_layout(approved)
   var rows: List<List<Text>> = [
@@ -24,7 +24,7 @@ pub fn text(name: Str, approved: Layout) -> Text {
 
   listing = unicode.format_table(rows, [:left, :right, :right, :right, :right])
   """
-    {name}: {wall.circumference} mm around, {wall.height} mm high, {counts(approved)}
+    {wall.name}: {wall.circumference} mm around, {wall.height} mm high, {counts(approved)}
 
     {listing.trim_end()}
 

@@ -28,14 +28,13 @@ fn read_tank(path: Path) -> tank.Tank {
 }
 
 fn run(options: Options) {
-  described = read_tank(options.tank.path())
-  flat = wall.unroll(described)
+  flat = wall.unroll(read_tank(options.tank.path()))
   approved = search.find_layout(flat) else {
     lines = obstructions.find(flat).map(obstruction => "\n  {obstruction.text(flat)}")
     fail Failure { exit: :no_layout, message: "no layout was found{lines.join("")}" }
   }
 
-  io.write_stdout(cutting_list.text(described.name, approved)) catch e {
+  io.write_stdout(cutting_list.text(approved)) catch e {
     fail Failure { exit: :output_lost, message: "{e}" }
   }
 }

@@ -1,7 +1,7 @@
 // The tank's wall, laid flat with its outside face up. x runs to the right from 0 degrees, and y
 // runs up from the bottom edge. Both are in millimeters.
 import math { pi, tau }
-import ./tank { Fine, Length, Opening, Rules, Stock, Tank }
+import ./tank { Fine, FineLength, Length, Name, Opening, Rules, Stock, Tank }
 
 // How far a hole's outline may stray from the true curve between two of its points.
 const outline_tolerance = 0.02
@@ -23,6 +23,8 @@ pub data Hole {
 pub type Circumference = Int where it >= 1
 
 pub data Wall {
+  name: Name,
+  thickness: FineLength,
   inside_diameter: Length,
   circumference: Circumference,
   height: Length,
@@ -39,6 +41,8 @@ pub fn unroll(tank: Tank) -> Wall {
   // Rolling stretches a plate's outside and squeezes its inside. Its middle keeps its length.
   middle_diameter = F64(tank.inside_diameter) + to_float(tank.thickness)
   var wall = Wall {
+    name: tank.name,
+    thickness: tank.thickness,
     inside_diameter: tank.inside_diameter,
     circumference: whole((pi * middle_diameter).round()),
     height: tank.height,
@@ -73,6 +77,8 @@ fn Wall.hole_for(self, opening: Opening) -> Hole {
     top: whole((center.y + half_height).ceil()),
   }
 }
+
+pub fn Wall.angle_at(self, x: Int) -> F64 { 360.0 * F64(x) / F64(@circumference) }
 
 pub fn Hole.flat_height(self) -> F64 { to_float(@opening.shape.height()) }
 

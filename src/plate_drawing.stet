@@ -1,0 +1,97 @@
+// The drawing that one plate is cut from, on A4.
+import markup
+import ./plates { Cutout, Plate }
+import ./sheet { Area, Sheet, fine, number }
+import ./wall { Point, Wall }
+
+const room = (235, 100)
+
+pub fn svg(wall: Wall, plate: Plate) -> Text {
+  scale = sheet.scale_to_fit((plate.length, plate.height), room)
+  var page = Sheet(297.0, 210.0, "{plate.label()} · {wall.name}", [
+    "Cut {plate.length} × {plate.height} × {fine(wall.thickness)} from stock {plate.stock.width} wide and {plate.stock.length} long. Millimeters, scale 1:{scale}.",
+    "This is the OUTSIDE face. Roll it along its length to an inside diameter of {wall.inside_diameter}. The holes are already stretched for rolling.",
+    "The bottom edge goes {plate.bottom} up the wall, and the left edge {plate.start} around it, at {number(wall.angle_at(plate.start))}°.",
+  ])
+
+  (width, height) = (F64(plate.length) / F64(scale), F64(plate.height) / F64(scale))
+  face = Area { left: sheet.margin + 8.0, top: 48.0, width, height }
+  page.add(cut_lines(wall, plate, face, scale))
+  page.text(face.center().x, face.top - 2.0, "▲ TOP", "middle note")
+  page.dimension_across(face.left, face.right(), face.bottom() + 9.0, "{plate.length}")
+  page.dimension_up(face.right() + 6.0, face.top, face.bottom(), "{plate.height}")
+  if not plate.cutouts.is_empty() {
+    mark_holes(edit page, plate, face, F64(scale))
+    page.table(face.bottom() + 19.0, hole_table(plate))
+  }
+
+  page.svg()
+}
+
+// Inside this group, coordinates are true millimeters from the plate's bottom left corner, so that
+// a cutting program can take them as they are.
+fn cut_lines(wall: Wall, plate: Plate, face: Area, scale: Int) -> Html {
+  shrink = number(1.0 / F64(scale), 8)
+  placing = "translate({number(face.left)} {number(face.bottom())}) scale({shrink} -{shrink})"
+  var holes = List<Html>()
+  for cutout in plate.cutouts {
+    points = wall.outline(cutout.hole).map(point => {
+      "{number(cutout.center.x + point.x, 3)},{number(cutout.center.y + point.y, 3)}"
+    })
+
+    holes.push("<polygon data-opening='{cutout.number}' points='{points.join(" ")}'/>\n")
+  }
+
+  """
+    <g id="cut" class="cut" transform="{placing}" stroke-width="{number(0.35 * F64(scale))}" fill="#fff">
+    <rect width="{plate.length}" height="{plate.height}" style="fill: #e3e9ef"/>
+    {holes}</g>
+    """
+}
+
+fn mark_holes(edit page: Sheet, plate: Plate, face: Area, scale: F64) {
+  areas = plate.cutouts.map(cutout => {
+    center = Point {
+      x: face.left + cutout.center.x / scale,
+      y: face.bottom() - cutout.center.y / scale,
+    }
+
+    Area.around(center, cutout.hole.flat_width / scale, cutout.hole.flat_height() / scale)
+  })
+
+  page.reserve(Area { ..face, top: face.top - 6.0, height: 6.0 })
+  page.reserve(Area { ..face, top: face.bottom(), height: 12.0 })
+  for area in areas {
+    page.reserve(area)
+    page.line(area.left - 1.5, area.center().y, area.right() + 1.5, area.center().y, "faint")
+    page.line(area.center().x, area.top - 1.5, area.center().x, area.bottom() + 1.5, "faint")
+  }
+
+  for at, area in areas { page.balloon(area, plate.cutouts[at].number) }
+}
+
+fn hole_table(plate: Plate) -> List<List<Text>> {
+  var rows: List<List<Text>> = [
+    [
+      "No.",
+      "Opening",
+      "Center from left",
+      "Center from bottom",
+      "Cut flat, wide × high",
+      "After rolling",
+    ],
+  ]
+  for cutout in plate.cutouts {
+    hole = cutout.hole
+    rows.push([
+      "{cutout.number}",
+      hole.opening.name,
+      number(cutout.center.x),
+      number(cutout.center.y),
+      "{number(hole.flat_width)} × {number(hole.flat_height())}",
+      sheet.shape_text(hole.opening.shape),
+    ])
+  }
+
+  rows
+}

@@ -1,0 +1,27 @@
+import ./layout { Ring }
+import ./plates
+import ./samples { tank_with }
+import ./tank { Opening }
+import ./wall { unroll }
+
+// Draws the plate that runs from 5,000 across 0 degrees to 1,000.
+fn drawing_with(opening: Opening) -> Text {
+  wall = unroll(tank_with([opening], height: 1500))
+  ring = Ring { bottom: 0, top: 1500, seams: [1000, 3000, 5000] }
+  approved = layout.approve(wall, [ring]) else panic("it's valid")
+  svg(wall, plates.of_layout(approved)[2])
+}
+
+test "a plate and its stretched hole are drawn in true millimeters" {
+  drawing =
+    drawing_with(Opening { name: "Door", angle: 0, height: 600, shape: :rectangle(1000, 400) })
+  expect drawing.contains(`<rect width="2293" height="1500"`)
+  expect drawing.contains("1817.417,800 768.583,800 768.583,400 1817.417,400")
+  expect drawing.contains(">1048.83 × 400<") and drawing.contains(">rectangle 1000 × 400<")
+  expect drawing.contains("R1-P3") and drawing.contains("5000 around it, at 286.03°")
+}
+
+test "a name can't add markup" {
+  drawing = drawing_with(Opening { name: "<b>è & 2", angle: 0, height: 600, shape: :round(50) })
+  expect drawing.contains("&lt;b&gt;è &amp; 2")
+}

@@ -1,0 +1,165 @@
+// What all the drawings share: the paper, its lettering and its dimension lines. Lengths here are
+// millimeters on paper, and y runs down.
+import markup
+import unicode
+import ./tank { Fine, Shape }
+import ./wall { Point }
+
+const style: Html = embed "sheet.html"
+pub const margin = 15.0
+const row_height = 5.0
+const balloon_radius = 2.4
+
+pub data Area { left: F64, top: F64, width: F64, height: F64 }
+
+// `taken` is where lettering mustn't go. A sheet grows to fit its title and its table.
+pub type Sheet {
+  width: F64,
+  height: F64,
+  title: Text,
+  parts: List<Html> = [],
+  taken: List<Area> = [],
+}
+
+pub fn number(value: F64, places: Int = 2) -> Text {
+  digits = value.to_fixed(places).without_trailing_zeros()
+  if digits == "-0" { "0" } else { digits }
+}
+
+pub fn fine(value: Fine) -> Text { value.text().without_trailing_zeros() }
+
+pub fn shape_text(shape: Shape) -> Text {
+  match shape {
+    :round(diameter) => "Ø {fine(diameter)}"
+    :oval(width, height) => "oval {fine(width)} × {fine(height)}"
+    :rectangle(width, height) => "rectangle {fine(width)} × {fine(height)}"
+  }
+}
+
+// Returns N for a scale of 1:N at which something of this size fits in the room.
+pub fn scale_to_fit(size: (Int, Int), room: (Int, Int)) -> Int {
+  least = max(size.0.ceil_div(room.0), size.1.ceil_div(room.1))
+  if least <= 5 { least } else { least.round_up(5) }
+}
+
+pub fn Area.around(center: Point, width: F64, height: F64) -> Area {
+  Area { left: center.x - width / 2.0, top: center.y - height / 2.0, width, height }
+}
+
+pub fn Area.right(self) -> F64 { @left + @width }
+
+pub fn Area.bottom(self) -> F64 { @top + @height }
+
+pub fn Area.center(self) -> Point { Point { x: @left + @width / 2.0, y: @top + @height / 2.0 } }
+
+fn Area.overlaps(self, other: Area) -> Bool {
+  @left < other.right()
+    and other.left < @right()
+    and @top < other.bottom()
+    and other.top < @bottom()
+}
+
+pub fn Sheet.new(width: F64, height: F64, title: Str, notes: [Text]) -> Sheet {
+  title_width = 3.8 * F64(unicode.display_width(title))
+  var sheet = Sheet { width: max(width, title_width + 2.0 * margin), height, title }
+  sheet.text(margin, 18.0, title, "title")
+  for at, note in notes { sheet.text(margin, 25.0 + 4.5 * F64(at), note, "note") }
+  sheet
+}
+
+pub fn Sheet.add(edit self, take part: Html) { @parts.push("{part}\n") }
+
+pub fn Sheet.text(edit self, x: F64, y: F64, words: Str, class: Str = "") {
+  @add("<text x='{number(x)}' y='{number(y)}' class='{class}'>{words}</text>")
+}
+
+pub fn Sheet.line(edit self, x1: F64, y1: F64, x2: F64, y2: F64, class: Str = "") {
+  @add(
+    "<line x1='{number(x1)}' y1='{number(y1)}' x2='{number(x2)}' y2='{number(y2)}' class='{class}'/>"
+  )
+}
+
+// Draws a dimension line from `left` to `right`, with its label above it.
+pub fn Sheet.dimension_across(edit self, left: F64, right: F64, y: F64, label: Str) {
+  @line(left, y, right, y)
+  for x in [left, right] { @line(x, y - 2.0, x, y + 2.0) }
+  @text((left + right) / 2.0, y - 1.2, label, "middle")
+}
+
+// Draws a dimension line from `top` to `bottom`, with its label to the right.
+pub fn Sheet.dimension_up(edit self, x: F64, top: F64, bottom: F64, label: Str) {
+  @line(x, top, x, bottom)
+  for y in [top, bottom] { @line(x - 2.0, y, x + 2.0, y) }
+  @text(x + 1.5, (top + bottom) / 2.0 + 1.0, label)
+}
+
+pub fn Sheet.reserve(edit self, area: Area) { @taken.push(area) }
+
+// Reserves the first of these areas that's free. If none is, lettering has to overlap in the first.
+pub fn Sheet.reserve_one_of(edit self, choices: [Area]) -> Area {
+  chosen =
+    choices.first_where(area => not @taken.any(other => other.overlaps(area))) else choices[0]
+  @reserve(chosen)
+  chosen
+}
+
+// Points at a hole with its opening's number, from a free spot nearby.
+pub fn Sheet.balloon(edit self, hole: Area, label: Int) {
+  center = hole.center()
+  directions: List<(F64, F64)> = [
+    (1.0, -1.0),
+    (-1.0, -1.0),
+    (1.0, 1.0),
+    (-1.0, 1.0),
+    (0.0, -1.0),
+    (1.0, 0.0),
+    (-1.0, 0.0),
+    (0.0, 1.0),
+  ]
+
+  var choices = List<Area>()
+  for distance in [3.5, 8.0, 13.0] {
+    for (across, down) in directions {
+      x = center.x + across * (hole.width / 2.0 + distance)
+      y = center.y + down * (hole.height / 2.0 + distance)
+      choices.push(Area.around(Point { x, y }, 2.0 * balloon_radius, 2.0 * balloon_radius))
+    }
+  }
+
+  spot = @reserve_one_of(choices).center()
+  @line(center.x, center.y, spot.x, spot.y)
+  @add(
+    "<circle cx='{number(spot.x)}' cy='{number(spot.y)}' r='{number(balloon_radius)}' class='balloon'/>"
+  )
+  @text(spot.x, spot.y + 0.95, "{label}", "number")
+}
+
+// Draws a table whose first row is its heading. Its columns are as wide as their longest cells.
+pub fn Sheet.table(edit self, top: F64, rows: [List<Text>]) {
+  var x = margin
+  for column in 0..rows[0].size {
+    var widest = 0
+    for at, row in rows {
+      @text(x, top + row_height * F64(at), row[column], if at == 0 { "heading" } else { "" })
+      widest = max(widest, unicode.display_width(row[column]))
+    }
+
+    x += 1.9 * F64(widest) + 6.0
+  }
+
+  @line(margin, top + 1.5, x - 6.0, top + 1.5)
+  @width = max(@width, x - 6.0 + margin)
+  @height = max(@height, top + row_height * F64(rows.size - 1) + margin)
+}
+
+pub fn Sheet.svg(self) -> Text {
+  (width, height) = (number(@width), number(@height))
+  page: Html = """
+    <svg xmlns="http://www.w3.org/2000/svg" width="{width}mm" height="{height}mm" viewBox="0 0 {width} {height}">
+    <title>{@title}</title>
+    {style}<rect width="{width}" height="{height}" class="paper"/>
+    {@parts}</svg>
+
+    """
+  page.xml()
+}
