@@ -59,8 +59,7 @@ fn mark_holes(edit page: Sheet, plate: Plate, face: Area, scale: F64) {
     Area.around(center, cutout.hole.flat_width / scale, cutout.hole.flat_height() / scale)
   })
 
-  page.reserve(Area { ..face, top: face.top - 6.0, height: 6.0 })
-  page.reserve(Area { ..face, top: face.bottom(), height: 12.0 })
+  page.reserve_around(face)
   for area in areas {
     page.reserve(area)
     page.line(area.left - 1.5, area.center().y, area.right() + 1.5, area.center().y, "faint")

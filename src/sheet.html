@@ -6,7 +6,14 @@
   .heading { font-weight: bold }
   .note { fill: #55616e }
   .middle { text-anchor: middle }
+  .end { text-anchor: end }
+  .dashed { stroke-dasharray: 2 1.2 }
   .faint { stroke: #9aa5b1 }
+  .steel { fill: #e3e9ef; stroke: none }
+  .other-steel { fill: #d0dae4; stroke: none }
+  .weld { stroke: #c2410c; stroke-width: 0.6 }
+  .hole { fill: #fff; stroke-width: 0.3 }
+  .clearance { fill: #f5c542; fill-opacity: 0.4; stroke: none }
   .cut polygon, .cut rect { fill: inherit; stroke-width: inherit }
   .balloon { fill: #6d1a36; stroke: none }
   .number { font: bold 2.6px sans-serif; fill: #fff; text-anchor: middle }

@@ -52,6 +52,10 @@ pub fn Area.bottom(self) -> F64 { @top + @height }
 
 pub fn Area.center(self) -> Point { Point { x: @left + @width / 2.0, y: @top + @height / 2.0 } }
 
+pub fn Area.rectangle(self, class: Str) -> Html {
+  "<rect x='{number(@left)}' y='{number(@top)}' width='{number(@width)}' height='{number(@height)}' class='{class}'/>"
+}
+
 fn Area.overlaps(self, other: Area) -> Bool {
   @left < other.right()
     and other.left < @right()
@@ -95,8 +99,18 @@ pub fn Sheet.dimension_up(edit self, x: F64, top: F64, bottom: F64, label: Str) 
 
 pub fn Sheet.reserve(edit self, area: Area) { @taken.push(area) }
 
+// Keeps lettering from straying out of this area, onto the scales and dimensions around it.
+pub fn Sheet.reserve_around(edit self, area: Area) {
+  band = 30.0
+  for top in [area.top - band, area.bottom()] {
+    @reserve(Area { left: area.left - band, top, width: area.width + 2.0 * band, height: band })
+  }
+
+  for left in [area.left - band, area.right()] { @reserve(Area { ..area, left, width: band }) }
+}
+
 // Reserves the first of these areas that's free. If none is, lettering has to overlap in the first.
-pub fn Sheet.reserve_one_of(edit self, choices: [Area]) -> Area {
+fn Sheet.reserve_one_of(edit self, choices: [Area]) -> Area {
   chosen =
     choices.first_where(area => not @taken.any(other => other.overlaps(area))) else choices[0]
   @reserve(chosen)
@@ -132,6 +146,33 @@ pub fn Sheet.balloon(edit self, hole: Area, label: Int) {
     "<circle cx='{number(spot.x)}' cy='{number(spot.y)}' r='{number(balloon_radius)}' class='balloon'/>"
   )
   @text(spot.x, spot.y + 0.95, "{label}", "number")
+}
+
+// Writes in an area, as near its middle as there's room. In a narrow area the words stand on end,
+// and they shrink if that isn't enough.
+pub fn Sheet.label(edit self, area: Area, words: Str) {
+  (length, height) = (1.7 * F64(unicode.display_width(words)) + 2.0, 4.0)
+  lying = min(1.0, min(area.width / length, area.height / height))
+  standing = min(1.0, min(area.height / length, area.width / height))
+  (size, turn) = if lying >= standing { (lying, 0) } else { (standing, -90) }
+  (across, down) = if turn == 0 {
+    (length * size, height * size)
+  } else {
+    (height * size, length * size)
+  }
+
+  var choices = List<Area>()
+  for sideways in [0.0, -0.25, 0.25, -0.5, 0.5] {
+    for upward in [0.0, 0.2, -0.2, 0.45, -0.45] {
+      x = area.center().x + sideways * (area.width - across)
+      y = area.center().y - upward * (area.height - down)
+      choices.push(Area.around(Point { x, y }, across, down))
+    }
+  }
+
+  spot = @reserve_one_of(choices).center()
+  placing = "translate({number(spot.x)} {number(spot.y)}) rotate({turn}) scale({number(size)})"
+  @add("<text y='1' transform='{placing}' class='middle'>{words}</text>")
 }
 
 // Draws a table whose first row is its heading. Its columns are as wide as their longest cells.

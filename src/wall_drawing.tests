@@ -1,0 +1,23 @@
+import ./layout { Ring }
+import ./samples { pipe, tank_with }
+import ./tank { Opening }
+import ./wall { unroll }
+
+// The scale is 1:20, and the wall's left edge is 30 mm into the sheet.
+fn drawing_with(opening: Opening) -> Text {
+  ring = Ring { bottom: 0, top: 1500, seams: [1000, 3000, 5000] }
+  svg(layout.approve(unroll(tank_with([opening], height: 1500)), [ring]) else panic("it's valid"))
+}
+
+test "each seam is drawn in its place" {
+  drawing = drawing_with(pipe("Valve", 90, 600, 100))
+  expect drawing.count("class='weld'") == 5
+  expect drawing.contains("x1='{each(80, 180, 280)}' y1='52'")
+}
+
+test "a plate and a hole across 0 degrees show at both edges" {
+  drawing = drawing_with(pipe("Valve", each(0, 1, 359, 360), 600, 100))
+  expect drawing.count("class='hole'") == 2 and drawing.count("R1-P3 · 2293") == 2
+  expect drawing.count("R1-P1 · 2000") == 1
+  expect drawing_with(pipe("Valve", 90, 600, 100)).count("class='hole'") == 1
+}
