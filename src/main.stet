@@ -1,8 +1,9 @@
-// tank-shell TANK
+// tank-shell TANK --out FOLDER
 import cli
 import io
 import ./cutting_list
 import ./obstructions
+import ./output
 import ./search
 import ./tank
 import ./wall
@@ -10,9 +11,10 @@ import ./wall
 // Lays out the plates of a cylindrical tank's wall.
 data Options {
   tank: cli.File,  // the tank's description, in JSON
+  out: cli.File,   // where to save the drawings, in place of any earlier ones
 }
 
-Options is cli.Cli { tank as "TANK" }
+Options is cli.Cli { tank as "TANK", out as "-o --out FOLDER" }
 
 table Exit    | code: u8 {
   no_layout   | 1
@@ -32,6 +34,10 @@ fn run(options: Options) {
   approved = search.find_layout(flat) else {
     lines = obstructions.find(flat).map(obstruction => "\n  {obstruction.text(flat)}")
     fail Failure { exit: :no_layout, message: "no layout was found{lines.join("")}" }
+  }
+
+  output.save_drawings(options.out.path(), approved) catch e {
+    fail Failure { exit: :output_lost, message: "the drawings weren't saved: {e}" }
   }
 
   io.write_stdout(cutting_list.text(approved)) catch e {

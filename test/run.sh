@@ -19,10 +19,12 @@ expect_text() {
   grep -qF -- "$2" "$1" || { echo "expected '$2' in $1, but got: $(cat "$1")"; exit 1; }
 }
 
-expect_exit 0 "$PROGRAM" "$examples/fermenter.json"
+expect_exit 0 "$PROGRAM" "$examples/fermenter.json" --out drawings
 expect_text out 'Fermentatore 190 hl'
+expect_text drawings/wall.svg Portella
+expect_text drawings/plate-R1-P3.svg Portella
 
-expect_exit 2 "$PROGRAM" missing
+expect_exit 2 "$PROGRAM" missing --out drawings
 expect_text err 'no such file or folder'
 
 expect_exit 0 "$PROGRAM" --help

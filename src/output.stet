@@ -1,0 +1,42 @@
+// Saves a layout's drawings in a folder.
+import io
+import ./layout { Layout }
+import ./plate_drawing
+import ./plates
+import ./wall_drawing
+
+const wall_file = "wall.svg"
+
+// Whether this program names a drawing so: wall.svg, or one such as plate-R2-P1.svg.
+fn is_drawing(name: Str) -> Bool {
+  if name == wall_file { return true }
+  rest = name.strip_prefix("plate-R") else return false
+  (ring, some(plate)) =
+    (rest.strip_suffix(".svg") else return false).cut_text("-P") else return false
+  ring.parse_digits(10) is not none and plate.parse_digits(10) is not none
+}
+
+// A plate cut from an earlier layout's drawing would be scrap, so all the old drawings go before
+// any new one is saved. wall.svg goes first and comes last, so it's only there while the set is
+// whole.
+pub fn save_drawings(path: Path, approved: Layout) {
+  claim before io.Folder.remove(_, name, _) { is_drawing(name) }
+
+  folder = io.Folder.open_or_create(path)
+  _lock = folder.lock()
+  folder.remove(wall_file)
+  for name in folder.list_names() {
+    if is_drawing(name) { folder.remove(name) }
+  }
+
+  for plate in plates.of_layout(approved) {
+    folder.save("plate-{plate.label()}.svg", plate_drawing.svg(approved.wall, plate))
+  }
+
+  folder.save(wall_file, wall_drawing.svg(approved))
+}
+
+test "only the program's own names count as drawings" {
+  expect is_drawing(each("wall.svg", "plate-R1-P1.svg", "plate-R12-P30.svg"))
+  expect not is_drawing(each("roof.svg", "plate-R1-P1-old.svg", "plate-R-P.svg", "plate-R1-P1.dxf"))
+}
