@@ -31,6 +31,10 @@ fn read_tank(path: Path) -> tank.Tank {
 
 fn run(options: Options) {
   flat = wall.unroll(read_tank(options.tank.path()))
+  for (first, second) in flat.overlaps() {
+    io.print_error("tank-shell: warning: \"{first}\" and \"{second}\" overlap")
+  }
+
   approved = search.find_layout(flat) else {
     lines = obstructions.find(flat).map(obstruction => "\n  {obstruction.text(flat)}")
     fail Failure { exit: :no_layout, message: "no layout was found{lines.join("")}" }

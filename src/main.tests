@@ -112,3 +112,12 @@ test "whatever fails, two layouts are never mixed, and wall.svg means a whole se
     expect saved.ends_with("-") or saved == "VVVVV" or saved == "TT--T"
   })
 }
+
+test "overlapping openings are drawn, with a warning" with scenarios {
+  twin = `{"name": "Tap", "angle": 359, "height": 1000, "shape": {"round": 20}}, {"name": "Valve"`
+  with_tank(small_tank.replace(`{"name": "Valve"`, twin), () => {
+    result = run_command("tank.json --out out")
+    expect result.exit_code == 0 and saved_drawings() == "VVVVV"
+    expect result.stderr == "tank-shell: warning: \"Tap\" and \"Valve\" overlap\n"
+  })
+}

@@ -5,6 +5,7 @@ import ./tank { Fine, FineLength, Length, Name, Opening, Rules, Stock, Tank }
 
 // How far a hole's outline may stray from the true curve between two of its points.
 const outline_tolerance = 0.02
+const overlap_steps = 200
 
 pub data Point { x: F64, y: F64 }
 
@@ -106,4 +107,44 @@ fn Wall.point_count(self, half_width: F64, half_height: F64) -> Int {
   sideways = F64(@circumference) / tau * share / (1.0 - share * share).sqrt()
   step = (8.0 * outline_tolerance / sideways.hypot(half_height)).sqrt()
   whole((tau / step).ceil()).round_up(4)
+}
+
+// Returns the pairs of holes that run into each other, which is most likely a slip in an angle or a
+// height.
+pub fn Wall.overlaps(self) -> List<(Name, Name)> {
+  var pairs = List<(Name, Name)>()
+  for at, second in @holes {
+    for first in @holes[..at] {
+      if @overlap(first, second) { pairs.push((first.opening.name, second.opening.name)) }
+    }
+  }
+
+  pairs
+}
+
+// Compares the holes' heights at many places across the stretch of wall that they share.
+fn Wall.overlap(self, first: Hole, second: Hole) -> Bool {
+  if first.top <= second.bottom or second.top <= first.bottom { return false }
+  around = F64(@circumference)
+  apart = (first.center.x - second.center.x).abs()
+  second_x = min(apart, around - apart)
+  left = max(-first.flat_width / 2.0, second_x - second.flat_width / 2.0)
+  right = min(first.flat_width / 2.0, second_x + second.flat_width / 2.0)
+  if right <= left { return false }
+
+  for step in 1..overlap_steps {
+    x = left + (right - left) * F64(step) / F64(overlap_steps)
+    reach = @half_height_at(first, x) + @half_height_at(second, x - second_x)
+    if (first.center.y - second.center.y).abs() < reach { return true }
+  }
+
+  false
+}
+
+// `offset` is measured on the flat wall from the hole's center, and is inside the hole.
+fn Wall.half_height_at(self, hole: Hole, offset: F64) -> F64 {
+  if hole.opening.shape is :rectangle(_, _) { return hole.flat_height() / 2.0 }
+  rolled = F64(@inside_diameter) * (tau * offset / F64(@circumference)).sin()
+  share = rolled / to_float(hole.opening.shape.width())
+  hole.flat_height() / 2.0 * (1.0 - share * share).sqrt()
 }

@@ -53,3 +53,22 @@ test "once it's rolled, the outline hugs the pipe" (width: Across, height: Acros
 fn gap(flat: Point, side: F64, up: F64) -> F64 {
   (1000.0 * (tau * flat.x / 6293.0).sin() - side).hypot(flat.y - up)
 }
+
+test "holes that run into each other are found, even across 0 degrees" {
+  overlaps_with = [
+    pipe("Beside", 355, 800, 200),
+    pipe("Above", 5, 999, 200),
+    pipe("Within", 5, 800, 20),
+  ]
+  for other in overlaps_with {
+    expect unroll(tank_with([pipe("A", 5, 800, 200), other])).overlaps() == [("A", other.name)]
+  }
+
+  // The last is close enough for the squares around the two holes to overlap.
+  for other in [pipe("B", 353, 800, 200), pipe("C", 5, 1000, 200), pipe("D", 14, 950, 200)] {
+    expect unroll(tank_with([pipe("A", 5, 800, 200), other])).overlaps().is_empty()
+  }
+
+  corner = Opening { name: "Door", angle: 14, height: 950, shape: :rectangle(200, 200) }
+  expect unroll(tank_with([pipe("A", 5, 800, 200), corner])).overlaps().size == 1
+}
