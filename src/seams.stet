@@ -5,6 +5,10 @@ import ./wall { Circumference, Wall }
 // How many evenly spaced turns of a ring are tried, besides those that its obstacles suggest.
 const even_turns = 24
 
+// Whole stock plates and one short one need the fewest cuts, but equal plates can leave more room
+// to stagger the next ring. Either way, a seam moves if an obstacle is where it would go.
+pub type Style = whole_plates | equal_plates
+
 // One ring's way around the tank. `blocked` is where no seam may be. It's repeated from one turn
 // before 0 degrees to three turns after, so that a walk around the ring never has to wrap.
 pub type Track { circumference: Circumference, shortest: Int, longest: Int, blocked: Spans }
@@ -38,7 +42,7 @@ pub fn Track.new(wall: Wall, bottom: Int, top: Int, longest: Int, neighbors: [In
 // Returns ways to place the seams, each in ascending order. If there's any way, one with the fewest
 // plates is among them: a ring can be turned back until one of its seams meets an obstacle, and
 // each such place is tried as a start.
-pub fn Track.placements(self) -> List<List<Int>> {
+pub fn Track.placements(self, style: Style) -> List<List<Int>> {
   free = Spans.between(0, @circumference - 1).without(@blocked)
   var starts = Set<Int>()
   for run in free.runs { starts.extend([run.low, (run.low + run.high) / 2, run.high]) }
@@ -47,16 +51,16 @@ pub fn Track.placements(self) -> List<List<Int>> {
     if free.has(start) { starts.add(start) }
   }
 
-  Set.of(starts.filter_map(start => @walk_around(start))).keys()
+  Set.of(starts.filter_map(start => @walk_around(start, style))).keys()
 }
 
 // Returns the placement that has the most slack, of those with the fewest plates.
-pub fn Track.roomiest(self) -> List<Int>? {
-  @placements().min_by(seams => (seams.size, -@slack(seams)))
+pub fn Track.roomiest(self, style: Style) -> List<Int>? {
+  @placements(style).min_by(seams => (seams.size, -@slack(seams)))
 }
 
-// Returns the fewest seams that go around from one at `start`, with plates as long as they can be.
-fn Track.walk_around(self, start: Int) -> List<Int>? {
+// Returns the fewest seams that go around from one at `start`.
+fn Track.walk_around(self, start: Int, style: Style) -> List<Int>? {
   end = start + @circumference
 
   // reach[n] is where a seam can be after n plates, and no fewer.
@@ -73,8 +77,14 @@ fn Track.walk_around(self, start: Int) -> List<Int>? {
   }
 
   var seams = List<Int>(), seam = end
-  for places in reverse reach {
-    seam = places.within(seam - @longest, seam - @shortest).runs[0].low
+  for count, places in reverse reach {
+    wanted = match style {
+      :whole_plates => seam - @longest
+      :equal_plates => start + @circumference * count / reach.size
+    }
+
+    seam = places.within(seam - @longest, seam - @shortest).nearest(wanted)
+      else panic("each place was reached from one before it")
     seams.push(seam % @circumference)
   }
 

@@ -4,8 +4,18 @@ import ./wall { unroll }
 
 test "a bare ring has whole plates, and one that closes it" {
   track = Track(unroll(tank_with([])), 0, 1500, 3000, [])
-  expect track.placements()[0] == [0, 300, 3293]  // A closing plate of 293 would be too short.
-  expect Track(unroll(tank_with([])), 0, 1500, 2500, []).placements()[0] == [0, 1293, 3793]
+
+  // A closing plate of 293 would be too short.
+  expect track.placements(:whole_plates)[0] == [0, 300, 3293]
+  expect Track(unroll(tank_with([])), 0, 1500, 2500, []).placements(:whole_plates)[0]
+    == [0, 1293, 3793]
+}
+
+test "or else equal plates, as far as its holes allow" {
+  expect Track(unroll(tank_with([])), 0, 1500, 3000, []).placements(:equal_plates)[0]
+    == [0, 2097, 4195]
+  track = Track(unroll(tank_with([pipe("A", 121, 500, 99)])), 0, 1500, 3000, [])
+  expect track.placements(:equal_plates)[0] == [0, 2015, 4195]
 }
 
 test "slack is measured across 0 degrees, and only to the ring's own holes" {
@@ -22,6 +32,7 @@ test "the fewest plates are found whenever any seams would do" (
   is_staggered: Bool,
   shortest: Plate,
   longest: Plate,
+  style: Style,
 ) {
   var wall = Wall { ..unroll(tank_with([])), circumference: 12 }
   wall.rules.min_plate_length = shortest
@@ -46,7 +57,7 @@ test "the fewest plates are found whenever any seams would do" (
     }
   }
 
-  found = Track(wall, 0, 1500, longest, neighbors.map(place => Int(place))).placements()
+  found = Track(wall, 0, 1500, longest, neighbors.map(place => Int(place))).placements(style)
   expect found.all(seams => allowed.has(seams))
   expect found.map(seams => seams.size).min() == allowed.map(seams => seams.size).min()
 }

@@ -2,7 +2,7 @@
 // take too long, so it carries only a few promising stacks from one ring to the next.
 import ./cost { Cost }
 import ./layout { Layout, Ring }
-import ./seams { Track }
+import ./seams { Style, Track }
 import ./stacking { Stacking, Step }
 import ./wall { Wall }
 
@@ -14,7 +14,12 @@ const turns_per_ring = 8
 const forced_turns = 16
 
 // The lower part of a layout. `slack` is the least room that a seam has beyond what's required.
-data Stack { rings: List<Ring> = [], cost: Cost = Cost {}, slack: Int = Int.max_value() }
+data Stack {
+  style: Style,
+  rings: List<Ring> = [],
+  cost: Cost = Cost {},
+  slack: Int = Int.max_value(),
+}
 
 fn Stack.top(self) -> Int { @rings.last()?.top else 0 }
 
@@ -27,14 +32,18 @@ pub fn find_layout(wall: Wall) -> Layout? {
 
   if not wall.holes.all(hole => layout.is_inside(wall, hole, 0, wall.height)) { return none }
   heights = Stacking(wall)
-  var stacks: List<Stack> = [Stack {}]
+  best = try Style.all
+    .filter_map(style => best_stack(wall, heights, style))
+    .min_by(stack => stack.rank())
+  layout.approve(wall, best.rings) else panic("the search proposed rings that break a rule")
+}
+
+fn best_stack(wall: Wall, heights: Stacking, style: Style) -> Stack? {
+  var stacks: List<Stack> = [Stack { style }]
   while not stacks.is_empty() {
     stacks = add_a_ring(wall, heights, stacks)
     finished = stacks.filter(stack => stack.top() == wall.height)
-    if finished.min_by(stack => stack.rank()) is some(best) {
-      return layout.approve(wall, best.rings)
-        else panic("the search proposed rings that break a rule")
-    }
+    if finished.min_by(stack => stack.rank()) is some(best) { return best }
   }
 
   none
@@ -78,17 +87,18 @@ fn add_a_ring(wall: Wall, heights: Stacking, stacks: [Stack]) -> List<Stack> {
 // Returns the best few ways to put this ring on the stack.
 fn Stack.with_ring(self, wall: Wall, step: Step) -> List<Stack> {
   track = Track(wall, @top(), step.top, step.longest, @top_seams())
-  best_few(track.placements()
+  best_few(track.placements(@style)
     .map(seams => @plus(wall, track, Ring { bottom: @top(), top: step.top, seams })))
 }
 
 // Like `with_ring`, but the new ring chooses its seams first, and those below make way. A crowded
 // ring may have so few places for its seams that the ring below is unlikely to miss them by luck.
 fn Stack.with_forced_ring(self, wall: Wall, step: Step) -> List<Stack> {
-  placements = Track(wall, @top(), step.top, step.longest, []).placements()
+  placements = Track(wall, @top(), step.top, step.longest, []).placements(@style)
   best_few(placements.sorted_by(seams => seams.size).first_items(forced_turns).filter_map(seams => {
-    rings = try make_way(wall, copy @rings + [Ring { bottom: @top(), top: step.top, seams }])
-    var stack = Stack {}
+    rings =
+      try make_way(wall, @style, copy @rings + [Ring { bottom: @top(), top: step.top, seams }])
+    var stack = Stack { style: @style }
     for ring in rings {
       stack = stack.plus(wall, track_of(wall, ring, stack.top_seams()), ring)
     }
@@ -98,16 +108,16 @@ fn Stack.with_forced_ring(self, wall: Wall, step: Step) -> List<Stack> {
 }
 
 // Turns the rings below the top one, from the top down, until one suits both of its neighbors.
-fn make_way(wall: Wall, take rings: List<Ring>) -> List<Ring>? {
+fn make_way(wall: Wall, style: Style, take rings: List<Ring>) -> List<Ring>? {
   for at in reverse 0..rings.size - 1 {
     below: List<Int> = if at > 0 { rings[at - 1].seams } else { [] }
     above = rings[at + 1].seams
-    if track_of(wall, rings[at], above + below).roomiest() is some(seams) {
+    if track_of(wall, rings[at], above + below).roomiest(style) is some(seams) {
       rings[at].seams = seams
       break
     }
 
-    rings[at].seams = try track_of(wall, rings[at], above).roomiest()
+    rings[at].seams = try track_of(wall, rings[at], above).roomiest(style)
   }
 
   rings
@@ -122,6 +132,7 @@ fn track_of(wall: Wall, ring: Ring, neighbors: [Int]) -> Track {
 fn Stack.plus(take self, wall: Wall, track: Track, ring: Ring) -> Stack {
   lengths = layout.plate_lengths(ring.seams, wall.circumference)
   Stack {
+    style: @style,
     rings: @rings + [ring],
     cost: @cost.plus(cost.of_ring(wall.stock, lengths, ring.top - ring.bottom)),
     slack: min(@slack, track.slack(ring.seams)),

@@ -28,6 +28,14 @@ test "rings of one plate can be staggered by half a turn, and no more" {
   expect find_layout(unroll(tank)) is none
 }
 
+test "any stagger that equal plates allow is found" {
+  var tank = Tank { ..tank_with([], height: 6000), inside_diameter: 1000 + 37 * each(0..100) }
+  circumference = unroll(tank).circumference
+  tank.rules.seam_stagger = circumference / circumference.ceil_div(3000) / 2
+  expect rings_for(tank).map(ring => ring.seams.size)
+    == List.filled(4, circumference.ceil_div(3000))
+}
+
 test "narrow stock is used if the wide stock is too short for the stagger" {
   stock: List<Stock> = [Stock { width: 1500, length: 2000 }, Stock { width: 1000, length: 6000 }]
   var tank = Tank { ..tank_with([]), stock }

@@ -32,6 +32,11 @@ pub fn Spans.find(self, x: Int) -> Size? {
 
 pub fn Spans.has(self, x: Int) -> Bool { @find(x) is not none }
 
+// Returns the member that's nearest to x.
+pub fn Spans.nearest(self, x: Int) -> Int? {
+  @runs.map(run => x.clamp(run.low, run.high)).min_by(member => (member - x).abs())
+}
+
 pub fn Spans.union(take self, other: Spans) -> Spans { Spans.of(@runs + other.runs) }
 
 // Returns the members from `low` to `high`.

@@ -21,6 +21,15 @@ test "spans agree with testing each number" (
 ) {
   (a, b) = (spans_of(first), spans_of(second))
   expect_members(a, x => covers(first, x))
+  if a.nearest(low) is some(nearest) {
+    expect covers(first, nearest)
+    for x in 0..=12 {
+      expect not covers(first, x) or (x - low).abs() >= (nearest - low).abs()
+    }
+  } else {
+    expect a.is_empty()
+  }
+
   expect_members(a.union(b), x => covers(first, x) or covers(second, x))
   expect_members(a.without(b), x => covers(first, x) and not covers(second, x))
   expect_members(a.within(low, high), x => covers(first, x) and low <= x <= high)

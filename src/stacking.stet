@@ -100,7 +100,7 @@ fn Zones.rings_from(edit self, wall: Wall, layers: [Spans], bottom: Int) -> List
 fn Zones.plates(edit self, wall: Wall, bottom: Int, top: Int, longest: Int) -> List<Int>? {
   key = (@zone_of(bottom), @zone_of(top), longest)
   @known_plates.get_or_insert_by(key, () => {
-    placements = Track(wall, bottom, top, longest, []).placements()
+    placements = Track(wall, bottom, top, longest, []).placements(:whole_plates)
     plate_lengths(try placements.min_by(seams => seams.size), wall.circumference)
   })
 }
