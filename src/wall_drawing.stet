@@ -6,7 +6,11 @@ import ./plates { Plate }
 import ./sheet { Area, Sheet, fine, number }
 import ./wall { Wall }
 
-const room = (350, 175)
+// The sheet's size, and how much of it the wall may take.
+table Paper | width: F64 | height: F64 | room: (Int, Int) {
+  landscape | 420.0      | 297.0       | (350, 175)
+  portrait  | 297.0      | 420.0       | (230, 290)
+}
 
 // Where the wall is on the paper.
 data View { face: Area, scale: F64 }
@@ -26,8 +30,9 @@ fn View.area(self, left: Int, right: Int, bottom: Int, top: Int) -> Area {
 
 pub fn svg(approved: Layout) -> Text {
   wall = approved.wall
-  scale = sheet.scale_to_fit((wall.circumference, wall.height), room)
-  var page = Sheet(420.0, 297.0, "Unrolled wall · {wall.name}", [
+  paper: Paper = if 4 * wall.height > 3 * wall.circumference { :portrait } else { :landscape }
+  scale = sheet.scale_to_fit((wall.circumference, wall.height), paper.room)
+  var page = Sheet(paper.width, paper.height, "Unrolled wall · {wall.name}", [
     "Inside diameter {wall.inside_diameter}, height {wall.height}, thickness {fine(wall.thickness)}, {cutting_list.counts(approved)}. Millimeters, scale 1:{scale}.",
     "This is the OUTSIDE face. Angles run counterclockwise seen from above. The left and right edges meet when the wall is rolled.",
     "Welds (red) keep {wall.rules.opening_clearance} from the openings (yellow), and seams keep {wall.rules.seam_stagger} from those of the next ring.",
@@ -44,8 +49,8 @@ pub fn svg(approved: Layout) -> Text {
   draw_holes(edit page, view, wall)
   draw_welds(edit page, view, approved)
   draw_scales(edit page, view, approved)
-  label_holes(edit page, view, wall)
   label_plates(edit page, view, wall, all_plates)
+  label_holes(edit page, view, wall)
   if not wall.holes.is_empty() {
     page.table(view.face.bottom() + 20.0, opening_table(all_plates))
   }
@@ -82,6 +87,7 @@ fn draw_holes(edit page: Sheet, view: View, wall: Wall) {
       zones.push(
         view.area(left, right, hole.bottom - clearance, hole.top + clearance).rectangle("clearance")
       )
+      page.reserve(view.area(hole.left + shift, hole.right + shift, hole.bottom, hole.top))
       points = wall.outline(hole).map(point => {
         x = view.x(hole.center.x + F64(shift) + point.x)
         "{number(x)},{number(view.y(hole.center.y + point.y))}"
@@ -102,6 +108,7 @@ fn draw_welds(edit page: Sheet, view: View, approved: Layout) {
   for ring in approved.rings {
     top = view.y(F64(ring.top))
     page.line(face.left, top, face.right(), top, "weld")
+    page.reserve(Area { ..face, top, height: 0.0 })
     for seam in ring.seams {
       x = view.x(F64(seam))
       page.line(x, top, x, view.y(F64(ring.bottom)), "weld")
@@ -141,12 +148,6 @@ fn draw_scales(edit page: Sheet, view: View, approved: Layout) {
 
 fn label_holes(edit page: Sheet, view: View, wall: Wall) {
   page.reserve_around(view.face)
-  for hole in wall.holes {
-    for shift in [-wall.circumference, 0, wall.circumference] {
-      page.reserve(view.area(hole.left + shift, hole.right + shift, hole.bottom, hole.top))
-    }
-  }
-
   for at, hole in wall.holes {
     page.balloon(view.area(hole.left, hole.right, hole.bottom, hole.top), at + 1)
   }

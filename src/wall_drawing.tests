@@ -1,5 +1,6 @@
 import ./layout { Ring }
 import ./samples { pipe, tank_with }
+import ./search
 import ./tank { Opening }
 import ./wall { unroll }
 
@@ -20,4 +21,10 @@ test "a plate and a hole across 0 degrees show at both edges" {
   expect drawing.count("class='hole'") == 2 and drawing.count("R1-P3 · 2293") == 2
   expect drawing.count("R1-P1 · 2000") == 1
   expect drawing_with(pipe("Valve", 90, 600, 100)).count("class='hole'") == 1
+}
+
+test "a tall tank is drawn on an upright sheet" {
+  approved = search.find_layout(unroll(tank_with([], height: 9000))) else panic("it has a layout")
+  expect svg(approved).contains(`width="297mm" height="420mm"`)
+  expect drawing_with(pipe("Valve", 90, 600, 100)).contains(`width="420mm" height="297mm"`)
 }
