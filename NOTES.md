@@ -15,3 +15,18 @@
 5. Every opening is cut once, in one plate, and after rolling it has the right place and shape.
 6. If no layout is found, the openings that are in the way are named, and no others.
 7. The output folder never mixes the drawings of two layouts.
+
+## Other rules
+- Of the layouts that it finds, it picks the one with the fewest rings, then the fewest plates, the least stock by area, the fewest plates to cut to length, and the most room around the seams.
+- Each plate is cut from a stock plate of its own, the smallest that it fits. Offcuts aren't reused, and stock isn't turned sideways.
+- The circumference is rounded to the nearest millimeter, and angles are shares of that.
+- Pipes are level and point at the tank's axis. A hole is sized to fit on the inside face, where a square cut is tightest, with nothing added for play or for the cutter's width.
+- Distances are measured to the rectangle around the stretched hole, rounded outward to whole millimeters. Exactly the required distance is allowed.
+- Thicknesses, angles and openings' sizes may have two decimals, and all other numbers are whole. No length may be over 100 m.
+- A file is refused if it has an unknown field, no stock, two openings with one name, or an opening as wide as the tank.
+- Openings that overlap get a warning, and are still drawn.
+- Each named group of openings blocks the layout by itself, and needs all its members to. Without all the named openings, a layout is found. Moving just one may bring out another conflict of the rest.
+- If the stock and the rules leave no layout even with no openings, it says so, and only names openings that are too near the bottom or top edge.
+- If no layout is found, the output folder is left as it was. If saving fails, the folder may hold part of one layout's drawings, and then it has no wall.svg.
+- Drawings show the outside face. A plate's drawing is scaled to A4, but the coordinates in its group `cut` are true millimeters. A sheet grows if its table doesn't fit.
+- Rings are numbered from the bottom, and plates from the first seam at or after 0 degrees.
