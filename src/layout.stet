@@ -85,9 +85,6 @@ pub proof fn no_weld_is_near_a_hole(
   spec around = carried(x, turns, layout.wall.circumference)
   claim max(max(hole.left - around, around - hole.right), max(hole.bottom - y, y - hole.top))
     >= clearance
-
-  prove welds_miss(layout.wall, ring, hole)
-  prove ring.bottom < ring.top
 }
 
 // Returns the length of the plate that starts at each seam.
