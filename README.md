@@ -32,7 +32,7 @@ Lengths are in millimeters. Angles run from 0 to 360, counterclockwise seen from
 - An opening's `angle` and `height` are those of its center. Its `shape` is a diameter, or a width and a height, as seen along the pipe.
 - `opening_clearance` is from any weld to a hole's edge, and `seam_stagger` is from a vertical seam to those of the next ring.
 
-If no layout is found, each line names openings that are in the way together. Make the hatch above 1100 mm high, and it says:
+If no layout is found, each line names openings that are in the way together. With the hatch above at a height of 1400 and a size of `[440, 1100]`, it says:
 
     tank-shell: no layout was found
       "Door", "Hatch": no place for the horizontal welds, with rings of at least 300 mm and stock up to 1500 mm wide
