@@ -25,3 +25,11 @@ test "a name can't add markup" {
   drawing = drawing_with(Opening { name: "<b>è & 2", angle: 0, height: 600, shape: :round(50) })
   expect drawing.contains("&lt;b&gt;è &amp; 2")
 }
+
+test "the plate's own size is the one to cut, and it's drawn upright between its dimensions" {
+  drawing = drawing_with(Opening { name: "Tap", angle: 0, height: 600, shape: :round(50) })
+  expect drawing.contains(">Cut 2293 × 1500 × 3 from stock 1500 wide and 3000 long.")
+  expect drawing.contains("scale 1:15.")
+  expect drawing.contains(`transform="translate(23 148) scale(0.06666667 -0.06666667)"`)
+  expect drawing.contains("y1='48' x2='181.87' y2='148'")
+}

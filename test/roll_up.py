@@ -5,31 +5,18 @@ import math
 import os
 import pathlib
 import random
-import re
 import subprocess
 import xml.etree.ElementTree as xml
 
-SVG = "{http://www.w3.org/2000/svg}"
+from plate_sheet import read_plate
+from sheet import size_of
+
 EXAMPLE = pathlib.Path(__file__).parent.parent / "examples" / "fermenter.json"
-
-
-def read_plate(path):
-    """Returns a plate's place on the wall, its size, and the outlines of its holes."""
-    root = xml.parse(path).getroot()
-    place = re.search(r"goes (\d+) up the wall, and the left edge (\d+)", "".join(root.itertext()))
-    cut = root.find(f"{SVG}g[@id='cut']")
-    edge = cut.find(f"{SVG}rect")
-    holes = [
-        (int(hole.get("data-opening")), [tuple(map(float, p.split(","))) for p in hole.get("points").split()])
-        for hole in cut.findall(f"{SVG}polygon")
-    ]
-    return int(place[1]), int(place[2]), int(edge.get("width")), int(edge.get("height")), holes
 
 
 def check_hole(tank, opening, rolled):
     """Looks along the pipe at the hole's edge, which is given as angles and heights."""
-    ((kind, size),) = opening["shape"].items()
-    width, height = (size, size) if kind == "round" else size
+    kind, width, height = size_of(opening)
     seen = [
         (tank["inside_diameter"] / 2 * math.sin(angle - math.radians(opening["angle"])), y - opening["height"])
         for angle, y in rolled
@@ -43,34 +30,47 @@ def check_hole(tank, opening, rolled):
         assert abs((min(shares) if kind == "rectangle" else math.hypot(*shares)) - 1) < 0.001, opening
 
 
+def check_plate(tank, around, plate):
+    length, height = plate.length, plate.height
+    assert min(length, height) >= 300, plate.label
+    fitting = [(s["width"], s["length"]) for s in tank["stock"] if length <= s["length"] and height <= s["width"]]
+    assert plate.stock in fitting and math.prod(plate.stock) == min(map(math.prod, fitting)), plate.label
+    for number, points in plate.holes:
+        assert all(min(x, length - x, y, height - y) >= tank["rules"]["opening_clearance"] for x, y in points), number
+        rolled = [(math.tau * (plate.start + x) / around, plate.bottom + y) for x, y in points]
+        check_hole(tank, tank["openings"][number - 1], rolled)
+
+
+def check_rings(tank, around, plates):
+    rings = {}
+    for plate in plates:
+        rings.setdefault((plate.bottom, plate.height), []).append(plate)
+
+    top, below = 0, []
+    for number, ((bottom, height), ring) in enumerate(rings.items(), 1):
+        seams = [plate.start for plate in ring]
+        assert bottom == top and sum(plate.length for plate in ring) == around
+        assert sorted((plate.start + plate.length) % around for plate in ring) == seams
+        assert all(min((a - b) % around, (b - a) % around) >= tank["rules"]["seam_stagger"] for a in seams for b in below)
+        assert [plate.label for plate in ring] == [f"R{number}-P{at + 1}" for at in range(len(ring))]
+        top, below = bottom + height, seams
+    assert top == tank["height"]
+
+
 def check(name, tank):
+    print(name, flush=True)
     pathlib.Path(f"{name}.json").write_text(json.dumps(tank))
     subprocess.run([os.environ["PROGRAM"], f"{name}.json", "--out", name], check=True, stdout=subprocess.DEVNULL)
     xml.parse(f"{name}/wall.svg")
     around = round(math.pi * (tank["inside_diameter"] + tank["thickness"]))
-    clearance, stagger = tank["rules"]["opening_clearance"], tank["rules"]["seam_stagger"]
 
-    rings, cut = {}, []
-    for path in pathlib.Path(name).glob("plate-*.svg"):
-        bottom, start, length, height, holes = read_plate(path)
-        rings.setdefault((bottom, height), []).append((start, length))
-        assert min(length, height) >= 300, path
-        assert any(length <= s["length"] and height <= s["width"] for s in tank["stock"]), path
-        for number, points in holes:
-            cut.append(number)
-            assert all(min(x, length - x, y, height - y) >= clearance for x, y in points), path
-            rolled = [(math.tau * (start + x) / around, bottom + y) for x, y in points]
-            check_hole(tank, tank["openings"][number - 1], rolled)
-    assert sorted(cut) == list(range(1, len(tank["openings"]) + 1)), name
-
-    top, below = 0, []
-    for (bottom, height), plates in sorted(rings.items()):
-        seams = sorted(start for start, _ in plates)
-        assert bottom == top and sum(length for _, length in plates) == around, name
-        assert sorted((start + length) % around for start, length in plates) == seams, name
-        assert all(min((a - b) % around, (b - a) % around) >= stagger for a in seams for b in below), name
-        top, below = bottom + height, seams
-    assert top == tank["height"], name
+    plates = [read_plate(path, tank, around) for path in pathlib.Path(name).glob("plate-*.svg")]
+    plates.sort(key=lambda plate: (plate.bottom, plate.start))
+    for plate in plates:
+        check_plate(tank, around, plate)
+    cut = [number for plate in plates for number, _ in plate.holes]
+    assert sorted(cut) == list(range(1, len(tank["openings"]) + 1))
+    check_rings(tank, around, plates)
 
 
 def scattered(diameter, height, count):

@@ -1,0 +1,74 @@
+"""Reads a plate's drawing, and checks that all that's written on it agrees with the lines to cut."""
+import re
+from collections import namedtuple
+
+from sheet import SVG, Sheet, bounds, middle, near, points_of, shape_text
+
+# `holes` has each hole's number and outline, from the plate's bottom left corner.
+Plate = namedtuple("Plate", "label bottom start length height stock holes")
+
+
+def read_plate(path, tank, around):
+    sheet = Sheet(path)
+    (cut,) = sheet.all("g")
+    (edge,) = cut.findall(f"{SVG}rect")
+    assert cut.get("id") == "cut" and set(edge.attrib) == {"width", "height", "style"}
+    length, height = int(edge.get("width")), int(edge.get("height"))
+    holes = [(int(hole.get("data-opening")), points_of(hole)) for hole in cut.findall(f"{SVG}polygon")]
+
+    label = path.stem.removeprefix("plate-")
+    assert sheet.title == f"{label} · {tank.get('name', 'Tank')}"
+    cutting, rolling, placing = sheet.words("note")
+    stock_width, stock_length, scale = map(int, re.fullmatch(
+        rf"Cut {length} × {height} × {tank['thickness']:g} from stock (\d+) wide and (\d+) long\. "
+        r"Millimeters, scale 1:(\d+)\.",
+        cutting,
+    ).groups())
+    assert rolling.startswith(
+        f"This is the OUTSIDE face. Roll it along its length to an inside diameter of {tank['inside_diameter']}. "
+    )
+    place = re.fullmatch(r"The bottom edge goes (\d+) up the wall, and the left edge (\d+) around it, at (.+)°\.", placing)
+    bottom, start = int(place[1]), int(place[2])
+    assert near([float(place[3])], [360 * start / around], 0.0051)
+
+    plate = Plate(label, bottom, start, length, height, (stock_width, stock_length), holes)
+    check_picture(sheet, plate, cut.get("transform"), scale)
+    check_table(sheet, plate, tank)
+    return plate
+
+
+def check_picture(sheet, plate, transform, scale):
+    """Follows the lines to cut through their transform, to where they're seen on the paper."""
+    x0, y0, across, down = map(float, re.fullmatch(r"translate\((\S+) (\S+)\) scale\((\S+) (\S+)\)", transform).groups())
+    assert near((across, down), (1 / scale, -1 / scale), 1e-8), "to scale, upright and not mirrored"
+
+    def on_paper(x, y):
+        return x0 + across * x, y0 + down * y
+
+    (left, bottom), (right, top) = on_paper(0, 0), on_paper(plate.length, plate.height)
+    assert sheet.dimension_across(left, right) == str(plate.length)
+    assert sheet.dimension_up(top, bottom) == str(plate.height)
+    (mark,) = [text for text in sheet.texts if text.words == "▲ TOP"]
+    assert left < mark.x < right and 0 < top - mark.y < 5
+
+    center_lines = [middle([ends[:2], ends[2:]]) for ends in sheet.lines_of("faint")]
+    assert len(center_lines) == 2 * len(plate.holes) and len(sheet.words("number")) == len(plate.holes)
+    for number, points in plate.holes:
+        center = on_paper(*middle(points))
+        assert sum(near(crossing, center) for crossing in center_lines) >= 2, number
+        assert sheet.points_at(number, center), number
+
+
+def check_table(sheet, plate, tank):
+    rows = sheet.table()
+    assert len(rows) == len(plate.holes)
+    for row, (number, points) in zip(rows, plate.holes):
+        opening = tank["openings"][number - 1]
+        left, bottom, right, top = bounds(points)
+        assert (row["No."], row["Opening"], row["After rolling"]) == (str(number), opening["name"], shape_text(opening))
+
+        # The table has two decimals, and the outline three.
+        center = float(row["Center from left"]), float(row["Center from bottom"])
+        assert near(center, middle(points), 0.0061), row
+        size = [float(side) for side in row["Cut flat, wide × high"].split(" × ")]
+        assert near(size, (right - left, top - bottom), 0.0061), row
