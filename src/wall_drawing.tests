@@ -16,6 +16,12 @@ test "each seam is drawn in its place" {
   expect drawing.contains("x1='{each(80, 180, 280)}' y1='52'")
 }
 
+test "a hole is drawn at its own height, which is measured from the bottom" {
+  // The wall's bottom edge is 127 mm down the sheet, and this door is from 200 to 600 above it.
+  door = Opening { name: "Door", angle: 120, height: 400, shape: :rectangle(1000, 400) }
+  expect drawing_with(door).contains("points='161.1,97 108.66,97 108.66,117 161.1,117'")
+}
+
 test "a plate and a hole across 0 degrees show at both edges" {
   drawing = drawing_with(pipe("Valve", each(0, 1, 359, 360), 600, 100))
   expect drawing.count("class='hole'") == 2 and drawing.count("R1-P3 · 2293") == 2

@@ -6,10 +6,10 @@ import os
 import pathlib
 import random
 import subprocess
-import xml.etree.ElementTree as xml
 
 from plate_sheet import read_plate
 from sheet import size_of
+from wall_sheet import check_wall
 
 EXAMPLE = pathlib.Path(__file__).parent.parent / "examples" / "fermenter.json"
 
@@ -61,7 +61,6 @@ def check(name, tank):
     print(name, flush=True)
     pathlib.Path(f"{name}.json").write_text(json.dumps(tank))
     subprocess.run([os.environ["PROGRAM"], f"{name}.json", "--out", name], check=True, stdout=subprocess.DEVNULL)
-    xml.parse(f"{name}/wall.svg")
     around = round(math.pi * (tank["inside_diameter"] + tank["thickness"]))
 
     plates = [read_plate(path, tank, around) for path in pathlib.Path(name).glob("plate-*.svg")]
@@ -71,6 +70,7 @@ def check(name, tank):
     cut = [number for plate in plates for number, _ in plate.holes]
     assert sorted(cut) == list(range(1, len(tank["openings"]) + 1))
     check_rings(tank, around, plates)
+    check_wall(f"{name}/wall.svg", tank, around, plates)
 
 
 def scattered(diameter, height, count):
