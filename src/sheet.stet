@@ -140,6 +140,8 @@ pub fn Sheet.balloon(edit self, hole: Area, label: Int) {
     }
   }
 
+  // Beside a wide hole at the wall's edge there may be no paper, but there always is above it.
+  choices.retain(area => 0.0 <= area.left and area.right() <= @width)
   spot = @reserve_one_of(choices).center()
   @line(center.x, center.y, spot.x, spot.y)
   @add(

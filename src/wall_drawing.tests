@@ -34,3 +34,13 @@ test "a tall tank is drawn on an upright sheet" {
   expect svg(approved).contains(`width="297mm" height="420mm"`)
   expect drawing_with(pipe("Valve", 90, 600, 100)).contains(`width="420mm" height="297mm"`)
 }
+
+test "the number of a wide opening at the wall's left or right edge stays on the paper" {
+  door = Opening { name: "Door", angle: each(0, 360), height: 600, shape: :rectangle(1970, 400) }
+  wall = unroll(tank_with([door], height: 1500))
+  ring = Ring { bottom: 0, top: 1500, seams: [1460, 3000, 4833] }
+  drawing = svg(layout.approve(wall, [ring]) else panic("it's valid"))
+  (_, some(balloon)) = drawing.cut_text("<circle cx='") else panic("the door has a number")
+  x = balloon.cut('\'').0.to_float() else panic("it's a number")
+  expect 2.4 <= x <= 417.6
+}
