@@ -1,15 +1,20 @@
 #!/usr/bin/env python3
-"""Builds each tank from its plate drawings alone, as the workshop would, and checks the result."""
+"""Builds each tank from its plate drawings alone, as the workshop would, and checks the result.
+
+Then it checks that the wall's drawing and the cutting list describe the same plates.
+"""
+import collections
 import json
 import math
 import os
 import pathlib
 import random
+import re
 import subprocess
 
 from plate_sheet import read_plate
 from sheet import size_of
-from wall_sheet import check_wall
+from wall_sheet import check_wall, counts
 
 EXAMPLE = pathlib.Path(__file__).parent.parent / "examples" / "fermenter.json"
 
@@ -32,7 +37,8 @@ def check_hole(tank, opening, rolled):
 
 def check_plate(tank, around, plate):
     length, height = plate.length, plate.height
-    assert min(length, height) >= 300, plate.label
+    assert length >= tank["rules"].get("min_plate_length", 300), plate.label
+    assert height >= tank["rules"].get("min_ring_height", 300), plate.label
     fitting = [(s["width"], s["length"]) for s in tank["stock"] if length <= s["length"] and height <= s["width"]]
     assert plate.stock in fitting and math.prod(plate.stock) == min(map(math.prod, fitting)), plate.label
     for number, points in plate.holes:
@@ -57,20 +63,36 @@ def check_rings(tank, around, plates):
     assert top == tank["height"]
 
 
+def check_list(listing, tank, around, plates):
+    summary, table, stock = listing.removesuffix("\n").split("\n\n")
+    assert summary == f"{tank.get('name', 'Tank')}: {around} mm around, {tank['height']} mm high, {counts(plates)}"
+
+    expected = [["Plate", "Length", "Height", "Bottom", "Left seam", "Stock", "Openings"]]
+    for plate in plates:
+        names = ", ".join(tank["openings"][number - 1]["name"] for number, _ in plate.holes)
+        cells = [plate.label, plate.length, plate.height, plate.bottom, plate.start, "%d x %d" % plate.stock, names]
+        expected.append([str(cell) for cell in cells if cell != ""])
+    assert [re.split("  +", line) for line in table.split("\n")] == expected
+
+    needed = collections.Counter(plate.stock for plate in plates)
+    assert stock == "Stock: " + ", ".join(f"{count} of {width} x {length}" for (width, length), count in needed.items())
+
+
 def check(name, tank):
     print(name, flush=True)
     pathlib.Path(f"{name}.json").write_text(json.dumps(tank))
-    subprocess.run([os.environ["PROGRAM"], f"{name}.json", "--out", name], check=True, stdout=subprocess.DEVNULL)
+    listing = subprocess.check_output([os.environ["PROGRAM"], f"{name}.json", "--out", "out"], encoding="utf-8")
     around = round(math.pi * (tank["inside_diameter"] + tank["thickness"]))
 
-    plates = [read_plate(path, tank, around) for path in pathlib.Path(name).glob("plate-*.svg")]
+    plates = [read_plate(path, tank, around) for path in pathlib.Path("out").glob("plate-*")]
     plates.sort(key=lambda plate: (plate.bottom, plate.start))
     for plate in plates:
         check_plate(tank, around, plate)
     cut = [number for plate in plates for number, _ in plate.holes]
     assert sorted(cut) == list(range(1, len(tank["openings"]) + 1))
     check_rings(tank, around, plates)
-    check_wall(f"{name}/wall.svg", tank, around, plates)
+    check_wall("out/wall.svg", tank, around, plates)
+    check_list(listing, tank, around, plates)
 
 
 def scattered(diameter, height, count):
@@ -93,7 +115,48 @@ def scattered(diameter, height, count):
     }
 
 
+def odd(seed):
+    """A tank of any proportions, with mixed stock, and rules that may ask for no distance at all.
+
+    Each opening is in a band of its own, with room for a weld between them, so there's a layout.
+    """
+    rng = random.Random(seed)
+    diameter = rng.choice([40, 300, 1000, rng.randrange(40, 9000)])
+    band, count = rng.choice([60, 400, rng.randrange(60, 2000)]), rng.randrange(6)
+
+    def shape():
+        width, height = (rng.randrange(500, most * 100) / 100 for most in (diameter * 9 // 10, band // 2))
+        return rng.choice([{"round": min(width, height)}, {"oval": [width, height]}, {"rectangle": [width, height]}])
+
+    return {
+        "name": f"Tino n° {seed}",
+        "inside_diameter": diameter,
+        "thickness": rng.choice([0.01, 2.5, 12]),
+        "height": band * max(count, 1),
+        "stock": [{"width": band, "length": 2 * diameter}]
+        + [{"width": rng.randrange(band // 2, 3 * band), "length": rng.randrange(20, 5 * diameter)} for _ in range(2)],
+        "rules": {
+            "opening_clearance": rng.choice([0, 0, 1, min(band, diameter) // 10]),
+            "seam_stagger": rng.choice([0, 1, diameter // 10]),
+            "min_plate_length": rng.choice([1, diameter // 5]),
+            "min_ring_height": rng.choice([1, band // 2]),
+        },
+        "openings": [
+            {
+                "name": f"N{number}",
+                "angle": rng.choice([0, 0.01, 359.99, 360, rng.randrange(36000) / 100]),
+                "height": band * number + band // 2,
+                "shape": shape(),
+            }
+            for number in rng.sample(range(count), count)
+        ],
+    }
+
+
+# They all share one folder, so a drawing that's left over from one tank spoils the next.
 check("fermenter", json.loads(EXAMPLE.read_text()))
 check("keg", scattered(450, 900, 1))
 check("vat", scattered(3100, 6000, 12))
 check("largest", scattered(100_000, 100_000, 200))
+for seed in range(150):
+    check(f"odd-{seed}", odd(seed))

@@ -2,7 +2,7 @@
 import math
 import re
 
-from sheet import PAPER_ROUNDING, SVG, Sheet, bounds, near, numbers, points_of, shape_text
+from sheet import PAPER_ROUNDING, SVG, Sheet, middle, near, numbers, points_of, shape_text, size_of
 
 
 def corners(rectangle):
@@ -95,26 +95,33 @@ class WallSheet(Sheet):
         assert {0, 180, 360} <= set(angles)
         assert all(near([x], [self.on_paper(self.around * angle / 360, 0)[0]]) for angle, x in angles.items())
 
+    def zone(self, opening):
+        """Returns the rectangle around an opening that welds have to keep out of."""
+        _, width, height = size_of(opening)
+        x, y = self.around * round(100 * opening["angle"]) / 36000, opening["height"]
+        reach = self.around * math.asin(width / self.tank["inside_diameter"]) / math.tau
+        clearance = self.tank["rules"]["opening_clearance"]
+        low = [math.floor(side) - clearance for side in (x - reach, y - height / 2)]
+        return low + [math.ceil(side) + clearance for side in (x + reach, y + height / 2)]
+
     def check_holes(self):
         (group,) = self.all("g")
         assert group.attrib == {"clip-path": "url(#wall)"}
-        clearance = self.tank["rules"]["opening_clearance"]
         outlines, zones = [], []
         for plate in self.plates:
             for number, points in plate.holes:
-                for start in [plate.start + turns * self.around for turns in (-2, -1, 0, 1)]:
-                    placed = [(start + x, plate.bottom + y) for x, y in points]
-                    left, bottom, right, top = bounds(placed)
-                    left, bottom = math.floor(left) - clearance, math.floor(bottom) - clearance
-                    right, top = math.ceil(right) + clearance, math.ceil(top) + clearance
-                    if right > 0 and left < self.around:
-                        outlines.append(flatten(self.on_paper(x, y) for x, y in placed))
-                        zones.append(self.area(left, bottom, right, top))
+                opening = self.tank["openings"][number - 1]
+                center = self.around * opening["angle"] / 360
+                left, bottom, right, top = self.zone(opening)
+                start = plate.start + self.around * round((center - plate.start - middle(points)[0]) / self.around)
+                for shift in [-self.around, 0, self.around]:
+                    if right + shift > 0 and left + shift < self.around:
+                        outlines.append(flatten(self.on_paper(start + shift + x, plate.bottom + y) for x, y in points))
+                        zones.append(self.area(left + shift, bottom, right + shift, top))
 
                 # A balloon points at the middle of the rectangle, which is rounded to millimeters.
-                opening = self.tank["openings"][number - 1]
-                center = self.on_paper(self.around * opening["angle"] / 360, opening["height"])
-                assert self.points_at(number, center, 0.5 / self.scale + PAPER_ROUNDING), number
+                place = self.on_paper(center, opening["height"])
+                assert self.points_at(number, place, 0.5 / self.scale + PAPER_ROUNDING), number
 
         assert len(self.words("number")) == len(self.tank["openings"])
         assert_same([flatten(points_of(hole)) for hole in group.findall(f"{SVG}polygon")], outlines)
