@@ -16,7 +16,7 @@ pub fn svg(wall: Wall, plate: Plate) -> Text {
 
   (width, height) = (F64(plate.length) / F64(scale), F64(plate.height) / F64(scale))
   face = Area { left: sheet.margin + 8.0, top: 48.0, width, height }
-  page.add(cut_lines(wall, plate, face, scale))
+  page.add(cut_lines(plate, face, scale))
   page.text(face.center().x, face.top - 2.0, "▲ TOP", "middle note")
   page.dimension_across(face.left, face.right(), face.bottom() + 9.0, "{plate.length}")
   page.dimension_up(face.right() + 6.0, face.top, face.bottom(), "{plate.height}")
@@ -30,15 +30,12 @@ pub fn svg(wall: Wall, plate: Plate) -> Text {
 
 // Inside this group, coordinates are true millimeters from the plate's bottom left corner, so that
 // a cutting program can take them as they are.
-fn cut_lines(wall: Wall, plate: Plate, face: Area, scale: Int) -> Html {
+fn cut_lines(plate: Plate, face: Area, scale: Int) -> Html {
   shrink = number(1.0 / F64(scale), 8)
   placing = "translate({number(face.left)} {number(face.bottom())}) scale({shrink} -{shrink})"
   var holes = List<Html>()
   for cutout in plate.cutouts {
-    points = wall.outline(cutout.hole).map(point => {
-      "{number(cutout.center.x + point.x, 3)},{number(cutout.center.y + point.y, 3)}"
-    })
-
+    points = cutout.outline().map(point => "{number(point.x, 3)},{number(point.y, 3)}")
     holes.push("<polygon data-opening='{cutout.number}' points='{points.join(" ")}'/>\n")
   }
 
@@ -52,8 +49,8 @@ fn cut_lines(wall: Wall, plate: Plate, face: Area, scale: Int) -> Html {
 fn mark_holes(edit page: Sheet, plate: Plate, face: Area, scale: F64) {
   areas = plate.cutouts.map(cutout => {
     center = Point {
-      x: face.left + cutout.center.x / scale,
-      y: face.bottom() - cutout.center.y / scale,
+      x: face.left + cutout.center().x / scale,
+      y: face.bottom() - cutout.center().y / scale,
     }
 
     Area.around(center, cutout.hole.flat_width / scale, cutout.hole.flat_height() / scale)
@@ -85,8 +82,8 @@ fn hole_table(plate: Plate) -> List<List<Text>> {
     rows.push([
       "{cutout.number}",
       hole.opening.name,
-      number(cutout.center.x),
-      number(cutout.center.y),
+      number(cutout.center().x),
+      number(cutout.center().y),
       "{number(hole.flat_width)} × {number(hole.flat_height())}",
       sheet.shape_text(hole.opening.shape),
     ])

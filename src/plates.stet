@@ -4,9 +4,9 @@ import ./layout { Layout, Ring }
 import ./tank { Stock }
 import ./wall { Hole, Point, Wall }
 
-// `number` is the opening's place in the tank's file, and `center` is measured from the plate's
-// bottom left corner.
-pub data Cutout { number: Int, hole: Hole, center: Point }
+// `number` is the opening's place in the tank's file. `origin` is where the plate's bottom left
+// corner is on the wall, on the same side of 0 degrees as the hole.
+pub data Cutout { number: Int, hole: Hole, origin: (Int, Int) }
 
 // Rings are numbered from the bottom, and plates from 0 degrees. `start` and `bottom` place the
 // plate's bottom left corner on the wall.
@@ -20,6 +20,15 @@ pub data Plate {
   stock: Stock,
   cutouts: List<Cutout>,
 }
+
+// Measures a point of the hole from the plate's bottom left corner.
+fn Cutout.on_plate(self, point: Point) -> Point {
+  Point { x: point.x - F64(@origin.0), y: point.y - F64(@origin.1) }
+}
+
+pub fn Cutout.center(self) -> Point { @on_plate(@hole.center) }
+
+pub fn Cutout.outline(self) -> List<Point> { @hole.outline.value.map(point => @on_plate(point)) }
 
 pub fn Plate.label(self) -> Text { "R{@ring}-P{@number}" }
 
@@ -66,12 +75,7 @@ fn cutouts(wall: Wall, ring: Ring, start: Int, length: Int) -> List<Cutout> {
   for at, hole in wall.holes {
     left = (hole.left - start).floor_mod(wall.circumference)
     if left < length and ring.bottom <= hole.bottom < ring.top {
-      center = Point {
-        x: hole.center.x + F64(left - hole.left),
-        y: hole.center.y - F64(ring.bottom),
-      }
-
-      found.push(Cutout { number: at + 1, hole, center })
+      found.push(Cutout { number: at + 1, hole, origin: (hole.left - left, ring.bottom) })
     }
   }
 

@@ -11,7 +11,7 @@ test "the plate across 0 degrees gets the holes on both sides of it" {
   plates = of_layout(approved)
   expect plates.map(plate => "{plate.label()} {plate.length} {plate.cutouts.size}").join(", ")
     == "R1-P1 2000 0, R1-P2 2000 0, R1-P3 2293 3"
-  expect plates[2].cutouts.map(cutout => cutout.center.x.to_fixed(1)).join(" ")
+  expect plates[2].cutouts.map(cutout => cutout.center().x.to_fixed(1)).join(" ")
     == "1118.2 1293.0 1467.8"
 }
 
@@ -23,13 +23,13 @@ test "each opening is cut once, in its place, and clear of its plate's edges" {
     for cutout in plate.cutouts {
       opening = tank.openings[cutout.number - 1]
       cut.push(opening.name)
-      turns = (F64(plate.start) + cutout.center.x) / F64(approved.wall.circumference)
+      turns = (F64(plate.start) + cutout.center().x) / F64(approved.wall.circumference)
         - F64(opening.angle.units) / 36_000.0
       expect (turns - turns.round()).abs() < 0.000_000_001
-      expect F64(plate.bottom) + cutout.center.y == F64(opening.height)
-      for point in approved.wall.outline(cutout.hole) {
-        expect 50.0 <= cutout.center.x + point.x <= F64(plate.length - 50)
-        expect 50.0 <= cutout.center.y + point.y <= F64(plate.height - 50)
+      expect F64(plate.bottom) + cutout.center().y == F64(opening.height)
+      for point in cutout.outline() {
+        expect 50.0 <= point.x <= F64(plate.length - 50)
+        expect 50.0 <= point.y <= F64(plate.height - 50)
       }
     }
   }

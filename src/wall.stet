@@ -1,7 +1,7 @@
 // The tank's wall, laid flat with its outside face up. x runs to the right from 0 degrees, and y
 // runs up from the bottom edge. Both are in millimeters.
 import math { pi, tau }
-import ./tank { Fine, FineLength, Length, Name, Opening, Rules, Stock, Tank }
+import ./tank { Fine, FineLength, Length, Name, Opening, Rules, Shape, Stock, Tank }
 
 // How far a hole's outline may stray from the true curve between two of its points.
 const outline_tolerance = 0.02
@@ -9,17 +9,28 @@ const overlap_steps = 200
 
 pub data Point { x: F64, y: F64 }
 
-// An opening as it's cut in the flat wall. Its four bounds are rounded outward to whole
-// millimeters. For a hole across 0 degrees, `left` is below 0 or `right` is past the circumference.
-pub data Hole {
-  opening: Opening,
-  center: Point,
-  flat_width: F64,
-  left: Int,
-  right: Int,
-  bottom: Int,
-  top: Int,
-} where left <= right and bottom <= top
+// The largest tank is 628 m around, and a hole hangs over its edge by less than a quarter of that.
+pub type Coordinate = Int where -1_000_000 <= it <= 1_000_000
+
+// An opening as it's cut in the flat wall. `outline` is the polygon to cut, counterclockwise, and
+// the four bounds are the rectangle around it, rounded outward to whole millimeters. For a hole
+// across 0 degrees, `left` is below 0 or `right` is past the circumference.
+pub type Hole {
+  pub readonly opening: Opening,
+  pub readonly center: Point,
+  pub readonly flat_width: F64,
+  pub readonly outline: Frozen<List<Point>>,
+  pub readonly left: Coordinate,
+  pub readonly right: Coordinate,
+  pub readonly bottom: Coordinate,
+  pub readonly top: Coordinate,
+} where left < right and bottom < top
+  // Welds are kept from the rectangle, so it has to hold all that's cut.
+  claim every point in @outline.value { is_within(point, @left, @right, @bottom, @top) }
+
+pub spec fn is_within(point: Point, left: Int, right: Int, bottom: Int, top: Int) -> Bool {
+  F64(left) <= point.x <= F64(right) and F64(bottom) <= point.y <= F64(top)
+}
 
 pub type Circumference = Int where it >= 1
 
@@ -39,6 +50,10 @@ fn to_float(number: Fine) -> F64 { F64(number.units) / 100.0 }
 fn whole(number: F64) -> Int { number.to_int() else panic("a tank's lengths are limited") }
 
 pub fn unroll(tank: Tank) -> Wall {
+  // The wall is judged by the drafter's own stock and rules, and has a hole for every opening.
+  claim result.height == tank.height and result.stock == tank.stock and result.rules == tank.rules
+  claim result.holes.map(hole => hole.opening) == tank.openings
+
   // Rolling stretches a plate's outside and squeezes its inside. Its middle keeps its length.
   middle_diameter = F64(tank.inside_diameter) + to_float(tank.thickness)
   var wall = Wall {
@@ -66,17 +81,25 @@ fn Wall.stretch(self, offset: F64) -> F64 {
 
 fn Wall.hole_for(self, opening: Opening) -> Hole {
   center = Point { x: F64(@circumference * opening.angle.units) / 36_000.0, y: F64(opening.height) }
-  half_width = @stretch(to_float(opening.shape.width()) / 2.0)
-  half_height = to_float(opening.shape.height()) / 2.0
-  Hole {
-    opening,
-    center,
-    flat_width: 2.0 * half_width,
-    left: whole((center.x - half_width).floor()),
-    right: whole((center.x + half_width).ceil()),
-    bottom: whole((center.y - half_height).floor()),
-    top: whole((center.y + half_height).ceil()),
+  outline =
+    @outline(opening.shape).map(point => Point { x: center.x + point.x, y: center.y + point.y })
+  (left, right) = extent(outline.map(point => point.x))
+  (bottom, top) = extent(outline.map(point => point.y))
+  flat_width = 2.0 * @stretch(to_float(opening.shape.width()) / 2.0)
+  Hole { opening, center, flat_width, outline: Frozen.of(outline), left, right, bottom, top }
+}
+
+// Returns the nearest whole numbers that have all these between them.
+fn extent(numbers: [F64]) -> (Coordinate, Coordinate) {
+  claim every number in numbers { F64(result.0) <= number <= F64(result.1) }
+
+  var low: Coordinate = whole(numbers[0].floor()), high: Coordinate = whole(numbers[0].ceil())
+  for number in numbers {
+    low = min(low, whole(number.floor()))
+    high = max(high, whole(number.ceil()))
   }
+
+  (low, high)
 }
 
 pub fn Wall.angle_at(self, x: Int) -> F64 { 360.0 * F64(x) / F64(@circumference) }
@@ -84,14 +107,13 @@ pub fn Wall.angle_at(self, x: Int) -> F64 { 360.0 * F64(x) / F64(@circumference)
 pub fn Hole.flat_height(self) -> F64 { to_float(@opening.shape.height()) }
 
 // Returns the polygon to cut for a hole, counterclockwise and measured from the hole's center.
-pub fn Wall.outline(self, hole: Hole) -> List<Point> {
-  half_height = hole.flat_height() / 2.0
-  if hole.opening.shape is :rectangle(_, _) {
+fn Wall.outline(self, shape: Shape) -> List<Point> {
+  (half_width, half_height) = (to_float(shape.width()) / 2.0, to_float(shape.height()) / 2.0)
+  if shape is :rectangle(_, _) {
     corners: List<(F64, F64)> = [(1.0, 1.0), (-1.0, 1.0), (-1.0, -1.0), (1.0, -1.0)]
-    return corners.map(((x, y)) => Point { x: x * hole.flat_width / 2.0, y: y * half_height })
+    return corners.map(((x, y)) => Point { x: x * @stretch(half_width), y: y * half_height })
   }
 
-  half_width = to_float(hole.opening.shape.width()) / 2.0
   count = @point_count(half_width, half_height)
   List.filled_by(count, index => {
     turn = tau * F64(index) / F64(count)

@@ -22,7 +22,7 @@ test "a hole at 0 or 360 degrees hangs over the edge of the drawing" {
 test "a rectangle stays a rectangle" {
   door = Opening { name: "Door", angle: 0, height: 800, shape: :rectangle(1000, 400) }
   wall = unroll(tank_with([door]))
-  expect wall.outline(wall.holes[0]).map(point => "{point.x.to_fixed(1)},{point.y}").join(" ")
+  expect wall.outline(door.shape).map(point => "{point.x.to_fixed(1)},{point.y}").join(" ")
     == "524.4,200 -524.4,200 -524.4,-200 524.4,-200"
 }
 
@@ -33,11 +33,15 @@ test "once it's rolled, the outline hugs the pipe" (width: Across, height: Acros
     Opening { name: "A", angle, height: 1500, shape: Shape.oval(width, height) },
   ]))
   hole = wall.holes[0]
-  outline = wall.outline(hole)
+  outline = hole.outline.value.map(point => Point {
+    x: point.x - hole.center.x,
+    y: point.y - hole.center.y,
+  })
+
   (half_width, half_height) = (F64(width.units) / 200.0, F64(height.units) / 200.0)
   for index, point in outline {
-    expect F64(hole.left) <= hole.center.x + point.x <= F64(hole.right)
-    expect F64(hole.bottom) <= hole.center.y + point.y <= F64(hole.top)
+    expect F64(hole.left) <= hole.outline.value[index].x <= F64(hole.right)
+    expect F64(hole.bottom) <= hole.outline.value[index].y <= F64(hole.top)
 
     // Each corner is on the pipe, and the middle of each side is within 0.02 mm of it.
     turn = tau * F64(index) / F64(outline.size)

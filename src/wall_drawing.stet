@@ -88,9 +88,8 @@ fn draw_holes(edit page: Sheet, view: View, wall: Wall) {
         view.area(left, right, hole.bottom - clearance, hole.top + clearance).rectangle("clearance")
       )
       page.reserve(view.area(hole.left + shift, hole.right + shift, hole.bottom, hole.top))
-      points = wall.outline(hole).map(point => {
-        x = view.x(hole.center.x + F64(shift) + point.x)
-        "{number(x)},{number(view.y(hole.center.y + point.y))}"
+      points = hole.outline.value.map(point => {
+        "{number(view.x(point.x + F64(shift)))},{number(view.y(point.y))}"
       })
 
       outlines.push("<polygon points='{points.join(" ")}' class='hole'/>\n")
