@@ -1,4 +1,6 @@
 // The plates of a layout, as the workshop cuts them.
+part proofs/plates
+
 import ./cost
 import ./layout { Layout, Ring }
 import ./tank { Stock }
@@ -32,9 +34,64 @@ pub fn Cutout.outline(self) -> List<Point> { @hole.outline.value.map(point => @o
 
 pub fn Plate.label(self) -> Text { "R{@ring}-P{@number}" }
 
+// The plate is the part of its ring that runs from its own seam to the next.
+spec fn is_in_place(approved: Layout, plate: Plate) -> Bool {
+  ring = approved.rings.get(plate.ring - 1) else return false
+  ring.seams.get(plate.number - 1) == plate.start
+    and plate.length
+      == layout.length_after(ring.seams, plate.number - 1, approved.wall.circumference)
+    and plate.bottom == ring.bottom
+    and plate.bottom + plate.height == ring.top
+}
+
+spec fn can_be_cut(wall: Wall, plate: Plate) -> Bool {
+  wall.stock.has(plate.stock)
+    and wall.rules.min_plate_length <= plate.length <= plate.stock.length
+    and wall.rules.min_ring_height <= plate.height <= plate.stock.width
+}
+
+// Whether the plate covers the square millimeter that's above and to the right of this point.
+spec fn covers(wall: Wall, plate: Plate, x: Int, y: Int) -> Bool {
+  end = plate.start + plate.length
+  (plate.start <= x < end or x + wall.circumference < end)
+    and plate.bottom <= y < plate.bottom + plate.height
+}
+
+spec fn layers_at(wall: Wall, plates: [Plate], x: Int, y: Int) -> Int {
+  plates.count(plate => covers(wall, plate, x, y))
+}
+
+spec fn length_of_ring(plates: [Plate], ring: Int) -> Int {
+  plates.sum(plate => if plate.ring == ring { plate.length } else { 0 })
+}
+
+// The cutting list and all the drawings are made from these plates.
 pub fn of_layout(approved: Layout) -> List<Plate> {
+  spec wall = approved.wall
+  claim every plate in result { is_in_place(approved, plate) and can_be_cut(wall, plate) }
+  claim every ring in 1..=approved.rings.size { length_of_ring(result, ring) == wall.circumference }
+
+  // Put where they say they go, the plates leave no gap in the wall, and don't overlap.
+  claim every x in 0..wall.circumference {
+    every y in 0..wall.height { layers_at(wall, result, x, y) == 1 }
+  }
+
   var plates = List<Plate>()
-  for at in 0..approved.rings.size { plates.append(of_ring(approved, at)) }
+  for at in 0..approved.rings.size {
+    invariant every plate in plates { is_in_place(approved, plate) and can_be_cut(wall, plate) }
+    invariant every ring in 1..=approved.rings.size {
+      length_of_ring(plates, ring) == if ring <= at { wall.circumference } else { 0 }
+    }
+
+    invariant every x in 0..wall.circumference {
+      every y in 0..wall.height {
+        layers_at(wall, plates, x, y) == Int(at > 0 and y < approved.rings[at - 1].top)
+      }
+    }
+
+    plates.append(of_ring(approved, at))
+  }
+
   plates
 }
 
@@ -43,9 +100,14 @@ pub fn of_ring(approved: Layout, ring_at: Size) -> List<Plate> {
   claim result.sum(plate => plate.length) == approved.wall.circumference
   claim result.map(plate => plate.start) == approved.rings[ring_at].seams
   claim every plate in result {
-    approved.wall.stock.has(plate.stock)
-      and approved.wall.rules.min_plate_length <= plate.length <= plate.stock.length
-      and approved.wall.rules.min_ring_height <= plate.height <= plate.stock.width
+    plate.ring == ring_at + 1 and is_in_place(approved, plate) and can_be_cut(approved.wall, plate)
+  }
+
+  claim every x in 0..approved.wall.circumference {
+    every y in 0..approved.wall.height {
+      layers_at(approved.wall, result, x, y)
+        == Int(approved.rings[ring_at].bottom <= y < approved.rings[ring_at].top)
+    }
   }
 
   (wall, ring) = (approved.wall, approved.rings[ring_at])
@@ -53,6 +115,8 @@ pub fn of_ring(approved: Layout, ring_at: Size) -> List<Plate> {
   lengths = layout.plate_lengths(ring.seams, wall.circumference)
   var plates = List<Plate>()
   for at, length in lengths {
+    invariant is_row(approved, ring_at, plates) and plates.size == at
+
     plates.push(Plate {
       ring: ring_at + 1,
       number: at + 1,
@@ -64,6 +128,14 @@ pub fn of_ring(approved: Layout, ring_at: Size) -> List<Plate> {
         else panic("an approved plate fits the stock"),
       cutouts: cutouts(wall, ring, ring.seams[at], length),
     })
+  }
+
+  prove every x in 0..wall.circumference {
+    every y in 0..wall.height {
+      layers_at(wall, plates, x, y) == Int(ring.bottom <= y < ring.top)
+    }
+  } by {
+    row_covers(approved, ring_at, plates, x, y)
   }
 
   plates
