@@ -87,6 +87,36 @@ pub proof fn no_weld_is_near_a_hole(
     >= clearance
 }
 
+// A ring that a hole starts in has all of the hole, and none of its seams comes near it.
+pub proof fn seam_misses_hole(
+  layout: Layout,
+  ring_at: Int,
+  seam_at: Int,
+  hole_at: Int,
+  turns: Int,
+) {
+  require 0 <= ring_at < layout.rings.size, 0 <= seam_at < layout.rings[ring_at].seams.size
+  require 0 <= hole_at < layout.wall.holes.size, turns.abs() <= 2_000_000
+  require layout.rings[ring_at].bottom
+    <= layout.wall.holes[hole_at].bottom
+    < layout.rings[ring_at].top
+
+  spec ring = layout.rings[ring_at]
+  spec hole = layout.wall.holes[hole_at]
+  spec clearance = layout.wall.rules.opening_clearance
+  spec around = carried(ring.seams[seam_at], turns, layout.wall.circumference)
+  claim lies_between(layout.wall, hole, ring.bottom, ring.top)
+  claim around <= hole.left - clearance or hole.right + clearance <= around
+
+  prove welds_miss(layout.wall, ring, hole)
+  prove never_between(
+    ring.seams[seam_at],
+    hole.left - clearance,
+    hole.right + clearance,
+    layout.wall.circumference,
+  )
+}
+
 // Returns the length of the plate that starts at each seam.
 pub fn plate_lengths(seams: [Int], circumference: Circumference) -> List<Int> {
   require seams.size > 0

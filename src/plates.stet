@@ -4,11 +4,11 @@ part proofs/plates
 import ./cost
 import ./layout { Layout, Ring }
 import ./tank { Stock }
-import ./wall { Hole, Point, Wall }
+import ./wall { Coordinate, Hole, Point, Wall }
 
 // `number` is the opening's place in the tank's file. `origin` is where the plate's bottom left
 // corner is on the wall, on the same side of 0 degrees as the hole.
-pub data Cutout { number: Int, hole: Hole, origin: (Int, Int) }
+pub data Cutout { number: Int, hole: Hole, origin: (Coordinate, Coordinate) }
 
 // Rings are numbered from the bottom, and plates from 0 degrees. `start` and `bottom` place the
 // plate's bottom left corner on the wall.
@@ -28,9 +28,29 @@ fn Cutout.on_plate(self, point: Point) -> Point {
   Point { x: point.x - F64(@origin.0), y: point.y - F64(@origin.1) }
 }
 
+// This allows a millionth of a millimeter for rounding. Drawings show thousandths.
+spec fn is_all_but_within(point: Point, left: Int, right: Int, bottom: Int, top: Int) -> Bool {
+  F64(left) - 1e-6 <= point.x <= F64(right) + 1e-6
+    and F64(bottom) - 1e-6 <= point.y <= F64(top) + 1e-6
+}
+
 pub fn Cutout.center(self) -> Point { @on_plate(@hole.center) }
 
-pub fn Cutout.outline(self) -> List<Point> { @hole.outline.value.map(point => @on_plate(point)) }
+pub fn Cutout.outline(self) -> List<Point> {
+  spec x = @origin.0
+  spec y = @origin.1
+  claim result.size == @hole.outline.value.size
+  claim every at, point in @hole.outline.value {
+    (result[at].x + F64(x) - point.x).abs() <= 1e-6
+      and (result[at].y + F64(y) - point.y).abs() <= 1e-6
+  }
+
+  claim every point in result {
+    is_all_but_within(point, @hole.left - x, @hole.right - x, @hole.bottom - y, @hole.top - y)
+  }
+
+  @hole.outline.value.map(point => @on_plate(point))
+}
 
 pub fn Plate.label(self) -> Text { "R{@ring}-P{@number}" }
 
@@ -65,6 +85,44 @@ spec fn length_of_ring(plates: [Plate], ring: Int) -> Int {
   plates.sum(plate => if plate.ring == ring { plate.length } else { 0 })
 }
 
+spec fn times_cut(plates: [Plate], number: Int) -> Int {
+  plates.sum(plate => plate.cutouts.count(cutout => cutout.number == number))
+}
+
+// The cutout is the hole of the opening with its number, and when the plate is put in its place,
+// the hole is where the wall has it.
+spec fn is_placed(wall: Wall, plate: Plate, cutout: Cutout) -> Bool {
+  1 <= cutout.number <= wall.holes.size
+    and identical(cutout.hole, wall.holes[cutout.number - 1])
+    and (cutout.origin.0 - plate.start).floor_mod(wall.circumference) == 0
+    and cutout.origin.1 == plate.bottom
+}
+
+spec fn is_clear_of_edges(wall: Wall, plate: Plate, cutout: Cutout) -> Bool {
+  (hole, (x, y), clearance) = (cutout.hole, cutout.origin, wall.rules.opening_clearance)
+  hole.left - x >= clearance
+    and x + plate.length - hole.right >= clearance
+    and hole.bottom - y >= clearance
+    and y + plate.height - hole.top >= clearance
+}
+
+// The harm to prevent: a line to cut that comes near an edge of its plate, where there'll be a
+// weld. `of_layout` claims what this requires, for every cutout.
+pub proof fn no_cut_is_near_an_edge(wall: Wall, plate: Plate, cutout: Cutout) {
+  require can_be_cut(wall, plate), is_clear_of_edges(wall, plate, cutout)
+
+  spec clearance = wall.rules.opening_clearance
+  claim every point in cutout.outline() {
+    is_all_but_within(
+      point,
+      clearance,
+      plate.length - clearance,
+      clearance,
+      plate.height - clearance,
+    )
+  }
+}
+
 // The cutting list and all the drawings are made from these plates.
 pub fn of_layout(approved: Layout) -> List<Plate> {
   spec wall = approved.wall
@@ -76,9 +134,18 @@ pub fn of_layout(approved: Layout) -> List<Plate> {
     every y in 0..wall.height { layers_at(wall, result, x, y) == 1 }
   }
 
+  // Every opening is cut exactly once, in its place, and nothing else is cut.
+  claim every number in 1..=wall.holes.size { times_cut(result, number) == 1 }
+  claim every plate in result {
+    every cutout in plate.cutouts {
+      is_placed(wall, plate, cutout) and is_clear_of_edges(wall, plate, cutout)
+    }
+  }
+
   var plates = List<Plate>()
   for at in 0..approved.rings.size {
     invariant every plate in plates { is_in_place(approved, plate) and can_be_cut(wall, plate) }
+    invariant every plate in plates { has_its_holes(wall, plate) }
     invariant every ring in 1..=approved.rings.size {
       length_of_ring(plates, ring) == if ring <= at { wall.circumference } else { 0 }
     }
@@ -92,6 +159,10 @@ pub fn of_layout(approved: Layout) -> List<Plate> {
     plates.append(of_ring(approved, at))
   }
 
+  prove every number in 1..=wall.holes.size { times_cut(plates, number) == 1 } by {
+    cut_where_covered(wall, plates, number)
+  }
+
   plates
 }
 
@@ -103,6 +174,7 @@ pub fn of_ring(approved: Layout, ring_at: Size) -> List<Plate> {
     plate.ring == ring_at + 1 and is_in_place(approved, plate) and can_be_cut(approved.wall, plate)
   }
 
+  claim every plate in result { has_its_holes(approved.wall, plate) }
   claim every x in 0..approved.wall.circumference {
     every y in 0..approved.wall.height {
       layers_at(approved.wall, result, x, y)
@@ -116,8 +188,9 @@ pub fn of_ring(approved: Layout, ring_at: Size) -> List<Plate> {
   var plates = List<Plate>()
   for at, length in lengths {
     invariant is_row(approved, ring_at, plates) and plates.size == at
+    invariant every plate in plates { has_its_holes(wall, plate) }
 
-    plates.push(Plate {
+    blank = Plate {
       ring: ring_at + 1,
       number: at + 1,
       start: ring.seams[at],
@@ -126,8 +199,10 @@ pub fn of_ring(approved: Layout, ring_at: Size) -> List<Plate> {
       height,
       stock: cost.stock_for(wall.stock, length, height)
         else panic("an approved plate fits the stock"),
-      cutouts: cutouts(wall, ring, ring.seams[at], length),
-    })
+      cutouts: [],
+    }
+
+    plates.push(with_cutouts(approved, blank))
   }
 
   prove every x in 0..wall.circumference {
@@ -142,14 +217,29 @@ pub fn of_ring(approved: Layout, ring_at: Size) -> List<Plate> {
 }
 
 // No weld crosses a hole, so a hole is in the plate that holds its bottom left corner.
-fn cutouts(wall: Wall, ring: Ring, start: Int, length: Int) -> List<Cutout> {
-  var found = List<Cutout>()
+fn with_cutouts(approved: Layout, plate: Plate) -> Plate {
+  proved require is_in_place(approved, plate)
+  claim identical(result, Plate { ..plate, cutouts: result.cutouts })
+  claim has_its_holes(approved.wall, result)
+
+  wall = approved.wall
+  var cutouts = List<Cutout>()
   for at, hole in wall.holes {
-    left = (hole.left - start).floor_mod(wall.circumference)
-    if left < length and ring.bottom <= hole.bottom < ring.top {
-      found.push(Cutout { number: at + 1, hole, origin: (hole.left - left, ring.bottom) })
+    invariant every cutout in cutouts {
+      is_placed(wall, plate, cutout) and is_clear_of_edges(wall, plate, cutout)
+    }
+
+    invariant every number in 1..=wall.holes.size {
+      cutouts.count(cutout => cutout.number == number)
+        == Int(number <= at and holds_corner(wall, plate, wall.holes[number - 1]))
+    }
+
+    left = (hole.left - plate.start).floor_mod(wall.circumference)
+    proof corner_decides(approved, plate, at)
+    if left < plate.length and plate.bottom <= hole.bottom < plate.bottom + plate.height {
+      cutouts.push(Cutout { number: at + 1, hole, origin: (hole.left - left, plate.bottom) })
     }
   }
 
-  found
+  Plate { ..plate, cutouts }
 }

@@ -28,7 +28,7 @@ pub type Hole {
   // Welds are kept from the rectangle, so it has to hold all that's cut.
   claim every point in @outline.value { is_within(point, @left, @right, @bottom, @top) }
 
-pub spec fn is_within(point: Point, left: Int, right: Int, bottom: Int, top: Int) -> Bool {
+spec fn is_within(point: Point, left: Int, right: Int, bottom: Int, top: Int) -> Bool {
   F64(left) <= point.x <= F64(right) and F64(bottom) <= point.y <= F64(top)
 }
 
