@@ -11,8 +11,24 @@ pub data Obstruction { holes: List<Hole>, reason: Reason }
 
 // Unless the stock and the rules are at fault, a layout is found without the openings named here.
 pub fn find(wall: Wall) -> List<Obstruction> {
+  // A search that fails is always explained.
+  claim if search.find_layout(wall) is none { result.size > 0 }
+
+  // No opening is blamed for nothing: it's too near an edge, or its group needs it to block the
+  // search.
+  claim every obstruction in result {
+    holes = obstruction.holes
+    if obstruction.reason is :bottom_edge | :top_edge {
+      holes.size == 1 and not layout.is_inside(wall, holes[0], 0, wall.height)
+    } else {
+      is_stuck(wall, holes) and every at in 0..holes.size { not is_stuck(wall, holes.without(at)) }
+    }
+  }
+
   var found = List<Obstruction>(), rest = List<Hole>()
-  for hole in wall.holes {
+  for at, hole in wall.holes {
+    invariant found.size > 0 or identical(rest, wall.holes[..at])
+
     if layout.is_inside(wall, hole, 0, wall.height) {
       rest.push(hole)
     } else {
@@ -25,6 +41,8 @@ pub fn find(wall: Wall) -> List<Obstruction> {
   }
 
   while is_stuck(wall, rest) {
+    invariant found.size > 0 or identical(rest, wall.holes)
+
     holes = if is_stuck(wall, []) { [] } else { narrow_down(wall, copy rest) }
     found.push(Obstruction { holes, reason: reason_for(with_only(wall, holes)) })
     if holes.is_empty() { break }
@@ -42,11 +60,22 @@ fn with_only(wall: Wall, holes: [Hole]) -> Wall { Wall { ..wall, holes: copy hol
 
 // Drops holes for as long as the search stays stuck: many at a time, and in the end one at a time.
 fn narrow_down(wall: Wall, take holes: List<Hole>) -> List<Hole> {
+  proved require is_stuck(wall, holes)
+  claim is_stuck(wall, result)
+  claim every at in 0..result.size { not is_stuck(wall, result.without(at)) }
+
   var batch = holes.size.ceil_div(2)
   loop {
+    invariant is_stuck(wall, holes) and (batch >= 1 or holes.size == 0)
+
     size_before = holes.size
     var at = 0
     while at < holes.size {
+      invariant is_stuck(wall, holes) and holes.size <= size_before and at >= 0
+      invariant if batch == 1 and holes.size == size_before {
+        every tried in 0..min(at, holes.size) { not is_stuck(wall, holes.without(tried)) }
+      }
+
       var others = copy holes
       others.remove_range(at, min(at + batch, holes.size))
       if is_stuck(wall, others) { holes = others } else { at += batch }
@@ -59,6 +88,8 @@ fn narrow_down(wall: Wall, take holes: List<Hole>) -> List<Hole> {
 
 // Lifts one rule after another, to see which of them the search is stuck on.
 fn reason_for(take wall: Wall) -> Reason {
+  claim result is not :bottom_edge | :top_edge
+
   wall.rules.seam_stagger = 0
   if search.find_layout(wall) is not none { return :stagger }
 
