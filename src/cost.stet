@@ -27,6 +27,14 @@ pub fn stock_for(sizes: [Stock], length: Int, height: Int) -> Stock? {
     sizes.has(chosen) and chosen.length >= length and chosen.width >= height
   }
 
+  claim if result is some(chosen) {
+    every size in sizes {
+      if size.length >= length and size.width >= height {
+        chosen.width * chosen.length <= size.width * size.length
+      }
+    }
+  }
+
   sizes
     .filter(size => size.length >= length and size.width >= height)
     .min_by(size => size.width * size.length)

@@ -16,6 +16,17 @@ pub type Layout { pub readonly wall: Wall, pub readonly rings: List<Ring> }
   }
   claim every at in 1..@rings.size { are_staggered(@wall, @rings[at - 1], @rings[at]) }
 
+// The same rules, for rings that have only been proposed.
+spec fn follows_rules(wall: Wall, rings: [Ring]) -> Bool {
+  fills_height(wall, rings)
+    and (every ring in rings { can_be_made(wall, ring) })
+    and (every hole in wall.holes { lies_between(wall, hole, 0, wall.height) })
+    and (every ring in rings {
+      every hole in wall.holes { welds_miss(wall, ring, hole) }
+    })
+    and every at in 1..rings.size { are_staggered(wall, rings[at - 1], rings[at]) }
+}
+
 spec fn fills_height(wall: Wall, rings: [Ring]) -> Bool {
   rings.size > 0
     and rings[0].bottom == 0
@@ -137,6 +148,7 @@ pub fn plate_lengths(seams: [Int], circumference: Circumference) -> List<Int> {
 
 // Returns a layout if the rings follow every rule.
 pub fn approve(take wall: Wall, take rings: List<Ring>) -> Layout? {
+  claim (result is not none) == follows_rules(old wall, old rings)
   claim if result is some(layout) {
     identical(layout.wall, old wall) and layout.rings == old rings
   }

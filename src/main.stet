@@ -8,6 +8,9 @@ import ./search
 import ./tank
 import ./wall
 
+// No other code can save or remove a file.
+claim never uses files except [io.read, output.save_drawings]
+
 // Lays out the plates of a cylindrical tank's wall.
 data Options {
   tank: cli.File,  // the tank's description, in JSON

@@ -22,10 +22,29 @@ fn is_drawing(name: Str) -> Bool {
 pub fn save_drawings(path: Path, approved: Layout) {
   claim before io.Folder.remove(_, name, _) { is_drawing(name) }
 
+  // Nothing is saved until the folder has been locked and cleared, and nothing is removed after.
+  claim before io.Folder.save(_, _, _, _, _) {
+    io.Folder.lock returned _ and any io.Folder.list_names(_, _) returned names {
+      every name in names {
+        if is_drawing(name) { io.Folder.remove(_, name, _) returned _ }
+      }
+    }
+  }
+
+  claim before io.Folder.remove(_, _, _) { not io.Folder.save called }
+  claim if succeeds {
+    io.Folder.save never failed and io.Folder.save(_, wall_file, _, _, _) returned _
+  }
+
   folder = io.Folder.open_or_create(path)
   _lock = folder.lock()
   folder.remove(wall_file)
-  for name in folder.list_names() {
+  old_names = folder.list_names()
+  for at, name in old_names {
+    invariant every done in old_names[..at] {
+      if is_drawing(done) { io.Folder.remove(_, done, _) returned _ }
+    }
+
     if is_drawing(name) { folder.remove(name) }
   }
 
