@@ -59,3 +59,16 @@ test "a short closing plate comes from a smaller size" {
   expect of_ring(sizes, [3000, 900], 1001).steel == 9_000_000
   expect Cost { rings: 2, plates: 9 } < Cost { rings: 3, plates: 6 }
 }
+
+test "rings count for most, then plates, then steel, then cuts" {
+  expect Cost { rings: 1, plates: 9, steel: 9, trimmed: 9 } < Cost { rings: 2 }
+  expect Cost { plates: 1, steel: 9, trimmed: 9 } < Cost { plates: 2 }
+  expect Cost { steel: 1, trimmed: 9 } < Cost { steel: 2 }
+  expect Cost { trimmed: 1 } < Cost { trimmed: 2 }
+}
+
+test "every part of a cost adds up" {
+  lower = Cost { rings: 1, plates: 2, steel: 3, trimmed: 4 }
+  expect lower.plus(Cost { rings: 10, plates: 20, steel: 30, trimmed: 40 })
+    == Cost { rings: 11, plates: 22, steel: 33, trimmed: 44 }
+}

@@ -50,6 +50,22 @@ test "a tank with no layout exits with 1, and names what is in the way" with sce
   })
 }
 
+test "every obstruction gets a line" with scenarios {
+  drain = `{"name": "Drain", "angle": 90, "height": 30, "shape": {"round": 20}}, {"name": "Valve"`
+  with_tank(
+    small_tank.replace(`"round": 100`, `"round": 901`).replace(`{"name": "Valve"`, drain),
+    () => {
+      stderr = """
+        tank-shell: no layout was found
+          "Drain": its edge must be at least 50 mm above the wall's bottom
+          "Valve": no place for the horizontal welds, with rings of at least 300 mm and stock up to 1000 mm wide
+
+        """
+      expect run_command("tank.json --out out") == CommandResult { exit_code: 1, stderr }
+    },
+  )
+}
+
 const plate_labels: List<Text> = ["R1-P1", "R1-P2", "R2-P1", "R2-P2"]
 
 // Another tank, which has only the first two of those plates.

@@ -61,6 +61,29 @@ test "no opening is blamed if the stock or the rules are at fault" {
   expect explain(tank).starts_with("even with no openings: no place for the vertical seams")
 }
 
+test "but one that's too near an edge is still named" {
+  var tank = tank_with([bystander(), pipe("Drain", 0, 70, 50)])
+  tank.rules.seam_stagger = 1600
+  expect explain(tank) == """
+    "Drain": its edge must be at least 50 mm above the wall's bottom
+    even with no openings: no way found to keep the seams of neighboring rings 1600 mm apart
+    """
+}
+
+test "an opening that's just far enough from the bottom is blamed on the top" {
+  expect explain(tank_with([pipe("Door", 0, 300, 500)], height: 599))
+    == `"Door": its edge must be at least 50 mm below the wall's top`
+}
+
+test "a reason gives its own rule, and the largest stock" {
+  var tank = tank_with([])
+  tank.stock = [Stock { width: 1500, length: 2000 }, Stock { width: 1000, length: 3000 }]
+  tank.rules.min_ring_height = 1501
+  expect explain(tank).ends_with("with rings of at least 1501 mm and stock up to 1500 mm wide")
+  tank.rules.min_plate_length = 2500
+  expect explain(tank).ends_with("with plates of at least 2500 mm and stock up to 3000 mm long")
+}
+
 test "each opening that's named is needed to block the layout, and the rest don't block it" {
   var rng = random.new(u64(each(0..40))), tank = tank_with([], height: 4000)
   for number in 0..12 {

@@ -59,3 +59,15 @@ test "only the program's own names count as drawings" {
   expect is_drawing(each("wall.svg", "plate-R1-P1.svg", "plate-R12-P30.svg"))
   expect not is_drawing(each("roof.svg", "plate-R1-P1-old.svg", "plate-R-P.svg", "plate-R1-P1.dxf"))
 }
+
+test "a name that differs from a drawing's in any part is someone else's file" {
+  (start, middle, end) =
+    (each("plate-R", "my-plate-R", "plate-"), each("-P", "-", "P"), each(".svg", ".svg.bak", ""))
+  (ring, plate) = (each("7", "120", "", "x", "7a", "+7"), each("7", "120", "", "x", "7a", "+7"))
+  expect is_drawing("{start}{ring}{middle}{plate}{end}")
+    == (start == "plate-R"
+      and middle == "-P"
+      and end == ".svg"
+      and ring is "7" | "120"
+      and plate is "7" | "120")
+}
