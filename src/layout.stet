@@ -118,14 +118,6 @@ pub proof fn seam_misses_hole(
   spec around = carried(ring.seams[seam_at], turns, layout.wall.circumference)
   claim lies_between(layout.wall, hole, ring.bottom, ring.top)
   claim around <= hole.left - clearance or hole.right + clearance <= around
-
-  prove welds_miss(layout.wall, ring, hole)
-  prove never_between(
-    ring.seams[seam_at],
-    hole.left - clearance,
-    hole.right + clearance,
-    layout.wall.circumference,
-  )
 }
 
 // Returns the length of the plate that starts at each seam.

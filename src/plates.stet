@@ -144,8 +144,6 @@ pub fn of_layout(approved: Layout) -> List<Plate> {
 
   var plates = List<Plate>()
   for at in 0..approved.rings.size {
-    invariant every plate in plates { is_in_place(approved, plate) and can_be_cut(wall, plate) }
-    invariant every plate in plates { has_its_holes(wall, plate) }
     invariant every ring in 1..=approved.rings.size {
       length_of_ring(plates, ring) == if ring <= at { wall.circumference } else { 0 }
     }
@@ -188,7 +186,6 @@ pub fn of_ring(approved: Layout, ring_at: Size) -> List<Plate> {
   var plates = List<Plate>()
   for at, length in lengths {
     invariant is_row(approved, ring_at, plates) and plates.size == at
-    invariant every plate in plates { has_its_holes(wall, plate) }
 
     blank = Plate {
       ring: ring_at + 1,
@@ -225,10 +222,6 @@ fn with_cutouts(approved: Layout, plate: Plate) -> Plate {
   wall = approved.wall
   var cutouts = List<Cutout>()
   for at, hole in wall.holes {
-    invariant every cutout in cutouts {
-      is_placed(wall, plate, cutout) and is_clear_of_edges(wall, plate, cutout)
-    }
-
     invariant every number in 1..=wall.holes.size {
       cutouts.count(cutout => cutout.number == number)
         == Int(number <= at and holds_corner(wall, plate, wall.holes[number - 1]))

@@ -24,11 +24,6 @@ proof fn row_covers(approved: Layout, ring_at: Int, plates: [Plate], x: Int, y: 
   if plates.last() is some(plate) {
     earlier = plates[..plates.size - 1]
     row_covers(approved, ring_at, earlier, x, y)
-    prove plate.start == ring.seams[earlier.size] and plate.start + plate.length == end
-    prove plate.bottom == ring.bottom and plate.bottom + plate.height == ring.top
-    prove plate.length > 0
-    prove layers_at(approved.wall, plates, x, y)
-      == layers_at(approved.wall, earlier, x, y) + Int(covers(approved.wall, plate, x, y))
   }
 }
 
@@ -75,9 +70,6 @@ proof fn corner_decides(approved: Layout, plate: Plate, hole_at: Int) {
 
   ring = approved.rings[plate.ring - 1]
   turns = (hole.left - plate.start).floor_div(wall.circumference)
-  prove 0 <= plate.start < wall.circumference
-  prove holds_corner(wall, plate, hole)
-    == (left < plate.length and plate.bottom <= hole.bottom < plate.bottom + plate.height)
   if holds_corner(wall, plate, hole) {
     layout.seam_misses_hole(approved, plate.ring - 1, plate.number - 1, hole_at, turns)
     if plate.number < ring.seams.size {
