@@ -19,6 +19,18 @@ test "a hole at 0 or 360 degrees hangs over the edge of the drawing" {
   expect holes.map(hole => (hole.left, hole.right)) == [(-31, 31), (6262, 6324)]
 }
 
+test "the largest and smallest holes fit the largest and smallest tanks" {
+  (angle, height) = (each<Degrees>(0, 360), each(0, 100_000))
+  widest = Opening { name: "A", angle, height, shape: :oval(99_999.99, 100_000) }
+  largest = unroll(Tank { ..tank_with([widest]), inside_diameter: 100_000, thickness: 100_000 })
+  expect largest.holes.map(hole => (hole.right - hole.left, hole.top - hole.bottom))
+    == [(314_072, 100_000)]
+
+  speck = pipe("A", angle, height, 0.01)
+  smallest = unroll(Tank { ..tank_with([speck]), inside_diameter: 1, thickness: 0.01 })
+  expect smallest.holes.map(hole => (hole.right - hole.left, hole.top - hole.bottom)) == [(2, 2)]
+}
+
 test "a rectangle stays a rectangle" {
   door = Opening { name: "Door", angle: 0, height: 800, shape: :rectangle(1000, 400) }
   wall = unroll(tank_with([door]))
