@@ -24,8 +24,8 @@ pub fn save_drawings(path: Path, approved: Layout) {
 
   // Nothing is saved until the folder has been locked and cleared, and nothing is removed after.
   claim before io.Folder.save(_, _, _, _, _) {
-    io.Folder.lock returned _ and any io.Folder.list_names(_, _) returned names {
-      every name in names {
+    io.Folder.lock returned _ and any io.Folder.list_names(_, subfolder) returned names {
+      subfolder == "" and every name in names {
         if is_drawing(name) { io.Folder.remove(_, name, _) returned _ }
       }
     }
