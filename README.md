@@ -40,11 +40,25 @@ If no layout is found, each line names openings that are in the way together. Wi
 The search finds a place for the horizontal welds, and for each ring's own seams, whenever there is one. But it doesn't try every way to stagger the rings, so on a very crowded wall or with a very wide stagger it can miss a layout. Its message then says "no way found".
 
 ## How sure it is
-**Proved:** the plates of each ring add up exactly to the circumference, and each fits the stock size that's listed for it. No file is removed from the output folder unless its name passes the test for a drawing's name.
-
-**Checked on every run, by a check that's proved.** The search itself isn't proved, but nothing is listed or drawn unless:
-- the rings fill the height, with no gap or overlap, and no plate is smaller than the rules allow
+**Checked on every run, by a check that's proved.** The search itself isn't proved. But its layout is listed and drawn only if it follows these rules, and the check refuses none that does:
+- the rings fill the height, with no gap or overlap, and every plate fits the stock and is no smaller than the rules allow
 - every weld keeps its distance from the rectangle around every hole, across 0 degrees too
 - every seam keeps its distance from the seams of the next ring, across 0 degrees too.
 
-**Only tested:** working out the circumference, the stretched holes and the rectangles around them; putting each hole on its plate; the list and the drawings; that the search finds a layout, and a cheap one; which openings are named; and that the folder never mixes two layouts, whatever fails. test/roll_up.py reads the plate drawings back, rolls them into a tank and measures it.
+**Proved,** of the plates that the list and the drawings are made from:
+- Each has the ring, number, place and size that the layout gives it, and fits its stock size. Each ring's plates add up exactly to the circumference, and together the plates cover every place on the wall once.
+- Every opening in the tank is cut exactly once, in one plate, at the place that its hole has on the unrolled wall.
+- The rectangle around a hole holds every point of the outline that's cut. So each of those points keeps the required distance from its plate's edges, to a millionth of a millimeter.
+
+These proofs stop at the numbers. Working out the circumference and each hole's place and stretched shape comes before them, and writing the list and the drawings comes after. Both are only tested.
+
+**Proved,** when no layout is found: at least one reason is given. An opening that's blamed on the bottom or top edge is too near one of them. Any other group that's named stops the search by itself, and doesn't if any one member is left out. That's about what this search finds, and not about whether a layout exists.
+
+**Proved,** of the output folder: no drawing is saved until the folder has been locked and every drawing that was listed in it has been removed. No file is removed unless its name passes the test for a drawing's name. No other code saves or removes a file.
+
+**Only tested:**
+- reading the tank's file, the circumference, the holes' places and shapes, and the warning about overlaps
+- all that's written and drawn. test/roll_up.py reads the plate drawings back, rolls them into a tank and measures it. It then checks their notes, tables, dimensions and scale, and wall.svg and the list, against those plates. It doesn't judge colors, or whether lettering overlaps
+- that the search finds a layout, and a cheap one
+- that a layout is found without the named openings, and the wording and choice of each reason
+- which names count as drawings, and that the folder never mixes two layouts through a crash, a failing disk or two runs at once.
