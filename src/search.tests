@@ -43,6 +43,28 @@ test "narrow stock is used if the wide stock is too short for the stagger" {
   expect rings_for(tank).map(ring => ring.top) == [1000, 2000, 3000]
 }
 
+test "stock that can't be staggered doesn't keep the rest from being used" {
+  stock: List<Stock> = [Stock { width: 1250, length: 2500 }, Stock { width: 2000, length: 2000 }]
+  var tank = Tank { ..tank_with([], height: 4000), inside_diameter: 3400, stock }
+  tank.rules.seam_stagger = 1000
+  tank.rules.min_ring_height = 800
+  expect find_layout(unroll(tank)) is not none
+}
+
+test "nor does it get an opening blamed" {
+  stock: List<Stock> = [Stock { width: 2000, length: 2000 }, Stock { width: 1000, length: 3000 }]
+  var tank = Tank {
+    ..tank_with([pipe("A", 205, 2615, 530)], height: 3082),
+    inside_diameter: 3163,
+    stock,
+  }
+
+  tank.rules.seam_stagger = 1000
+  tank.rules.min_plate_length = 1000
+  tank.rules.min_ring_height = 500
+  expect find_layout(unroll(tank)) is not none
+}
+
 test "an opening that's off the wall, or on its edge, leaves no layout" {
   expect find_layout(unroll(tank_with([pipe("A", 0, each(0, 99, 2901, 5000), 100)]))) is none
 }
