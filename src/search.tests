@@ -1,6 +1,6 @@
 import ./planted
 import ./samples { pipe, tank_with }
-import ./tank { Degrees, Opening, Stock, Tank }
+import ./tank { Degrees, FineLength, Opening, Stock, Tank }
 import ./wall { unroll }
 
 fn rings_for(tank: Tank) -> List<Ring> {
@@ -62,6 +62,19 @@ test "nor does it get an opening blamed" {
   tank.rules.seam_stagger = 1000
   tank.rules.min_plate_length = 1000
   tank.rules.min_ring_height = 500
+  expect find_layout(unroll(tank)) is not none
+}
+
+test "listing a shorter size of stock never loses a layout" {
+  sizes: List<Stock> = [Stock { width: 1000, length: 3000 }, Stock { width: 1250, length: 2500 }]
+  height = 3100 + 300 * each(0..8)
+  var tank = tank_with([pipe("A", 30, height - 500, each<FineLength>(60, 530))], height)
+  tank.stock = copy sizes[..each(1, 2)]
+  tank.rules.seam_stagger = each(800, 1000)
+  tank.rules.min_ring_height = each(500, 800)
+  if find_layout(unroll(tank)) is none { return }
+
+  tank.stock.insert(0, Stock { width: each(1500, 2000), length: each(1500, 2000) })
   expect find_layout(unroll(tank)) is not none
 }
 
