@@ -18,6 +18,7 @@
 
 ## Other rules
 - Of the layouts that it finds, it picks the one with the fewest rings, then the fewest plates, the least stock by area, the fewest plates to cut to length, and the most room around the seams.
+- If a tank gets a layout, it still gets one when a size that's shorter than all the others is added to its stock.
 - Each plate is cut from a stock plate of its own, the smallest that it fits. Offcuts aren't reused, and stock isn't turned sideways.
 - The circumference is rounded to the nearest millimeter, and angles are shares of that.
 - Pipes are level and point at the tank's axis. A hole is sized to fit on the inside face, where a square cut is tightest, with nothing added for play or for the cutter's width.

@@ -31,11 +31,22 @@ pub fn find_layout(wall: Wall) -> Layout? {
   claim if result is some(found) { identical(found.wall, wall) }
 
   if not wall.holes.all(hole => layout.is_inside(wall, hole, 0, wall.height)) { return none }
-  heights = Stacking(wall)
-  best = try Style.all
-    .filter_map(style => best_stack(wall, heights, style))
-    .min_by(stack => stack.rank())
-  layout.approve(wall, best.rings) else panic("the search proposed rings that break a rule")
+  rings = try propose_rings(wall)
+  layout.approve(wall, rings) else panic("the search proposed rings that break a rule")
+}
+
+// The heights are worked out before the seams are staggered, so they may count on stock that turns
+// out to be too short for that. Then the search starts again without the shortest.
+fn propose_rings(take wall: Wall) -> List<Ring>? {
+  loop {
+    heights = Stacking(wall)
+    if heights.steps_from(0).is_empty() { return none }
+    stacks = Style.all.filter_map(style => best_stack(wall, heights, style))
+    if stacks.min_by(stack => stack.rank()) is some(best) { return best.rings }
+
+    shortest = wall.stock.map(stock => stock.length).min() else panic("rings are made from stock")
+    wall.stock.retain(stock => stock.length > shortest)
+  }
 }
 
 fn best_stack(wall: Wall, heights: Stacking, style: Style) -> Stack? {
