@@ -33,6 +33,14 @@ test "openings that together are longer than the stock are named, across 0 degre
     == `"A", "B", "C": no place for the vertical seams, with plates of at least 300 mm and stock up to 3000 mm long`
 }
 
+test "the horizontal welds aren't blamed if it's the wide stock that's too short" {
+  // One ring would do for the height, but only the narrow stock is as long as the row of doors.
+  stock: List<Stock> = [Stock { width: 1500, length: 3000 }, Stock { width: 1000, length: 6000 }]
+  row = [pipe("A", 300, 700, 1000), pipe("B", 0, 700, 1000), pipe("C", 60, 700, 1000)]
+  expect explain(Tank { ..tank_with(copy row[..], height: 1400), stock })
+    == `"A", "B", "C": wherever the horizontal welds go, some ring has no place for its vertical seams, with plates of at least 300 mm and stock that's wide enough for it`
+}
+
 test "openings that force two rings' seams together are named" {
   // In each ring, five doors leave only the stretch around 0 degrees free.
   var tank = Tank { ..tank_with([]), stock: [Stock { width: 1500, length: 7000 }] }
