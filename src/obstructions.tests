@@ -1,6 +1,6 @@
 import random
 import ./samples { pipe, tank_with }
-import ./tank { Degrees, FineLength, Opening, Stock, Tank }
+import ./tank { Degrees, FineLength, Opening, Rules, Stock, Tank }
 import ./wall { unroll }
 
 fn explain(tank: Tank) -> Text {
@@ -111,4 +111,44 @@ test "each opening that's named is needed to block the layout, and the rest don'
 
   unnamed = wall.holes.filter(hole => not found.any(obstruction => obstruction.holes.has(hole)))
   expect search.find_layout(Wall { ..wall, holes: unnamed }) is not none
+}
+
+// Tries every height for every ring, with no regard to seams.
+fn has_place_for_horizontal_welds(wall: Wall) -> Bool {
+  (clearance, lowest) = (wall.rules.opening_clearance, wall.rules.min_ring_height)
+  var welds: List<Int> = [0]
+  for top in 1..=wall.height {
+    is_clear = wall.holes.all(hole => top <= hole.bottom - clearance or top >= hole.top + clearance)
+    is_reached = welds.any(bottom => wall.stock.any(stock => lowest <= top - bottom <= stock.width))
+    if is_clear and is_reached { welds.push(top) }
+  }
+
+  welds.has(wall.height)
+}
+
+test "the horizontal welds are only blamed if they have no place" {
+  var rng = random.new(u64(each(0..300)))
+  var tank = Tank { ..tank_with([], height: 24), inside_diameter: 14 }
+  tank.stock = List.filled_by(2, _ => Stock { width: 4 + rng.below(16), length: 4 + rng.below(24) })
+  tank.rules = Rules {
+    opening_clearance: 1,
+    seam_stagger: rng.below(5),
+    min_plate_length: 1 + rng.below(10),
+    min_ring_height: 1 + rng.below(10),
+  }
+
+  for _ in 0..3 {
+    angle = Degrees(rng.below(360))
+    tank.openings.push(pipe("A", angle, 7 + rng.below(11), FineLength(1 + rng.below(12))))
+  }
+
+  wall = unroll(tank)
+  for obstruction in find(wall) {
+    has_place = has_place_for_horizontal_welds(Wall { ..wall, holes: obstruction.holes })
+
+    // If neither kind of weld has a place, it's the seams that are named.
+    if obstruction.reason is not :plate_lengths {
+      expect (obstruction.reason is :ring_heights) == not has_place
+    }
+  }
 }
