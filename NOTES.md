@@ -27,6 +27,7 @@
 - A file is refused if it has an unknown field, no stock, two openings with one name, or an opening as wide as the tank.
 - Openings that overlap get a warning, and are still drawn.
 - Each named group of openings blocks the layout by itself, and needs all its members to. Without all the named openings, a layout is found. Moving just one may bring out another conflict of the rest.
+- The horizontal welds are only blamed if they have no place even with the seams left aside. If each kind of weld has a place but not together, the reason says so.
 - If the stock and the rules leave no layout even with no openings, it says so, and only names openings that are too near the bottom or top edge.
 - If no layout is found, the output folder is left as it was. If saving fails, the folder may hold part of one layout's drawings, and then it has no wall.svg.
 - Drawings show the outside face. A plate's drawing is scaled to A4, but the coordinates in its group `cut` are true millimeters. A sheet grows if its table doesn't fit.

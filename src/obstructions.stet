@@ -1,9 +1,16 @@
 // Explains why no layout was found, by searching again with some of the openings left out.
 import ./layout
 import ./search
+import ./stacking
 import ./wall { Hole, Wall }
 
-pub type Reason = bottom_edge | top_edge | ring_heights | plate_lengths | stagger
+pub type Reason =
+  | bottom_edge
+  | top_edge
+  | ring_heights
+  | plate_lengths
+  | heights_and_lengths  // Each kind of weld has a place, but not together.
+  | stagger
 
 // Openings that leave no layout together, though one is found if any of them is left out. There are
 // none if the stock and the rules are at fault by themselves.
@@ -93,9 +100,11 @@ fn reason_for(take wall: Wall) -> Reason {
   wall.rules.seam_stagger = 0
   if search.find_layout(wall) is not none { return :stagger }
 
+  can_fill_height = stacking.can_fill_height(wall)
   wall.rules.min_ring_height = 1
   for edit stock in wall.stock { stock.width = wall.height }
-  if search.find_layout(wall) is not none { :ring_heights } else { :plate_lengths }
+  if search.find_layout(wall) is none { return :plate_lengths }
+  if can_fill_height { :heights_and_lengths } else { :ring_heights }
 }
 
 pub fn Obstruction.text(self, wall: Wall) -> Text {
@@ -113,6 +122,7 @@ pub fn Obstruction.text(self, wall: Wall) -> Text {
     :top_edge => "its edge must be at least {rules.opening_clearance} mm below the wall's top"
     :ring_heights => "no place for the horizontal welds, with rings of at least {rules.min_ring_height} mm and stock up to {widest} mm wide"
     :plate_lengths => "no place for the vertical seams, with plates of at least {rules.min_plate_length} mm and stock up to {longest} mm long"
+    :heights_and_lengths => "wherever the horizontal welds go, some ring has no place for its vertical seams, with plates of at least {rules.min_plate_length} mm and stock that's wide enough for it"
     :stagger => "no way found to keep the seams of neighboring rings {rules.seam_stagger} mm apart"
   }
 

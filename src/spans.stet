@@ -66,6 +66,8 @@ pub fn Spans.without(self, other: Spans) -> Spans {
   Spans { runs }
 }
 
+pub fn Spans.intersection(self, other: Spans) -> Spans { @without(@without(other)) }
+
 // Returns every place that's from `least` to `most` past a member.
 pub fn Spans.advanced(self, least: Int, most: Int) -> Spans {
   if most < least { return Spans.of([]) }

@@ -31,6 +31,7 @@ test "spans agree with testing each number" (
   }
 
   expect_members(a.union(b), x => covers(first, x) or covers(second, x))
+  expect_members(a.intersection(b), x => covers(first, x) and covers(second, x))
   expect_members(a.without(b), x => covers(first, x) and not covers(second, x))
   expect_members(a.within(low, high), x => covers(first, x) and low <= x <= high)
   expect_members(a.advanced(low, high), x => {

@@ -28,6 +28,19 @@ pub fn weld_heights(wall: Wall) -> Spans {
   Spans.between(0, wall.height).without(Spans.of(blocked))
 }
 
+// Whether the horizontal welds have a place, even if it leaves none for the vertical seams.
+pub fn can_fill_height(wall: Wall) -> Bool {
+  widest = wall.stock.map(stock => stock.width).max() else panic("a tank has stock")
+  var unreached = weld_heights(wall), reached = unreached.within(0, 0)
+  while not reached.is_empty() {
+    if reached.has(wall.height) { return true }
+    unreached = unreached.without(reached)
+    reached = reached.advanced(wall.rules.min_ring_height, widest).intersection(unreached)
+  }
+
+  false
+}
+
 pub fn Stacking.new(wall: Wall) -> Stacking {
   var zones = Zones { heights: weld_heights(wall) }
   layers = zones.layers(wall)
