@@ -88,3 +88,8 @@ test "holes that run into each other are found, even across 0 degrees" {
   corner = Opening { name: "Door", angle: 14, height: 950, shape: :rectangle(200, 200) }
   expect unroll(tank_with([pipe("A", 5, 800, 200), corner])).overlaps().size == 1
 }
+
+test "a pipe that cuts half a millimeter off a door's corner overlaps it" {
+  door = Opening { name: "Door", angle: 0, height: 500, shape: :rectangle(530, 410) }
+  expect unroll(tank_with([door, pipe("Pipe", 25.22, 1066, 800)])).overlaps() == [("Door", "Pipe")]
+}
