@@ -93,3 +93,23 @@ test "a pipe that cuts half a millimeter off a door's corner overlaps it" {
   door = Opening { name: "Door", angle: 0, height: 500, shape: :rectangle(530, 410) }
   expect unroll(tank_with([door, pipe("Pipe", 25.22, 1066, 800)])).overlaps() == [("Door", "Pipe")]
 }
+
+test "from any side, a pipe overlaps a hole as soon as it reaches the outline" {
+  shape = each<Shape>(:rectangle(530, 410), :oval(440, 310), :oval(900, 60), :round(60.3))
+  first = Opening { name: "A", angle: 0, height: 1500, shape }
+  (angle, height) =
+    (each<Degrees>(27.5, 31.07, 36, 325, 332.33), 1500 + each(-520, -333, 210, 401, 650))
+
+  // This is how far the nearest point of the outline is from the pipe's axis, after rolling.
+  axis = 6293.0 * F64(angle.units) / 36_000.0
+  distances = unroll(tank_with([first])).holes[0].outline.value.map(point => {
+    gap(Point { x: point.x - axis, y: point.y }, 0.0, F64(height))
+  })
+
+  touching =
+    Fine.units(whole((200.0 * (distances.min() else panic("an outline has points"))).round()))
+  expect unroll(tank_with([first, pipe("B", angle, height, touching + 0.02)])).overlaps().size == 1
+
+  // The true curve bulges a little between the outline's points.
+  expect unroll(tank_with([first, pipe("B", angle, height, touching - 0.2)])).overlaps().is_empty()
+}
