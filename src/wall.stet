@@ -5,7 +5,9 @@ import ./tank { Fine, FineLength, Length, Name, Opening, Rules, Shape, Stock, Ta
 
 // How far a hole's outline may stray from the true curve between two of its points.
 const outline_tolerance = 0.02
-const overlap_steps = 200
+
+// Each step keeps two thirds of a stretch of wall, so this many bring 100 m down to a micrometer.
+const overlap_steps = 46
 
 pub data Point { x: F64, y: F64 }
 
@@ -144,20 +146,25 @@ pub fn Wall.overlaps(self) -> List<(Name, Name)> {
   pairs
 }
 
-// Compares the holes' heights at many places across the stretch of wall that they share.
+// Across the stretch of wall that the holes share, their heights add up to a curve with one peak.
+// This closes in on the peak, which is where they come nearest.
 fn Wall.overlap(self, first: Hole, second: Hole) -> Bool {
   if first.top <= second.bottom or second.top <= first.bottom { return false }
   around = F64(@circumference)
   apart = (first.center.x - second.center.x).abs()
   second_x = min(apart, around - apart)
-  left = max(-first.flat_width / 2.0, second_x - second.flat_width / 2.0)
-  right = min(first.flat_width / 2.0, second_x + second.flat_width / 2.0)
+  var left = max(-first.flat_width / 2.0, second_x - second.flat_width / 2.0)
+  var right = min(first.flat_width / 2.0, second_x + second.flat_width / 2.0)
   if right <= left { return false }
 
-  for step in 1..overlap_steps {
-    x = left + (right - left) * F64(step) / F64(overlap_steps)
-    reach = @half_height_at(first, x) + @half_height_at(second, x - second_x)
-    if (first.center.y - second.center.y).abs() < reach { return true }
+  for _ in 0..overlap_steps {
+    third = (right - left) / 3.0
+    reaches = [left + third, right - third].map(x => {
+      @half_height_at(first, x) + @half_height_at(second, x - second_x)
+    })
+
+    if reaches.any(reach => (first.center.y - second.center.y).abs() < reach) { return true }
+    if reaches[0] < reaches[1] { left += third } else { right -= third }
   }
 
   false
