@@ -6,6 +6,10 @@
 - **Which way do angles run?** Counterclockwise, seen from above. The drawings show the outside face, so angles grow to the right.
 - **Are the wall's bottom and top edges welds?** They're taken to be, so openings have to keep clear of them too.
 - **Is there a gap at a weld?** None is left, since the plates have to add up exactly.
+- **May the search miss a layout?** It can, on a crowded wall with a wide stagger, and it then names openings that needn't move. A search that misses nothing could take far longer.
+- **How much does steel matter?** The search doesn't try every way to save it. The example takes 40.5 m², though 37.75 m² would do with as many rings and plates, if the bottom ring were 1250 mm high.
+- **Should a failed run remove the earlier drawings?** If no layout is found, the folder is left as it was. So after a change that leaves no layout, it still holds a whole set for the tank as it was.
+- **How near may two openings be?** Only an overlap gets a warning, so two holes with a sliver of steel between them get none.
 
 ## Rules that must always hold
 1. The plates of each ring add up exactly to the circumference, in whole millimeters, and the rings add up to the height.
@@ -29,6 +33,6 @@
 - Each named group of openings blocks the layout by itself, and needs all its members to. Without all the named openings, a layout is found. Moving just one may bring out another conflict of the rest.
 - The horizontal welds are only blamed if they have no place even with the seams left aside. If each kind of weld has a place but not together, the reason says so.
 - If the stock and the rules leave no layout even with no openings, it says so, and only names openings that are too near the bottom or top edge.
-- If no layout is found, the output folder is left as it was. If saving fails, the folder may hold part of one layout's drawings, and then it has no wall.svg.
+- If saving fails, the folder may hold part of one layout's drawings, and then it has no wall.svg.
 - Drawings show the outside face. A plate's drawing is scaled to A4, but the coordinates in its group `cut` are true millimeters. A sheet grows if its table doesn't fit.
 - Rings are numbered from the bottom, and plates from the first seam at or after 0 degrees.

@@ -37,7 +37,7 @@ If no layout is found, each line names openings that are in the way together. Wi
     tank-shell: no layout was found
       "Door", "Hatch": no place for the horizontal welds, with rings of at least 300 mm and stock up to 1500 mm wide
 
-The search finds a place for the horizontal welds, and for each ring's own seams, whenever there is one. But it doesn't try every way to stagger the rings, so on a very crowded wall or with a very wide stagger it can miss a layout. Its message then says "no way found".
+The search finds a place for the horizontal welds, and for each ring's own seams, whenever there is one. But it doesn't try every way to stagger the rings, so on a very crowded wall or with a very wide stagger it can miss a layout. Its message then says "no way found", and the openings that it names may not really have to move.
 
 ## How sure it is
 **Checked on every run, by a check that's proved.** The search itself isn't proved. But its layout is listed and drawn only if it follows these rules, and the check refuses none that does:
