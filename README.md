@@ -6,7 +6,7 @@ Build it with `stet release -o out/tank-shell`, and then run:
 
     out/tank-shell examples/fermenter.json --out drawings
 
-That writes drawings/wall.svg, drawings/plate-R1-P1.svg and so on, and **removes any earlier drawings with such names**. The exit code is 1 if no layout is found, 2 for a mistake in the input, and 3 if the output can't be saved.
+That writes drawings/wall.svg, drawings/plate-R1-P1.svg and so on, and **removes any earlier drawings with such names**. The exit code is 1 if no layout is found, 2 for a mistake in the input, and 3 if the output can't be saved. **A run with no layout leaves the earlier drawings,** so the folder may still hold a whole set for the tank as it was.
 
 ## Describing a tank
 Lengths are in millimeters. Angles run from 0 to 360, counterclockwise seen from above.
@@ -31,6 +31,7 @@ Lengths are in millimeters. Angles run from 0 to 360, counterclockwise seen from
 - A stock plate's `length` goes around the tank. A size may be used any number of times.
 - An opening's `angle` and `height` are those of its center. Its `shape` is a diameter, or a width and a height, as seen along the pipe.
 - `opening_clearance` is from any weld to a hole's edge, and `seam_stagger` is from a vertical seam to those of the next ring.
+- Openings get a warning only if they overlap, however little steel is left between them.
 
 If no layout is found, each line names openings that are in the way together. With the hatch above at a height of 1400 and a size of `[440, 1100]`, it says:
 
