@@ -5,6 +5,9 @@ import json { Json }
 pub type Length = Int where 1 <= it <= 100_000
 pub type Distance = Int where 0 <= it <= 100_000
 
+// The width that a cut eats.
+pub type Kerf = Int where 0 <= it <= 50
+
 // Pipe sizes, thicknesses and angles have fractions, such as 60.3 or 22.5.
 pub type Fine = Decimal(2)
 pub type FineLength = Fine where 0 < it <= 100_000
@@ -13,7 +16,7 @@ pub type Degrees = Fine where 0 <= it <= 360
 // Names are printed and drawn, so they hold nothing that a terminal or an XML reader would trip on.
 pub type Name = Text where is_printable(it), "must be printable text that isn't blank"
 
-// A size of plate that can be bought. Its length goes around the tank.
+// The size of a plate that can be bought, or of an offcut. Its length goes around the tank.
 pub data Stock { width: Length, length: Length }
 
 pub data Rules {
@@ -22,6 +25,9 @@ pub data Rules {
   min_plate_length: Length = 300,
   min_ring_height: Length = 300,
 }
+
+// Asks for a plan that cuts several plates from a sheet. Each offcut is one piece on the rack.
+pub data Cutting { kerf: Kerf = 0, offcuts: List<Stock> = [] }
 
 // An opening's outline, seen along its pipe. The pipe is level and points at the tank's axis.
 pub type Shape =
@@ -40,9 +46,10 @@ pub data Tank {
   stock: List<Stock>,
   rules: Rules = Rules {},
   openings: List<Opening>,
+  cutting: Cutting? = none,
 }
 
-pub Tank is Json
+pub Tank is Json { null_is_none = false }
 
 pub data InvalidTank { message: Text }
 

@@ -32,6 +32,33 @@ test "says what is wrong with a tank" {
   expect refusal(`"stock"`, `"rules": {"stagger": 500}, "stock"`).contains("stagger")
 }
 
+fn with_cutting(value: Str) -> Text { source.replace(`"stock"`, "\"cutting\": {value}, \"stock\"") }
+
+test "cutting may be left out, and so may its kerf and its offcuts" {
+  expect read(source).cutting is none
+  expect read(with_cutting(`{}`)).cutting == Cutting { kerf: 0, offcuts: [] }
+  expect read(with_cutting(`{"kerf": 50, "offcuts": [{"width": 1000, "length": 1700}]}`)).cutting
+    == Cutting { kerf: 50, offcuts: [Stock { width: 1000, length: 1700 }] }
+}
+
+test "a bad value or an unknown field in cutting is refused, with its place" {
+  (value, place) = each(
+    (`{"kerf": 51}`, "cutting.kerf"),
+    (`{"kerf": -1}`, "cutting.kerf"),
+    (`{"kerf": 1.5}`, "cutting.kerf"),
+    (`{"blade": 2}`, `"cutting": line 2: the name at column 14`),
+    (`{"offcuts": null}`, "cutting.offcuts"),
+    (`{"offcuts": [{"width": 0, "length": 9}]}`, "offcuts[0].width"),
+    (`{"offcuts": [{"width": 9}]}`, "length"),
+    (
+      `{"offcuts": [{"width": 9, "length": 9, "count": 2}]}`,
+      `"cutting.offcuts[0]": line 2: the name at column 52`,
+    ),
+    ("null", "cutting"),
+  )
+  expect refusal(source, with_cutting(value)).contains(place)
+}
+
 test "a damaged file is read or refused, without a panic" (position: u16, new_byte: u8?) {
   var damaged = copy source.bytes
   index = Int(position) % damaged.size
