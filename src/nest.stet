@@ -139,12 +139,11 @@ pub fn Nest.mark(edit self, piece_at: Size, plate: Size) { @pieces[piece_at].pla
 pub fn Nest.plates(self) -> List<Size> { @pieces.filter_map(piece => piece.plate).sorted() }
 
 // Whether a plate could still be cut from a spare piece of this size.
-pub fn is_worth_keeping(size: Stock, rules: Rules) -> Bool {
-  size.width >= rules.min_ring_height and size.length >= rules.min_plate_length
+pub fn is_worth_keeping(width: Int, length: Int, rules: Rules) -> Bool {
+  width >= rules.min_ring_height and length >= rules.min_plate_length
 }
 
 pub fn Nest.kept(self, rules: Rules) -> List<Rect> {
-  @pieces
-    .filter(piece => piece.plate is none and is_worth_keeping(piece.rect.size(), rules))
-    .map(piece => piece.rect)
+  spare = @pieces.filter(piece => piece.plate is none).map(piece => piece.rect)
+  spare.filter(rect => is_worth_keeping(rect.size().width, rect.size().length, rules))
 }
