@@ -1,5 +1,10 @@
-// Builds tanks and walls for the other tests.
-import ./tank { Degrees, Distance, FineLength, Length, Name, Opening, Stock, Tank }
+// Builds tanks and cutting jobs for the other tests.
+import ./cost
+import ./plan { Job }
+import ./plates { Plate }
+import ./tank {
+  Cutting, Degrees, Distance, FineLength, Kerf, Length, Name, Opening, Rules, Stock, Tank,
+}
 
 pub fn pipe(take name: Name, angle: Degrees, height: Distance, diameter: FineLength) -> Opening {
   Opening { name, angle, height, shape: :round(diameter) }
@@ -13,5 +18,36 @@ pub fn tank_with(take openings: List<Opening>, height: Length = 3000) -> Tank {
     height,
     stock: [Stock { width: 1500, length: 3000 }],
     openings,
+  }
+}
+
+// Each pair is a width and a length.
+pub fn sizes(pairs: [(Int, Int)]) -> List<Stock> {
+  pairs.map(((width, length)) => Stock { width, length })
+}
+
+// A job whose plates needn't make up a wall. Its rules just allow the smallest of them.
+pub fn job_for(plates: [Stock], stock: [Stock], offcuts: [Stock] = [], kerf: Kerf = 0) -> Job {
+  Job {
+    plates: List.filled_by(plates.size, at => {
+      (length, height) = (plates[at].length, plates[at].width)
+      own = cost.stock_for(stock, length, height) else panic("a plate fits the stock")
+      Plate {
+        ring: 1,
+        number: at + 1,
+        start: 0,
+        bottom: 0,
+        length,
+        height,
+        stock: own,
+        cutouts: [],
+      }
+    }),
+    stock: copy stock,
+    rules: Rules {
+      min_plate_length: plates.map(size => size.length).min() else panic("a job has plates"),
+      min_ring_height: plates.map(size => size.width).min() else panic("a job has plates"),
+    },
+    cutting: Cutting { kerf, offcuts: copy offcuts },
   }
 }

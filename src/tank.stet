@@ -60,6 +60,10 @@ fn is_printable(text: Str) -> Bool {
 
 pub fn Stock.text(self) -> Text { "{@width} x {@length}" }
 
+pub fn Stock.area(self) -> Int { @width * @length }
+
+pub fn Stock.holds(self, other: Stock) -> Bool { other.width <= @width and other.length <= @length }
+
 pub fn Shape.width(self) -> FineLength {
   match self {
     :round(width) | :oval(width, _) | :rectangle(width, _) => width

@@ -1,0 +1,135 @@
+// The rules that a cutting plan has to follow. The planners only propose sheets, and `approve`
+// decides. No sheet can be listed or drawn without a Plan, and only `approve` makes one.
+import ./nest { Nest, Piece }
+import ./plates { Plate }
+import ./tank { Cutting, Rules, Stock }
+
+// The plates to cut, and what there is to cut them from.
+pub data Job { plates: List<Plate>, stock: List<Stock>, rules: Rules, cutting: Cutting }
+
+pub type Plan { pub readonly job: Job, pub readonly sheets: List<Nest> }
+  claim follows_rules(@job, @sheets)
+
+spec fn follows_rules(job: Job, sheets: [Nest]) -> Bool {
+  (every sheet in sheets { can_be_had(job, sheet) and has_full_size_plates(job, sheet) })
+    and (every plate in 0..job.plates.size { times_cut(sheets, plate) == 1 })
+    and (every offcut in 0..job.cutting.offcuts.size { times_used(sheets, offcut) <= 1 })
+    and new_steel(sheets) <= job.plates.sum(plate => plate.stock.width * plate.stock.length)
+}
+
+spec fn can_be_had(job: Job, sheet: Nest) -> Bool {
+  sheet.kerf == job.cutting.kerf and match sheet.source {
+    :stock => job.stock.has(sheet.size)
+    :offcut(at) => at < job.cutting.offcuts.size and job.cutting.offcuts[at] == sheet.size
+  }
+}
+
+spec fn has_full_size_plates(job: Job, sheet: Nest) -> Bool {
+  every piece in sheet.pieces {
+    if piece.plate is some(at) {
+      at < job.plates.size
+        and piece.rect.right - piece.rect.left == job.plates[at].length
+        and piece.rect.top - piece.rect.bottom == job.plates[at].height
+    }
+  }
+}
+
+spec fn times_cut(sheets: [Nest], plate: Int) -> Int {
+  sheets.sum(sheet => times_among(sheet.pieces, plate))
+}
+
+spec fn times_among(pieces: [Piece], plate: Int) -> Int {
+  pieces.count(piece => piece.plate is some(at) and at == plate)
+}
+
+spec fn times_used(sheets: [Nest], offcut: Int) -> Int {
+  sheets.count(sheet => sheet.source is :offcut(at) and at == offcut)
+}
+
+spec fn new_steel(sheets: [Nest]) -> Int {
+  sheets.sum(sheet => if sheet.source is :stock { sheet.size.width * sheet.size.length } else { 0 })
+}
+
+// Returns a plan if the sheets follow every rule.
+pub fn approve(take job: Job, take sheets: List<Nest>) -> Plan? {
+  claim (result is not none) == follows_rules(old job, old sheets)
+  claim if result is some(plan) { identical(plan.job, old job) and plan.sheets == old sheets }
+
+  if not sheets.all(
+    sheet => job.has_sheet(sheet) and sheet.pieces.all(piece => job.has_piece(piece))
+  ) {
+    return none
+  }
+
+  if cuts_per_plate(job, sheets).any(times => times != 1) { return none }
+  if uses_per_offcut(job, sheets).any(times => times > 1) { return none }
+  if new_area(sheets) > job.plates.sum(plate => plate.stock.area()) { return none }
+  Plan { job, sheets }
+}
+
+fn Job.has_sheet(self, sheet: Nest) -> Bool {
+  sheet.kerf == @cutting.kerf and match sheet.source {
+    :stock => @stock.has(sheet.size)
+    :offcut(at) => @cutting.offcuts.get(at) == sheet.size
+  }
+}
+
+fn Job.has_piece(self, piece: Piece) -> Bool {
+  plate = @plates.get(piece.plate else return true) else return false
+  piece.rect.size().length == plate.length and piece.rect.size().width == plate.height
+}
+
+fn cuts_per_plate(job: Job, sheets: [Nest]) -> List<Int> {
+  claim result.size == job.plates.size
+  claim every plate in 0..result.size { result[plate] == times_cut(sheets, plate) }
+
+  var counts = List.filled(job.plates.size, 0)
+  for done, sheet in sheets {
+    invariant every plate in 0..counts.size { counts[plate] == times_cut(sheets[..done], plate) }
+
+    for at, piece in sheet.pieces {
+      invariant every plate in 0..counts.size {
+        counts[plate] == times_cut(sheets[..done], plate) + times_among(sheet.pieces[..at], plate)
+      }
+
+      if piece.plate is some(plate) { counts[plate] += 1 }
+    }
+  }
+
+  counts
+}
+
+fn uses_per_offcut(job: Job, sheets: [Nest]) -> List<Int> {
+  claim result.size == job.cutting.offcuts.size
+  claim every offcut in 0..result.size { result[offcut] == times_used(sheets, offcut) }
+
+  var counts = List.filled(job.cutting.offcuts.size, 0)
+  for done, sheet in sheets {
+    invariant every offcut in 0..counts.size {
+      counts[offcut] == times_used(sheets[..done], offcut)
+    }
+
+    if sheet.source is :offcut(offcut) { counts[offcut] += 1 }
+  }
+
+  counts
+}
+
+pub fn new_area(sheets: [Nest]) -> Int {
+  sheets.sum(sheet => if sheet.source is :stock { sheet.size.area() } else { 0 })
+}
+
+pub fn offcut_area(sheets: [Nest]) -> Int {
+  sheets.sum(sheet => if sheet.source is :stock { 0 } else { sheet.size.area() })
+}
+
+// Returns the rack after the job: the unused offcuts, and then the kept pieces.
+pub fn Plan.leftovers(self) -> List<Stock> {
+  used = Set.of(@sheets.map(sheet => sheet.source))
+  var rack = List<Stock>()
+  for at, offcut in @job.cutting.offcuts {
+    if not used.has(:offcut(at)) { rack.push(offcut) }
+  }
+
+  rack + @sheets.flat_map(sheet => sheet.kept(@job.rules).map(rect => rect.size()))
+}
