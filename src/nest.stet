@@ -88,6 +88,11 @@ pub fn Rect.of_size(size: Stock) -> Rect {
 
 pub fn Rect.size(self) -> Stock { Stock { width: @top - @bottom, length: @right - @left } }
 
+// Returns a rectangle of this size in the bottom left corner.
+pub fn Rect.corner(self, size: Stock) -> Rect {
+  Rect { ..self, right: @left + size.length, top: @bottom + size.width }
+}
+
 // These two are the edges that a cut in this direction would lie between.
 pub fn Rect.start(self, direction: Direction) -> Distance {
   match direction {

@@ -54,6 +54,9 @@ pub fn Cutout.outline(self) -> List<Point> {
 
 pub fn Plate.label(self) -> Text { "R{@ring}-P{@number}" }
 
+// The smallest sheet that the plate could come from.
+pub fn Plate.size(self) -> Stock { Stock { width: @height, length: @length } }
+
 // The plate is the part of its ring that runs from its own seam to the next.
 spec fn is_in_place(approved: Layout, plate: Plate) -> Bool {
   ring = approved.rings.get(plate.ring - 1) else return false

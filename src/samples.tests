@@ -1,4 +1,5 @@
 // Builds tanks and cutting jobs for the other tests.
+import random
 import ./cost
 import ./plan { Job }
 import ./plates { Plate }
@@ -50,4 +51,22 @@ pub fn job_for(plates: [Stock], stock: [Stock], offcuts: [Stock] = [], kerf: Ker
     },
     cutting: Cutting { kerf, offcuts: copy offcuts },
   }
+}
+
+// A job of small sizes, so that plates often fit exactly or only just miss, and areas often tie.
+pub fn random_job(seed: Int, plate_count: Int) -> Job {
+  var rng = random.new(u64(seed))
+  stock = random_sizes(edit rng, 1 + rng.below(3), 9)
+  kinds = List.filled_by(1 + rng.below(plate_count), _ => {
+    sheet = stock[rng.below(stock.size)]
+    Stock { width: 1 + rng.below(sheet.width), length: 1 + rng.below(sheet.length) }
+  })
+
+  plates = List.filled_by(plate_count, _ => kinds[rng.below(kinds.size)])
+  offcuts = random_sizes(edit rng, rng.below(plate_count), 3 + rng.below(8))
+  job_for(plates, stock, offcuts, kerf: rng.below(3))
+}
+
+fn random_sizes(edit rng: random.Rng, count: Int, most: Int) -> List<Stock> {
+  List.filled_by(count, _ => Stock { width: 1 + rng.below(most), length: 1 + rng.below(most) })
 }
