@@ -35,3 +35,50 @@ fn Cutter.has_first_cut(edit self, plates: [Stock], width: Int, length: Int) -> 
 
   false
 }
+
+// A sheet that's been taken, with the plates that it has so far.
+data Taken { size: Stock, is_new: Bool, plates: List<Stock> }
+
+// Returns the least new area, offcut area and count of sheets, in that order. It tries each plate
+// on every sheet that's been taken, on every size of stock, and on every offcut that's left.
+pub fn least_cost(plates: [Stock], stock: [Stock], offcuts: [Stock], kerf: Int) -> (Int, Int, Int) {
+  var cutter = Cutter(kerf)
+  cutter.least_cost([], plates, stock, offcuts) else panic("every plate fits the stock")
+}
+
+fn Cutter.least_cost(
+  edit self,
+  taken: [Taken],
+  plates: [Stock],
+  stock: [Stock],
+  offcuts: [Stock],
+) -> (Int, Int, Int)? {
+  if not taken.all(sheet => @can_cut(sheet.plates, sheet.size.width, sheet.size.length)) {
+    return none
+  }
+
+  [plate, ..] = plates else {
+    all_area = taken.sum(sheet => sheet.size.width * sheet.size.length)
+    new_area = taken.sum(sheet => Int(sheet.is_new) * sheet.size.width * sheet.size.length)
+    return (new_area, all_area - new_area, taken.size)
+  }
+
+  var costs = List<(Int, Int, Int)?>()
+  for at in 0..taken.size {
+    var fuller = taken.list()
+    fuller[at].plates.push(plate)
+    costs.push(@least_cost(fuller, plates[1..], stock, offcuts))
+  }
+
+  for size in stock {
+    more = taken + [Taken { size, is_new: true, plates: [plate] }]
+    costs.push(@least_cost(more, plates[1..], stock, offcuts))
+  }
+
+  for at, size in offcuts {
+    more = taken + [Taken { size, is_new: false, plates: [plate] }]
+    costs.push(@least_cost(more, plates[1..], stock, offcuts[..at] + offcuts[at + 1..]))
+  }
+
+  costs.filter_map(cost => cost).min()
+}
