@@ -1,23 +1,36 @@
-// The summary that's printed: a line for each plate, and the stock to fetch.
+// The summary that's printed: a line for each plate, any cutting plan's sheets, and the stock to
+// fetch.
 import unicode
 import ./layout { Layout }
-import ./plates { Plate }
-import ./tank { Stock }
+import ./plan { Plan, sheet_label }
+import ./plates
+import ./tank { Fine, Stock }
+import ./wall { Wall }
 
-pub fn text(approved: Layout) -> Text {
+pub fn text(approved: Layout, planned: Plan?) -> Text {
   wall = approved.wall
   all_plates = plates.of_layout(approved)
+  (heading, sources, totals) = match planned {
+    none => (
+      "Stock",
+      all_plates.map(plate => plate.stock.text()),
+      stock_line(all_plates.map(plate => plate.stock)),
+    )
+    some(chosen) =>
+      ("Sheet", chosen.sheet_of_each_plate().map(sheet_label), plan_summary(wall, chosen))
+  }
+
   var rows: List<List<Text>> = [
-    ["Plate", "Length", "Height", "Bottom", "Left seam", "Stock", "Openings"],
+    ["Plate", "Length", "Height", "Bottom", "Left seam", heading, "Openings"],
   ]
-  for plate in all_plates {
+  for at, plate in all_plates {
     rows.push([
       plate.label(),
       "{plate.length}",
       "{plate.height}",
       "{plate.bottom}",
       "{plate.start}",
-      plate.stock.text(),
+      sources[at],
       plate.cutouts.map(cutout => "{cutout.hole.opening.name}").join(", "),
     ])
   }
@@ -28,7 +41,7 @@ pub fn text(approved: Layout) -> Text {
 
     {listing.trim_end()}
 
-    Stock: {stock_needed(all_plates)}
+    {totals}
 
     """
 }
@@ -38,8 +51,38 @@ pub fn counts(approved: Layout) -> Text {
   "{plate_count.with_noun("plate", "plates")} in {approved.rings.size.with_noun("ring", "rings")}"
 }
 
-fn stock_needed(all_plates: [Plate]) -> Text {
+fn stock_line(sizes: [Stock]) -> Text {
+  if sizes.is_empty() { return "Stock: none" }
   var needed = Map<Stock, Int>()
-  for plate in all_plates { needed.increment(plate.stock) }
-  needed.map((stock, count) => "{count} of {stock.text()}").join(", ")
+  for size in sizes { needed.increment(size) }
+  "Stock: {needed.map((stock, count) => "{count} of {stock.text()}").join(", ")}"
+}
+
+fn plan_summary(wall: Wall, planned: Plan) -> Text {
+  sheets = planned.sheets
+  var rows: List<List<Text>> = [["Sheet", "From", "Size", "Plates"]]
+  for at, sheet in sheets {
+    rows.push([
+      sheet_label(at),
+      if sheet.source is :stock { "stock" } else { "offcut" },
+      sheet.size.text(),
+      sheet.plates().map(plate => planned.job.plates[plate].label()).join(", "),
+    ])
+  }
+
+  """
+    {unicode.format_table(rows, []).trim_end()}
+
+    {stock_line(sheets.filter(sheet => sheet.source is :stock).map(sheet => sheet.size))}
+    Steel: {area_text(plan.new_area(sheets))} new, {area_text(plan.offcut_area(sheets))} of offcuts, {area_text(wall.circumference * wall.height)} in the wall
+    """
+}
+
+fn area_text(square_millimeters: Int) -> Text {
+  "{Fine.units((square_millimeters + 5000) / 10_000).text()} m2"
+}
+
+test "areas have two decimals, and halves are rounded up" {
+  expect [0, 4999, 5000, 1_005_000, 3_125_000, 9_995_000].map(area_text).join(", ")
+    == "0.00 m2, 0.00 m2, 0.01 m2, 1.01 m2, 3.13 m2, 10.00 m2"
 }

@@ -4,6 +4,7 @@ import io
 import ./cutting_list
 import ./obstructions
 import ./output
+import ./planner
 import ./search
 import ./tank
 import ./wall
@@ -33,7 +34,8 @@ fn read_tank(path: Path) -> tank.Tank {
 }
 
 fn run(options: Options) {
-  flat = wall.unroll(read_tank(options.tank.path()))
+  described = read_tank(options.tank.path())
+  flat = wall.unroll(described)
   for (first, second) in flat.overlaps() {
     io.print_error("tank-shell: warning: \"{first}\" and \"{second}\" overlap")
   }
@@ -43,11 +45,12 @@ fn run(options: Options) {
     fail Failure { exit: :no_layout, message: "no layout was found{lines.join("")}" }
   }
 
+  planned = described.cutting.map(cutting => planner.plan_for(approved, cutting))
   output.save_drawings(options.out.path(), approved) catch e {
     fail Failure { exit: :output_lost, message: "the drawings weren't saved: {e}" }
   }
 
-  io.write_stdout(cutting_list.text(approved)) catch e {
+  io.write_stdout(cutting_list.text(approved, planned)) catch e {
     fail Failure { exit: :output_lost, message: "{e}" }
   }
 }

@@ -137,3 +137,226 @@ test "overlapping openings are drawn, with a warning" with scenarios {
     expect result.stderr == "tank-shell: warning: \"Tap\" and \"Valve\" overlap\n"
   })
 }
+
+fn expect_listing(description: Str, stdout: Str) {
+  with_tank(description, () => {
+    expect run_command("tank.json --out drawings") == CommandResult { stdout }
+  })
+}
+
+fn expect_refusal(description: Str, exit_code: Int, named: Str) {
+  with_tank(description, () => {
+    result = run_command("tank.json --out drawings")
+    expect result.exit_code == exit_code and result.stdout == "" and result.stderr.contains(named)
+  })
+}
+
+test "two plates share a sheet if the kerf just fits between them" with scenarios {
+  description = """
+    \{"name": "Vat", "inside_diameter": 1430, "thickness": 2, "height": 3000,
+     "stock": [\{"width": 1500, "length": 3000}],
+     "openings": [],
+     "cutting": \{"kerf": 2}}
+    """
+  expect_listing(description, """
+    Vat: 4499 mm around, 3000 mm high, 4 plates in 2 rings
+
+    Plate  Length  Height  Bottom  Left seam  Sheet  Openings
+    R1-P1    1499    1500       0          0  S1
+    R1-P2    3000    1500       0       1499  S2
+    R2-P1    1499    1500    1500       2249  S1
+    R2-P2    3000    1500    1500       3748  S3
+
+    Sheet  From   Size         Plates
+    S1     stock  1500 x 3000  R1-P1, R2-P1
+    S2     stock  1500 x 3000  R1-P2
+    S3     stock  1500 x 3000  R2-P2
+
+    Stock: 3 of 1500 x 3000
+    Steel: 13.50 m2 new, 0.00 m2 of offcuts, 13.50 m2 in the wall
+
+    """)
+}
+
+test "a kerf that's one wider keeps them apart" with scenarios {
+  description = """
+    \{"name": "Vat", "inside_diameter": 1430, "thickness": 2, "height": 3000,
+     "stock": [\{"width": 1500, "length": 3000}],
+     "openings": [],
+     "cutting": \{"kerf": 3}}
+    """
+  expect_listing(description, """
+    Vat: 4499 mm around, 3000 mm high, 4 plates in 2 rings
+
+    Plate  Length  Height  Bottom  Left seam  Sheet  Openings
+    R1-P1    1499    1500       0          0  S1
+    R1-P2    3000    1500       0       1499  S2
+    R2-P1    1499    1500    1500       2249  S3
+    R2-P2    3000    1500    1500       3748  S4
+
+    Sheet  From   Size         Plates
+    S1     stock  1500 x 3000  R1-P1
+    S2     stock  1500 x 3000  R1-P2
+    S3     stock  1500 x 3000  R2-P1
+    S4     stock  1500 x 3000  R2-P2
+
+    Stock: 4 of 1500 x 3000
+    Steel: 18.00 m2 new, 0.00 m2 of offcuts, 13.50 m2 in the wall
+
+    """)
+}
+
+test "a sheet's pieces are cut again, in the other direction" with scenarios {
+  description = """
+    \{"name": "Vat", "inside_diameter": 1200, "thickness": 2, "height": 2100,
+     "stock": [\{"width": 1500, "length": 3000}, \{"width": 1000, "length": 2000}],
+     "openings": [],
+     "cutting": \{}}
+    """
+  expect_listing(description, """
+    Vat: 3776 mm around, 2100 mm high, 4 plates in 2 rings
+
+    Plate  Length  Height  Bottom  Left seam  Sheet  Openings
+    R1-P1     776    1500       0          0  S1
+    R1-P2    3000    1500       0        776  S2
+    R2-P1    1776     600    1500       1416  S1
+    R2-P2    2000     600    1500       3192  S1
+
+    Sheet  From   Size         Plates
+    S1     stock  1500 x 3000  R1-P1, R2-P1, R2-P2
+    S2     stock  1500 x 3000  R1-P2
+
+    Stock: 2 of 1500 x 3000
+    Steel: 9.00 m2 new, 0.00 m2 of offcuts, 7.93 m2 in the wall
+
+    """)
+}
+
+test "a larger sheet is taken if that saves steel in all" with scenarios {
+  description = """
+    \{"name": "Vat", "inside_diameter": 1100, "thickness": 2, "height": 3300,
+     "stock": [\{"width": 1500, "length": 3000}, \{"width": 1250, "length": 2500}],
+     "openings": [],
+     "cutting": \{"kerf": 2}}
+    """
+  expect_listing(description, """
+    Vat: 3462 mm around, 3300 mm high, 6 plates in 3 rings
+
+    Plate  Length  Height  Bottom  Left seam  Sheet  Openings
+    R1-P1     962    1250       0          0  S1
+    R1-P2    2500    1250       0        962  S2
+    R2-P1     962    1250    1250       1731  S1
+    R2-P2    2500    1250    1250       2693  S3
+    R3-P1     962     800    2500          0  S1
+    R3-P2    2500     800    2500        962  S4
+
+    Sheet  From   Size         Plates
+    S1     stock  1500 x 3000  R1-P1, R2-P1, R3-P1
+    S2     stock  1250 x 2500  R1-P2
+    S3     stock  1250 x 2500  R2-P2
+    S4     stock  1250 x 2500  R3-P2
+
+    Stock: 1 of 1500 x 3000, 3 of 1250 x 2500
+    Steel: 13.88 m2 new, 0.00 m2 of offcuts, 11.42 m2 in the wall
+
+    """)
+}
+
+test "offcuts are used, the smallest that will do, and never turned" with scenarios {
+  description = """
+    \{"name": "Fermentatore 190 hl", "inside_diameter": 2400, "thickness": 3, "height": 4250,
+     "stock": [
+       \{"width": 1000, "length": 2000},
+       \{"width": 1250, "length": 2500},
+       \{"width": 1500, "length": 3000}],
+     "rules": \{"opening_clearance": 75, "seam_stagger": 400},
+     "openings": [
+       \{"name": "Portella", "angle": 0, "height": 450, "shape": \{"rectangle": [530, 410]}},
+       \{"name": "Scarico totale", "angle": 30, "height": 120, "shape": \{"round": 76.1}},
+       \{"name": "Scarico parziale", "angle": 330, "height": 520, "shape": \{"round": 60.3}},
+       \{"name": "Passo d'uomo", "angle": 140, "height": 900, "shape": \{"oval": [440, 310]}},
+       \{"name": "Assaggiavino", "angle": 20, "height": 1500, "shape": \{"round": 21.3}},
+       \{"name": "Termometro", "angle": 340, "height": 1650, "shape": \{"round": 26.9}},
+       \{"name": "Rimontaggio", "angle": 200, "height": 2900, "shape": \{"round": 88.9}},
+       \{"name": "Livello", "angle": 285, "height": 4050, "shape": \{"round": 33.7}}],
+     "cutting": \{"kerf": 2, "offcuts": [
+       \{"width": 1549, "length": 1470}, \{"width": 1500, "length": 2900},
+       \{"width": 1500, "length": 1600}, \{"width": 1366, "length": 1549},
+       \{"width": 1420, "length": 2000}]}}
+    """
+  expect_listing(description, """
+    Fermentatore 190 hl: 7549 mm around, 4250 mm high, 9 plates in 3 rings
+
+    Plate  Length  Height  Bottom  Left seam  Sheet  Openings
+    R1-P1    3000    1414       0       1089  S1     Passo d'uomo
+    R1-P2    1549    1414       0       4089  S2
+    R1-P3    3000    1414       0       5638  S3     Portella, Scarico totale, Scarico parziale
+    R2-P1    3000    1366    1414       1863  S4
+    R2-P2    1549    1366    1414       4863  S5
+    R2-P3    3000    1366    1414       6412  S6     Assaggiavino, Termometro
+    R3-P1    3000    1470    2780       2573  S7     Rimontaggio
+    R3-P2    1549    1470    2780       5573  S8     Livello
+    R3-P3    3000    1470    2780       7122  S9
+
+    Sheet  From    Size         Plates
+    S1     stock   1500 x 3000  R1-P1
+    S2     offcut  1420 x 2000  R1-P2
+    S3     stock   1500 x 3000  R1-P3
+    S4     stock   1500 x 3000  R2-P1
+    S5     offcut  1366 x 1549  R2-P2
+    S6     stock   1500 x 3000  R2-P3
+    S7     stock   1500 x 3000  R3-P1
+    S8     offcut  1500 x 1600  R3-P2
+    S9     stock   1500 x 3000  R3-P3
+
+    Stock: 6 of 1500 x 3000
+    Steel: 27.00 m2 new, 7.36 m2 of offcuts, 32.08 m2 in the wall
+
+    """)
+}
+
+test "a tank may need no new stock at all" with scenarios {
+  description = """
+    \{"name": "Vat", "inside_diameter": 1200, "thickness": 2, "height": 1000,
+     "stock": [\{"width": 1500, "length": 3000}, \{"width": 1000, "length": 2000}],
+     "openings": [
+       \{"name": "Door", "angle": 0, "height": 500, "shape": \{"rectangle": [530, 410]}}],
+     "cutting": \{"kerf": 2, "offcuts": [
+       \{"width": 1000, "length": 1776}, \{"width": 2000, "length": 6000}]}}
+    """
+  expect_listing(description, """
+    Vat: 3776 mm around, 1000 mm high, 2 plates in 1 ring
+
+    Plate  Length  Height  Bottom  Left seam  Sheet  Openings
+    R1-P1    1776    1000       0        944  S1
+    R1-P2    2000    1000       0       2720  S1     Door
+
+    Sheet  From    Size         Plates
+    S1     offcut  2000 x 6000  R1-P1, R1-P2
+
+    Stock: none
+    Steel: 0.00 m2 new, 12.00 m2 of offcuts, 3.78 m2 in the wall
+
+    """)
+}
+
+test "an offcut doesn't give a layout to a tank that has none" with scenarios {
+  description = """
+    \{"name": "Vat", "inside_diameter": 2000, "thickness": 2, "height": 2000,
+     "stock": [\{"width": 1000, "length": 2000}],
+     "openings": [
+       \{"name": "Door", "angle": 0, "height": 1000, "shape": \{"rectangle": [530, 950]}}],
+     "cutting": \{"offcuts": [\{"width": 2000, "length": 6500}]}}
+    """
+  expect_refusal(description, 1, "Door")
+}
+
+test "a kerf over 50 exits with 2" with scenarios {
+  description = """
+    \{"name": "Vat", "inside_diameter": 1430, "thickness": 2, "height": 3000,
+     "stock": [\{"width": 1500, "length": 3000}],
+     "openings": [],
+     "cutting": \{"kerf": 51}}
+    """
+  expect_refusal(description, 2, "kerf")
+}

@@ -123,6 +123,18 @@ pub fn offcut_area(sheets: [Nest]) -> Int {
   sheets.sum(sheet => if sheet.source is :stock { 0 } else { sheet.size.area() })
 }
 
+pub fn sheet_label(at: Size) -> Text { "S{at + 1}" }
+
+// Returns, for each plate, its sheet's place in the list.
+pub fn Plan.sheet_of_each_plate(self) -> List<Size> {
+  var places = List.filled(@job.plates.size, Size(0))
+  for at, sheet in @sheets {
+    for plate in sheet.plates() { places[plate] = at }
+  }
+
+  places
+}
+
 // Returns the rack after the job: the unused offcuts, and then the kept pieces.
 pub fn Plan.leftovers(self) -> List<Stock> {
   used = Set.of(@sheets.map(sheet => sheet.source))
