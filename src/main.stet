@@ -46,7 +46,7 @@ fn run(options: Options) {
   }
 
   planned = described.cutting.map(cutting => planner.plan_for(approved, cutting))
-  output.save_drawings(options.out.path(), approved) catch e {
+  output.save_drawings(options.out.path(), approved, planned) catch e {
     fail Failure { exit: :output_lost, message: "the drawings weren't saved: {e}" }
   }
 

@@ -1,25 +1,29 @@
 // Saves a layout's drawings in a folder.
 import io
 import ./layout { Layout }
+import ./nest_drawing
+import ./plan { Plan, sheet_label }
 import ./plate_drawing
 import ./plates
 import ./wall_drawing
 
 const wall_file = "wall.svg"
 
-// Whether this program names a drawing so: wall.svg, or one such as plate-R2-P1.svg.
+// Whether this program names a drawing so: wall.svg, or one such as plate-R2-P1.svg or
+// sheet-S3.svg.
 fn is_drawing(name: Str) -> Bool {
   if name == wall_file { return true }
-  rest = name.strip_prefix("plate-R") else return false
-  (ring, some(plate)) =
-    (rest.strip_suffix(".svg") else return false).cut_text("-P") else return false
+  stem = name.strip_suffix(".svg") else return false
+  if stem.strip_prefix("sheet-S") is some(digits) { return digits.parse_digits(10) is not none }
+  rest = stem.strip_prefix("plate-R") else return false
+  (ring, some(plate)) = rest.cut_text("-P") else return false
   ring.parse_digits(10) is not none and plate.parse_digits(10) is not none
 }
 
 // A plate cut from an earlier layout's drawing would be scrap, so all the old drawings go before
 // any new one is saved. wall.svg goes first and comes last, so it's only there while the set is
 // whole.
-pub fn save_drawings(path: Path, approved: Layout) {
+pub fn save_drawings(path: Path, approved: Layout, planned: Plan?) {
   claim before io.Folder.remove(_, name, _) { is_drawing(name) }
 
   // Nothing is saved until the folder has been locked and cleared, and nothing is removed after.
@@ -52,6 +56,12 @@ pub fn save_drawings(path: Path, approved: Layout) {
     folder.save("plate-{plate.label()}.svg", plate_drawing.svg(approved.wall, plate))
   }
 
+  if planned is some(chosen) {
+    for at in 0..chosen.sheets.size {
+      folder.save("sheet-{sheet_label(at)}.svg", nest_drawing.svg(approved.wall, chosen, at))
+    }
+  }
+
   folder.save(wall_file, wall_drawing.svg(approved))
 }
 
@@ -70,4 +80,11 @@ test "a name that differs from a drawing's in any part is someone else's file" {
       and end == ".svg"
       and ring is "7" | "120"
       and plate is "7" | "120")
+}
+
+test "a name that differs from a sheet's in any part is someone else's file" {
+  (start, end) = (each("sheet-S", "my-sheet-S", "sheet-"), each(".svg", ".svg.bak", "-P1.svg", ""))
+  digits = each("7", "120", "", "x", "7a", "+7")
+  expect is_drawing("{start}{digits}{end}")
+    == (start == "sheet-S" and end == ".svg" and digits is "7" | "120")
 }

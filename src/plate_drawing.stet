@@ -31,8 +31,6 @@ pub fn svg(wall: Wall, plate: Plate) -> Text {
 // Inside this group, coordinates are true millimeters from the plate's bottom left corner, so that
 // a cutting program can take them as they are.
 fn cut_lines(plate: Plate, face: Area, scale: Int) -> Html {
-  shrink = number(1.0 / F64(scale), 8)
-  placing = "translate({number(face.left)} {number(face.bottom())}) scale({shrink} -{shrink})"
   var holes = List<Html>()
   for cutout in plate.cutouts {
     points = cutout.outline().map(point => "{number(point.x, 3)},{number(point.y, 3)}")
@@ -40,7 +38,7 @@ fn cut_lines(plate: Plate, face: Area, scale: Int) -> Html {
   }
 
   """
-    <g id="cut" class="cut" transform="{placing}" stroke-width="{number(0.35 * F64(scale))}" fill="#fff">
+    <g id="cut" class="cut" transform="{face.placing(scale)}" stroke-width="{number(0.35 * F64(scale))}" fill="#fff">
     <rect width="{plate.length}" height="{plate.height}" style="fill: #e3e9ef"/>
     {holes}</g>
     """

@@ -56,6 +56,12 @@ pub fn Area.rectangle(self, class: Str) -> Html {
   "<rect x='{number(@left)}' y='{number(@top)}' width='{number(@width)}' height='{number(@height)}' class='{class}'/>"
 }
 
+// Returns the transform that puts true millimeters in this area, from its bottom left corner.
+pub fn Area.placing(self, scale: Int) -> Text {
+  shrink = number(1.0 / F64(scale), 8)
+  "translate({number(@left)} {number(@bottom())}) scale({shrink} -{shrink})"
+}
+
 fn Area.overlaps(self, other: Area) -> Bool {
   @left < other.right()
     and other.left < @right()
@@ -144,6 +150,21 @@ pub fn Sheet.balloon(edit self, hole: Area, label: Int) {
   choices.retain(area => 0.0 <= area.left and area.right() <= @width)
   spot = @reserve_one_of(choices).center()
   @line(center.x, center.y, spot.x, spot.y)
+  @balloon_at(spot, label)
+}
+
+// Puts a number on a line, as near its middle as there's room.
+pub fn Sheet.balloon_on_line(edit self, from: Point, to: Point, label: Int) {
+  choices = [0.5, 0.35, 0.65, 0.2, 0.8].map(share => {
+    spot = Point { x: from.x + share * (to.x - from.x), y: from.y + share * (to.y - from.y) }
+    Area.around(spot, 2.0 * balloon_radius, 2.0 * balloon_radius)
+  })
+
+  spot = @reserve_one_of(choices).center()
+  @balloon_at(spot, label)
+}
+
+fn Sheet.balloon_at(edit self, spot: Point, label: Int) {
   @add(
     "<circle cx='{number(spot.x)}' cy='{number(spot.y)}' r='{number(balloon_radius)}' class='balloon'/>"
   )

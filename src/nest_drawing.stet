@@ -1,0 +1,194 @@
+// The drawing that one sheet of steel is cut from. It's on A4, unless it needs more room.
+import markup
+import ./nest { Cut, Direction, Nest, Rect }
+import ./plan { Job, Plan, sheet_label }
+import ./sheet { Area, Sheet, fine, number }
+import ./tank { Stock }
+import ./wall { Point, Wall }
+
+const room = (200, 80)
+
+// A sheet is drawn larger, up to about A0, if its plates would be too small to hold their labels.
+const largest_room = (1000, 700)
+const plate_room = (10, 10)
+
+// Dimensions are in lanes, below the sheet and to its right.
+const lane_height = 7.0
+const lane_width = 14.0
+
+// Where the steel is on the paper.
+data View { face: Area, scale: F64 }
+
+fn View.x(self, x: Int) -> F64 { @face.left + F64(x) / @scale }
+
+fn View.y(self, y: Int) -> F64 { @face.bottom() - F64(y) / @scale }
+
+fn View.point(self, place: (Int, Int)) -> Point { Point { x: @x(place.0), y: @y(place.1) } }
+
+fn View.area(self, rect: Rect) -> Area {
+  (width, height) = (F64(rect.size().length) / @scale, F64(rect.size().width) / @scale)
+  Area { left: @x(rect.left), top: @y(rect.top), width, height }
+}
+
+pub fn svg(wall: Wall, planned: Plan, sheet_at: Size) -> Text {
+  (job, steel) = (planned.job, planned.sheets[sheet_at])
+  scale = scale_for(job, steel)
+  (width, height) = (F64(steel.size.length) / F64(scale), F64(steel.size.width) / F64(scale))
+  face = Area { left: sheet.margin + 8.0, top: 44.0, width, height }
+  view = View { face, scale: F64(scale) }
+
+  (below, beside) = (lanes(steel, :across, 12 * scale), lanes(steel, :along, 4 * scale))
+  table_top = face.bottom() + 12.0 + lane_height * F64(below.size)
+  right_edge = face.right() + 6.0 + lane_width * F64(beside.size)
+  kind = if steel.source is :stock { "New stock" } else { "Offcut" }
+  var page = Sheet(
+    max(297.0, right_edge),
+    max(210.0, table_top),
+    "{sheet_label(sheet_at)} · {wall.name}",
+    [
+      "{kind}, {size_text(steel.size)}, {fine(wall.thickness)} thick. Millimeters, scale 1:{scale}.",
+      if steel.cuts.is_empty() {
+        "The plate is the whole sheet, so there's nothing to cut."
+      } else {
+        "Make the cuts (red) in order. Measure each from the left or bottom edge of the piece that it divides, and let the kerf of {steel.kerf} fall beyond the line."
+      },
+      "The finish runs from left to right, and plates are given as length × height. Green pieces go back on the rack, and white ones are scrap.",
+    ],
+  )
+
+  page.add(cut_lines(job, steel, face, scale))
+  draw_dimensions(edit page, view, below, beside)
+  number_cuts(edit page, view, steel.cuts)
+  names = piece_names(job, steel)
+  for rect, name in names { page.label(view.area(rect), name) }
+  if not steel.cuts.is_empty() { page.table(table_top, cut_table(steel, names)) }
+  page.svg()
+}
+
+fn size_text(size: Stock) -> Text { "{size.width} wide, {size.length} long" }
+
+fn scale_for(job: Job, steel: Nest) -> Int {
+  size = (Int(steel.size.length), Int(steel.size.width))
+  shortest_side = steel.plates().map(at => min(job.plates[at].length, job.plates[at].height)).min()
+    else panic("every sheet has a plate")
+  legible = sheet.scale_to_fit((shortest_side, shortest_side), plate_room)
+  legible.clamp(sheet.scale_to_fit(size, largest_room), sheet.scale_to_fit(size, room))
+}
+
+fn ends_of(cut: Cut) -> ((Int, Int), (Int, Int)) {
+  match cut.direction {
+    :across => ((cut.at, cut.piece.bottom), (cut.at, cut.piece.top))
+    :along => ((cut.piece.left, cut.at), (cut.piece.right, cut.at))
+  }
+}
+
+// Inside this group, coordinates are true millimeters from the sheet's bottom left corner.
+fn cut_lines(job: Job, steel: Nest, face: Area, scale: Int) -> Html {
+  var shapes = List<Html>()
+  for piece in steel.pieces {
+    (rect, label) =
+      (piece.rect, markup.attribute_text(job.plates[piece.plate else continue].label()))
+    shapes.push(
+      "<rect data-plate='{label}' x='{rect.left}' y='{rect.bottom}' width='{rect.size().length}' height='{rect.size().width}' style='fill: #e3e9ef; stroke: none'/>\n"
+    )
+  }
+
+  for at, rect in steel.kept(job.rules) {
+    shapes.push(
+      "<rect data-kept='{at + 1}' x='{rect.left}' y='{rect.bottom}' width='{rect.size().length}' height='{rect.size().width}' style='fill: #d5eccf; stroke: none'/>\n"
+    )
+  }
+
+  for at, cut in steel.cuts {
+    ((x1, y1), (x2, y2)) = ends_of(cut)
+    shapes.push(
+      "<line data-cut='{at + 1}' x1='{x1}' y1='{y1}' x2='{x2}' y2='{y2}' style='stroke: #c2410c; stroke-width: inherit'/>\n"
+    )
+  }
+
+  """
+    <g id="cut" class="cut" transform="{face.placing(scale)}" stroke-width="{number(0.35 * F64(scale))}" fill="none">
+    {shapes}<rect width="{steel.size.length}" height="{steel.size.width}"/>
+    </g>
+    """
+}
+
+// Returns the stretches to dimension: one from its piece's edge to each cut in this direction, and
+// last the whole sheet. Those in a lane don't overlap, and nor do labels of this size.
+fn lanes(steel: Nest, direction: Direction, label_size: Int) -> List<List<(Int, Int)>> {
+  cuts = steel.cuts.filter(cut => cut.direction == direction)
+  stretches = Set.of(cuts.map(cut => (Int(cut.piece.start(direction)), Int(cut.at)))).keys()
+  var found = List<List<(Int, Int)>>()
+  for (start, end) in stretches.sorted() {
+    free = found.find_where(lane => {
+      (last_start, last_end) = lane[lane.size - 1]
+      last_end <= start and (start + end) - (last_start + last_end) >= 2 * label_size
+    })
+
+    if free is some(at) { found[at].push((start, end)) } else { found.push([(start, end)]) }
+  }
+
+  found.push([(0, Rect.of_size(steel.size).end(direction))])
+  found
+}
+
+fn draw_dimensions(
+  edit page: Sheet,
+  view: View,
+  below: [List<(Int, Int)>],
+  beside: [List<(Int, Int)>],
+) {
+  face = view.face
+  for at, lane in below {
+    y = face.bottom() + 9.0 + lane_height * F64(at)
+    for (start, end) in lane {
+      page.dimension_across(view.x(start), view.x(end), y, "{end - start}")
+    }
+  }
+
+  for at, lane in beside {
+    x = face.right() + 6.0 + lane_width * F64(at)
+    for (start, end) in lane {
+      page.dimension_up(x, view.y(end), view.y(start), "{end - start}")
+    }
+  }
+}
+
+// A number keeps clear of the places where cuts meet, so that it's plain which one it's on.
+fn number_cuts(edit page: Sheet, view: View, cuts: [Cut]) {
+  lines = cuts.map(cut => (view.point(ends_of(cut).0), view.point(ends_of(cut).1)))
+  for (from, to) in lines {
+    for end in [from, to] { page.reserve(Area.around(end, 0.0, 0.0)) }
+  }
+
+  for at, (from, to) in lines { page.balloon_on_line(from, to, at + 1) }
+}
+
+// Returns what to call each plate and each kept piece.
+fn piece_names(job: Job, steel: Nest) -> Map<Rect, Text> {
+  var names = Map<Rect, Text>()
+  for piece in steel.pieces {
+    plate = job.plates[piece.plate else continue]
+    names[piece.rect] = "{plate.label()} · {plate.length} × {plate.height}"
+  }
+
+  for rect in steel.kept(job.rules) { names[rect] = "Keep {size_text(rect.size())}" }
+  names
+}
+
+fn cut_table(steel: Nest, take names: Map<Rect, Text>) -> List<List<Text>> {
+  for at, cut in steel.cuts { names[cut.piece] = "Goes to cut {at + 1}" }
+  var rows: List<List<Text>> = [["No.", "Piece", "Cut at", "Before the line", "Beyond the line"]]
+  for at, cut in steel.cuts {
+    edge = if cut.direction is :across { "left" } else { "bottom" }
+    rows.push([
+      "{at + 1}",
+      size_text(cut.piece.size()),
+      "{cut.distance()} from the {edge}",
+      names.get(cut.near_part()) else "Scrap",
+      if cut.far_part(steel.kerf) is some(rect) { names.get(rect) else "Scrap" } else { "Nothing" },
+    ])
+  }
+
+  rows
+}
