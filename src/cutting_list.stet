@@ -17,7 +17,7 @@ pub fn text(approved: Layout, planned: Plan?) -> Text {
       stock_line(all_plates.map(plate => plate.stock)),
     )
     some(chosen) =>
-      ("Sheet", chosen.sheet_of_each_plate().map(sheet_label), plan_summary(wall, chosen))
+      ("Sheet", chosen.sheet_of_each_plate().map(((label, _)) => label), plan_summary(wall, chosen))
   }
 
   var rows: List<List<Text>> = [

@@ -360,3 +360,21 @@ test "a kerf over 50 exits with 2" with scenarios {
     """
   expect_refusal(description, 2, "kerf")
 }
+
+// The small tank, with a rack that has room for its two short plates on the second offcut.
+fn with_rack() -> Text {
+  rack = `"offcuts": [{"width": 100, "length": 200}, {"width": 900, "length": 2700}]`
+  small_tank.replace(`"stock"`, "\"cutting\": \{\"kerf\": 2, {rack}}, \"stock\"")
+}
+
+test "a plate's drawing names its sheet, in place of its stock" with scenarios {
+  with_tank(with_rack(), () => {
+    expect run_command("tank.json --out out").exit_code == 0
+    (label, note) = each(
+      ("R2-P1", ">Cut 1148 × 900 × 2 from sheet S1, 900 wide and 2700 long. "),
+      ("R2-P2", ">Cut 2000 × 900 × 2 from sheet S3, 1000 wide and 2000 long. "),
+    )
+
+    expect read_file("out/plate-{label}.svg") is some(drawing) and drawing.contains(note)
+  })
+}

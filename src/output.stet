@@ -52,8 +52,10 @@ pub fn save_drawings(path: Path, approved: Layout, planned: Plan?) {
     if is_drawing(name) { folder.remove(name) }
   }
 
-  for plate in plates.of_layout(approved) {
-    folder.save("plate-{plate.label()}.svg", plate_drawing.svg(approved.wall, plate))
+  sheets = planned.map(chosen => chosen.sheet_of_each_plate())
+  for at, plate in plates.of_layout(approved) {
+    steel = sheets.map(all => all[at])
+    folder.save("plate-{plate.label()}.svg", plate_drawing.svg(approved.wall, plate, steel))
   }
 
   if planned is some(chosen) {

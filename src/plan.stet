@@ -125,14 +125,14 @@ pub fn offcut_area(sheets: [Nest]) -> Int {
 
 pub fn sheet_label(at: Size) -> Text { "S{at + 1}" }
 
-// Returns, for each plate, its sheet's place in the list.
-pub fn Plan.sheet_of_each_plate(self) -> List<Size> {
+// Returns the name and the size of each plate's sheet.
+pub fn Plan.sheet_of_each_plate(self) -> List<(Text, Stock)> {
   var places = List.filled(@job.plates.size, Size(0))
   for at, sheet in @sheets {
     for plate in sheet.plates() { places[plate] = at }
   }
 
-  places
+  places.map(at => (sheet_label(at), @sheets[at].size))
 }
 
 // Returns the rack after the job: the unused offcuts, and then the kept pieces.

@@ -2,14 +2,21 @@
 import markup
 import ./plates { Cutout, Plate }
 import ./sheet { Area, Sheet, fine, number }
+import ./tank { Stock }
 import ./wall { Point, Wall }
 
 const room = (235, 100)
 
-pub fn svg(wall: Wall, plate: Plate) -> Text {
+// If there's a cutting plan, `steel` is the name and the size of the plate's sheet.
+pub fn svg(wall: Wall, plate: Plate, steel: (Text, Stock)? = none) -> Text {
+  (source, size) = match steel {
+    some((label, sheet_size)) => ("sheet {label},", sheet_size)
+    none => ("stock", plate.stock)
+  }
+
   scale = sheet.scale_to_fit((plate.length, plate.height), room)
   var page = Sheet(297.0, 210.0, "{plate.label()} · {wall.name}", [
-    "Cut {plate.length} × {plate.height} × {fine(wall.thickness)} from stock {plate.stock.width} wide and {plate.stock.length} long. Millimeters, scale 1:{scale}.",
+    "Cut {plate.length} × {plate.height} × {fine(wall.thickness)} from {source} {size.width} wide and {size.length} long. Millimeters, scale 1:{scale}.",
     "This is the OUTSIDE face. Roll it along its length to an inside diameter of {wall.inside_diameter}. The holes are already stretched for rolling.",
     "The bottom edge goes {plate.bottom} up the wall, and the left edge {plate.start} around it, at {number(wall.angle_at(plate.start))}°.",
   ])
