@@ -378,3 +378,64 @@ test "a plate's drawing names its sheet, in place of its stock" with scenarios {
     expect read_file("out/plate-{label}.svg") is some(drawing) and drawing.contains(note)
   })
 }
+
+test "the leftovers can be pasted in as the next tank's offcuts" with scenarios {
+  with_tank(with_rack(), () => {
+    expect run_command("tank.json --out out").exit_code == 0
+    leftovers = read_file("out/leftovers.json") else panic("it was saved")
+    expect leftovers.words().list().join("")
+      == `[{"width":100,"length":200},{"width":900,"length":400}]`
+
+    cutting = "\"cutting\": \{\"offcuts\": {leftovers}}, \"stock\""
+    write_file("next.json", small_tank.replace(`"stock"`, cutting))
+    expect run_command("next.json --out out").exit_code == 0
+    expect read_file("out/leftovers.json") is some(next) and next.count(`"width"`) == 4
+  })
+}
+
+// Returns each of the folder's files that any of these tests' runs could save.
+fn saved_files(folder: Str) -> List<Text?> {
+  drawings =
+    plate_labels.map(label => "plate-{label}.svg") + List.filled_by(4, at => "sheet-S{at + 1}.svg")
+  (drawings + ["leftovers.json", "wall.svg"]).map(name => read_file("{folder}/{name}"))
+}
+
+// Saves the small tank with no rack, which takes a sheet more, and with no cutting plan at all.
+fn save_other_plans() {
+  write_file("no-rack.json", small_tank.replace(`"stock"`, `"cutting": {}, "stock"`))
+  write_file("plain.json", small_tank)
+}
+
+test "an earlier plan's files are removed, even by a run without cutting" with scenarios {
+  with_tank(with_rack(), () => {
+    save_other_plans()
+    expect run_command("no-rack.json --out out").exit_code == 0
+    expect saved_files("out").all(file => file is not none)
+
+    (next, missing) = each(("tank.json", 1), ("plain.json", 5))
+    expect run_command("{next} --out out") == run_command("{next} --out fresh")
+    expect saved_files("out") == saved_files("fresh")
+    expect saved_files("out").count(file => file is none) == missing
+  })
+}
+
+test "two runs at once leave one whole plan" with scenarios {
+  with_tank(with_rack(), () => {
+    save_other_plans()
+    scenarios.check_concurrent("tank.json --out out", "{each("no-rack", "plain")}.json --out out")
+  })
+}
+
+test "whatever fails, two plans are never mixed, and wall.svg means a whole set" with scenarios {
+  with_tank(with_rack(), () => {
+    save_other_plans()
+    expect run_command("tank.json --out fresh").exit_code == 0
+    expect run_command("no-rack.json --out out").exit_code == 0
+    whole_sets = [saved_files("out"), saved_files("fresh")]
+    simulate(() => { _ = run_command("tank.json --out out") })
+
+    saved = saved_files("out")
+    expect whole_sets.any(whole => saved.all(file => file is none or whole.has(file)))
+    expect read_file("out/wall.svg") is none or whole_sets.has(saved)
+  })
+}

@@ -1,5 +1,6 @@
-// Saves a layout's drawings in a folder.
+// Saves a layout's drawings in a folder, with any cutting plan's drawings and leftovers.
 import io
+import json
 import ./layout { Layout }
 import ./nest_drawing
 import ./plan { Plan, sheet_label }
@@ -8,11 +9,12 @@ import ./plates
 import ./wall_drawing
 
 const wall_file = "wall.svg"
+const leftovers_file = "leftovers.json"
 
 // Whether this program names a drawing so: wall.svg, or one such as plate-R2-P1.svg or
-// sheet-S3.svg.
+// sheet-S3.svg. leftovers.json comes and goes with the drawings, so it counts as one.
 fn is_drawing(name: Str) -> Bool {
-  if name == wall_file { return true }
+  if name == wall_file or name == leftovers_file { return true }
   stem = name.strip_suffix(".svg") else return false
   if stem.strip_prefix("sheet-S") is some(digits) { return digits.parse_digits(10) is not none }
   rest = stem.strip_prefix("plate-R") else return false
@@ -62,6 +64,8 @@ pub fn save_drawings(path: Path, approved: Layout, planned: Plan?) {
     for at in 0..chosen.sheets.size {
       folder.save("sheet-{sheet_label(at)}.svg", nest_drawing.svg(approved.wall, chosen, at))
     }
+
+    folder.save(leftovers_file, "{json.pretty(json.encode(chosen.leftovers()))}\n")
   }
 
   folder.save(wall_file, wall_drawing.svg(approved))
@@ -70,6 +74,8 @@ pub fn save_drawings(path: Path, approved: Layout, planned: Plan?) {
 test "only the program's own names count as drawings" {
   expect is_drawing(each("wall.svg", "plate-R1-P1.svg", "plate-R12-P30.svg"))
   expect not is_drawing(each("roof.svg", "plate-R1-P1-old.svg", "plate-R-P.svg", "plate-R1-P1.dxf"))
+  expect is_drawing("leftovers.json")
+  expect not is_drawing(each("old-leftovers.json", "leftovers.json.bak", "leftovers.svg"))
 }
 
 test "a name that differs from a drawing's in any part is someone else's file" {

@@ -19,6 +19,8 @@ pub type Name = Text where is_printable(it), "must be printable text that isn't 
 // The size of a plate that can be bought, or of an offcut. Its length goes around the tank.
 pub data Stock { width: Length, length: Length }
 
+pub Stock is Json
+
 pub data Rules {
   opening_clearance: Distance = 50,  // From any weld to the edge of a hole.
   seam_stagger: Distance = 300,      // From a seam to the seams of the rings above and below.
