@@ -153,10 +153,11 @@ def odd(seed):
     }
 
 
-# They all share one folder, so a drawing that's left over from one tank spoils the next.
-check("fermenter", json.loads(EXAMPLE.read_text()))
-check("keg", scattered(450, 900, 1))
-check("vat", scattered(3100, 6000, 12))
-check("largest", scattered(100_000, 100_000, 200))
-for seed in range(150):
-    check(f"odd-{seed}", odd(seed))
+if __name__ == "__main__":
+    # They all share one folder, so a drawing that's left over from one tank spoils the next.
+    check("fermenter", json.loads(EXAMPLE.read_text()))
+    check("keg", scattered(450, 900, 1))
+    check("vat", scattered(3100, 6000, 12))
+    check("largest", scattered(100_000, 100_000, 200))
+    for seed in range(150):
+        check(f"odd-{seed}", odd(seed))

@@ -1,0 +1,125 @@
+#!/usr/bin/env python3
+"""Cuts each tank's plates by following its sheets' drawings, and checks the list and the leftovers.
+
+The tank is also run without `cutting`, which has to give the same wall.
+"""
+import collections
+import json
+import math
+import os
+import pathlib
+import random
+import re
+import resource
+import subprocess
+
+from nest_sheet import read_nest
+from roll_up import EXAMPLE, odd, scattered
+
+
+def run(tank, folder):
+    """Returns the list's paragraphs, and the seconds of processor time that the run took."""
+    pathlib.Path("tank.json").write_text(json.dumps(tank))
+    before = resource.getrusage(resource.RUSAGE_CHILDREN).ru_utime
+    listing = subprocess.check_output([os.environ["PROGRAM"], "tank.json", "--out", folder], encoding="utf-8")
+    return listing.removesuffix("\n").split("\n\n"), resource.getrusage(resource.RUSAGE_CHILDREN).ru_utime - before
+
+
+def cells(table):
+    return [re.split("  +", line) for line in table.split("\n")]
+
+
+def pairs(sizes):
+    return [(size["width"], size["length"]) for size in sizes]
+
+
+def square_meters(area):
+    return "%d.%02d m2" % divmod((area + 5000) // 10_000, 100)
+
+
+def check_same_wall(plain_rows, rows, nests):
+    """Only the words that say where a plate comes from may differ."""
+    assert pathlib.Path("out/wall.svg").read_text() == pathlib.Path("plain/wall.svg").read_text()
+    cut = [(label, size) for nest in nests for label, size in nest.plates.items()]
+    assert sorted(cut) == sorted((row[0], (int(row[1]), int(row[2]))) for row in plain_rows)
+
+    nest_of = {label: nest for nest in nests for label in nest.plates}
+    assert rows == [row[:5] + [nest_of[row[0]].label] + row[6:] for row in plain_rows]
+    for row in plain_rows:
+        nest, (plain, planned) = nest_of[row[0]], (pathlib.Path(f"{f}/plate-{row[0]}.svg").read_text() for f in ["plain", "out"])
+        source = "from sheet %s, %d wide and %d long" % (nest.label, *nest.size)
+        assert planned == re.sub(r"from stock \d+ wide and \d+ long", source, plain)
+
+
+def check_rack(tank, nests):
+    """Returns the unused offcuts."""
+    offcuts = pairs(tank["cutting"]["offcuts"])
+    assert all(nest.size in pairs(tank["stock"]) for nest in nests if nest.is_new)
+    rack = pairs(json.loads(pathlib.Path("out/leftovers.json").read_text()))
+    for nest in reversed(nests):
+        assert sorted(rack.pop() for _ in nest.kept) == sorted(nest.kept)
+    assert sorted(rack + [nest.size for nest in nests if not nest.is_new]) == sorted(offcuts)
+    in_order = iter(offcuts)
+    assert all(size in in_order for size in rack)
+    return rack
+
+
+def check(name, tank, cutting):
+    """Returns the leftovers."""
+    print(name, flush=True)
+    (plain_summary, plain_table, _), plain_seconds = run(tank, "plain")
+    tank = {**tank, "cutting": cutting}
+    (summary, table, sheet_table, totals), seconds = run(tank, "out")
+    assert summary == plain_summary and seconds < 2 * plain_seconds + 10, seconds
+
+    count = len(list(pathlib.Path("out").glob("sheet-*")))
+    nests = [read_nest(pathlib.Path(f"out/sheet-S{at + 1}.svg"), tank) for at in range(count)]
+    plain_rows, rows = cells(plain_table)[1:], cells(table)[1:]
+    check_same_wall(plain_rows, rows, nests)
+    unused = check_rack(tank, nests)
+    for nest in nests:
+        if nest.is_new and len(nest.plates) == 1:
+            ((length, height),) = nest.plates.values()
+            spare = unused + [size for other in nests if other is not nest for size in other.kept]
+            assert not any(height <= size[0] and length <= size[1] for size in spare), nest.label
+
+    assert list(dict.fromkeys(row[5] for row in rows)) == [nest.label for nest in nests]
+    assert cells(sheet_table) == [["Sheet", "From", "Size", "Plates"]] + [
+        [nest.label, "stock" if nest.is_new else "offcut", "%d x %d" % nest.size, ", ".join(row[0] for row in rows if row[5] == nest.label)]
+        for nest in nests
+    ]
+
+    new, old = (sum(math.prod(nest.size) for nest in nests if nest.is_new == is_new) for is_new in [True, False])
+    assert new <= sum(math.prod(map(int, row[5].split(" x "))) for row in plain_rows)
+    needed = collections.Counter(nest.size for nest in nests if nest.is_new)
+    assert totals.split("\n") == [
+        "Stock: " + (", ".join(f"{count} of {width} x {length}" for (width, length), count in needed.items()) or "none"),
+        f"Steel: {square_meters(new)} new, {square_meters(old)} of offcuts, "
+        f"{square_meters(sum(int(row[1]) * int(row[2]) for row in rows))} in the wall",
+    ]
+    return json.loads(pathlib.Path("out/leftovers.json").read_text())
+
+
+def random_rack(rng, count, width, length):
+    return [{"width": rng.randint(1, width), "length": rng.randint(1, length)} for _ in range(count)]
+
+
+# A workshop makes one tank after another, and each starts from the last one's leftovers.
+rng = random.Random(1)
+rack = check("fermenter", json.loads(EXAMPLE.read_text()), {"kerf": 2, "offcuts": []})
+for diameter in range(900, 6000, 270):
+    rack = check(f"vat-{diameter}", scattered(diameter, rng.randrange(1500, 9000), 3), {"kerf": 3, "offcuts": rack})
+
+for seed in range(60):
+    tank = odd(seed)
+    most = rng.choice([1, 2, 5]) * tank["stock"][0]["width"], rng.choice([1, 2, 5]) * tank["stock"][0]["length"]
+    check(f"odd-{seed}", tank, {"kerf": rng.choice([0, 1, 50]), "offcuts": random_rack(rng, rng.randrange(8), *most)})
+
+# The most plates for the best plan, and over 500 for the greedy one, from long racks and a vast offcut.
+vast = [{"width": 100_000, "length": 100_000}]
+twelve = {**scattered(2400, 5600, 7), "stock": [{"width": 1500, "length": 3000}]}
+many = {**scattered(16_000, 20_000, 20), "stock": [{"width": 1000, "length": 2000}]}
+for name, tank, counts in [("twelve", twelve, [12]), ("many", many, range(500, 600))]:
+    for rack in [[], vast, random_rack(rng, 2000, 6000, 12_000) + vast]:
+        check(f"{name}-{len(rack)}", tank, {"kerf": 2, "offcuts": rack})
+        assert len(list(pathlib.Path("out").glob("plate-*"))) in counts
