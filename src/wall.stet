@@ -73,6 +73,11 @@ pub fn unroll(tank: Tank) -> Wall {
   wall
 }
 
+// The search and its refusals see only the wall, so `cutting` can't affect them.
+pub proof fn cutting_leaves_the_wall_alone(tank: Tank) {
+  claim identical(unroll(tank), unroll(Tank { ..tank, cutting: none }))
+}
+
 // Returns how far from a hole's center to cut, so that the rolled edge is `offset` to the side of
 // the pipe's axis. A square cut ends up pointing at the tank's axis, so the hole is tightest on the
 // inside face, and that's the face that has to fit.
