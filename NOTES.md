@@ -42,12 +42,12 @@
 - Rings are numbered from the bottom, and plates from the first seam at or after 0 degrees.
 
 ### With `cutting`
-- A sheet is a new stock plate or an offcut. No plate is turned. Each cut runs straight across the whole piece that it divides. Plates are at least the kerf apart, and may touch the sheet's edges.
-- The plan takes the least area of new stock, then the least area of offcuts, then the fewest sheets. Ties go the same way on every run.
-- With up to 12 plates the plan is the best. With more, no plate has a new sheet to itself if it fits an unused offcut or a piece that's kept from another sheet. Planning 500 plates adds a few seconds at most.
-- A spare piece is kept if, after the kerf, it's at least `min_ring_height` wide and `min_plate_length` long. An unused offcut stays on the rack whatever its size.
+- Plates are at least the kerf apart, and may touch the sheet's edges.
+- Ties between plans go the same way on every run. Planning 500 plates adds a few seconds at most.
+- A spare piece is measured after the kerf. An unused offcut stays on the rack whatever its size.
 - Sheets are numbered in the order of their first plates. `Stock:` counts only new sheets, by size in order of first use. `Steel:` gives the areas of whole sheets and of the wall, with no holes taken out, to two decimals with halves rounded up.
 - A cut is measured from the left or bottom edge of the piece that it divides, and its kerf falls on the far side.
+- A sheet's drawing is on A4, but grows if its plates would be too small to label, or its dimensions or its table don't fit.
 - leftovers.json lists the unused offcuts in their order, and then the kept pieces, sheet by sheet.
 - Every run that saves drawings removes earlier sheets' drawings and leftovers.json, even without `cutting`.
 - `"cutting": null` is refused, as a bad value.

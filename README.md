@@ -1,12 +1,12 @@
 # tank-shell
 
-Unrolls a cylindrical tank's wall into rings of plates, and turns each ring so that welds miss the pipe openings and each other. It prints a cutting list, and saves an SVG of the unrolled wall and one of each plate, with holes stretched to come out right after rolling.
+Unrolls a cylindrical tank's wall into rings of plates, and turns each ring so that welds miss the pipe openings and each other. It prints a cutting list, and saves an SVG of the unrolled wall and one of each plate, with holes stretched to come out right after rolling. It can also plan how to cut several plates from one sheet, and use up offcuts.
 
 Build it with `stet release -o out/tank-shell`, and then run:
 
     out/tank-shell examples/fermenter.json --out drawings
 
-That writes drawings/wall.svg, drawings/plate-R1-P1.svg and so on, and **removes any earlier drawings with such names**. The exit code is 1 if no layout is found, 2 for a mistake in the input, and 3 if the output can't be saved. **A run with no layout leaves the earlier drawings,** so the folder may still hold a whole set for the tank as it was.
+That writes drawings/wall.svg, drawings/plate-R1-P1.svg and so on, and **removes any earlier drawings with such names**, along with those of an earlier cutting plan and its leftovers.json. The exit code is 1 if no layout is found, 2 for a mistake in the input, and 3 if the output can't be saved. **A run with no layout leaves the earlier drawings,** so the folder may still hold a whole set for the tank as it was.
 
 ## Describing a tank
 Lengths are in millimeters. Angles run from 0 to 360, counterclockwise seen from above.
@@ -40,6 +40,22 @@ If no layout is found, each line names openings that are in the way together. Wi
 
 The search finds a place for the horizontal welds, and for each ring's own seams, whenever there is one. But it doesn't try every way to stagger the rings, so on a very crowded wall or with a very wide stagger it can miss a layout. Its message then says "no way found", and the openings that it names may not really have to move.
 
+## Sharing sheets, and using offcuts
+Each plate takes a stock plate of its own, unless the tank has `cutting`:
+
+```json
+"cutting": {"kerf": 2, "offcuts": [{"width": 1000, "length": 1700}]}
+```
+
+`kerf` is the width that a cut eats, from 0 to 50, and is 0 if it's left out. Each offcut is one piece on the rack, and by default there are none. The rings, seams and plates stay the same, and a cutting plan is added.
+
+- A sheet is a new stock plate or an offcut. Plates are never turned, and each cut runs straight across the piece that it divides.
+- The plan takes the least new steel, then the least area of offcuts, then the fewest sheets. With up to 12 plates it's the best there is. With more it may not be, but no plate gets a new sheet to itself if it fits an unused offcut or a piece that's kept from another sheet.
+- The list and the plates' drawings name each plate's sheet, and the list ends with the sheets and the steel that they take.
+- sheet-S1.svg and so on show the plates, the pieces to keep and the cuts, with a table of the cuts in their order. The coordinates in the group `cut` are true millimeters from the sheet's bottom left corner. Its lines are on the edge of the part to their left or below, and the kerf falls on the other side.
+- A spare piece is kept if it's at least `min_ring_height` wide and `min_plate_length` long.
+- leftovers.json is the rack after the job: the unused offcuts, and then the kept pieces. Paste it in as the next tank's `offcuts`, **before the next run into that folder removes it.**
+
 ## How sure it is
 **Checked on every run, by a check that's proved.** The search itself isn't proved. But its layout is listed and drawn only if it follows these rules, and the check refuses none that does:
 - the rings fill the height, with no gap or overlap, and every plate fits the stock and is no smaller than the rules allow
@@ -55,11 +71,23 @@ These proofs stop at the numbers. Working out the circumference and each hole's 
 
 **Proved,** when no layout is found: at least one reason is given. An opening that's blamed on the bottom or top edge is too near one of them. Any other group that's named stops the search by itself, and doesn't if any one member is left out. That's about what this search finds, and not about whether a layout exists.
 
-**Proved,** of the output folder: no drawing is saved until the folder has been locked and every drawing that was listed in it has been removed. No file is removed unless its name passes the test for a drawing's name. No other code saves or removes a file.
+**Checked on every run with `cutting`, by a check that's proved.** The planning itself isn't proved. But its plan is listed and drawn only if it follows these rules, and the check refuses none that does:
+- each of the layout's plates is cut exactly once, at its own size, and isn't turned
+- every sheet is a size in stock or an offcut on the rack, and is cut with the tank's kerf. No offcut is used twice
+- the new sheets have no more area than the plates' own stock plates would.
+
+**Proved,** of each sheet: its cuts can be made in their order, each straight across a piece that's there by then. They leave its plates and spare pieces inside the sheet and at least the kerf apart, and no cut runs through one. These proofs stop at the numbers too, so picking out the spare pieces to keep, and drawing the sheet, are only tested.
+
+**Proved:** the wall that's given to the search is the same with `cutting` as without it.
+
+**Proved,** of the output folder: no drawing is saved until the folder has been locked and every drawing that was listed in it has been removed. No file is removed unless its name passes the test for a drawing's name. Here leftovers.json counts as a drawing. No other code saves or removes a file.
 
 **Only tested:**
 - reading the tank's file, the circumference, the holes' places and shapes, and the warning about overlaps
 - all that's written and drawn. test/roll_up.py reads the plate drawings back, rolls them into a tank and measures it. It then checks their notes, tables, dimensions and scale, and wall.svg and the list, against those plates. It doesn't judge colors, or whether lettering overlaps
 - that the search finds a layout, and a cheap one
+- all that's written and drawn for a cutting plan. test/cut_up.py follows each sheet's table of cuts, and checks the picture, the list and leftovers.json against the pieces that it gets, and the wall against a run without `cutting`
+- that a plan is found, and is the best. Plans of up to 6 plates are compared with a slow model that tries every cut, and those of 12 only with the quick plan that's used for more
+- that no plate has a new sheet to itself needlessly, and, on a few examples, that spare steel is left in few, large pieces
 - that a layout is found without the named openings, and the wording and choice of each reason
-- which names count as drawings, and that the folder never mixes two layouts through a crash, a failing disk or two runs at once.
+- which names count as drawings, and that the folder never mixes two layouts or plans through a crash, a failing disk or two runs at once.
