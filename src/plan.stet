@@ -85,8 +85,6 @@ fn cuts_per_plate(job: Job, sheets: [Nest]) -> List<Int> {
 
   var counts = List.filled(job.plates.size, 0)
   for done, sheet in sheets {
-    invariant every plate in 0..counts.size { counts[plate] == times_cut(sheets[..done], plate) }
-
     for at, piece in sheet.pieces {
       invariant every plate in 0..counts.size {
         counts[plate] == times_cut(sheets[..done], plate) + times_among(sheet.pieces[..at], plate)
@@ -104,11 +102,7 @@ fn uses_per_offcut(job: Job, sheets: [Nest]) -> List<Int> {
   claim every offcut in 0..result.size { result[offcut] == times_used(sheets, offcut) }
 
   var counts = List.filled(job.cutting.offcuts.size, 0)
-  for done, sheet in sheets {
-    invariant every offcut in 0..counts.size {
-      counts[offcut] == times_used(sheets[..done], offcut)
-    }
-
+  for sheet in sheets {
     if sheet.source is :offcut(offcut) { counts[offcut] += 1 }
   }
 
