@@ -86,10 +86,9 @@ fn ends_of(cut: Cut) -> ((Int, Int), (Int, Int)) {
 fn cut_lines(job: Job, steel: Nest, face: Area, scale: Int) -> Html {
   var shapes = List<Html>()
   for piece in steel.pieces {
-    (rect, label) =
-      (piece.rect, markup.attribute_text(job.plates[piece.plate else continue].label()))
+    (rect, label) = (piece.rect, job.plates[piece.plate else continue].label())
     shapes.push(
-      "<rect data-plate='{label}' x='{rect.left}' y='{rect.bottom}' width='{rect.size().length}' height='{rect.size().width}' style='fill: #e3e9ef; stroke: none'/>\n"
+      "<rect id='{label}' x='{rect.left}' y='{rect.bottom}' width='{rect.size().length}' height='{rect.size().width}' style='fill: #e3e9ef; stroke: none'/>\n"
     )
   }
 

@@ -14,7 +14,7 @@ test "plates, kept pieces and cuts are drawn in true millimeters" {
   expect drawing.contains(
     each(
       `<rect width="3000" height="1500"/>`,
-      "data-plate='R1-P1' x='0' y='0' width='900' height='1000'",
+      "id='R1-P1' x='0' y='0' width='900' height='1000'",
       "x='902' y='0' width='2098' height='1500'",
       "x='0' y='1002' width='900' height='498'",
       "data-cut='1' x1='900' y1='0' x2='900' y2='1500'",

@@ -81,7 +81,7 @@ def check_true_lines(sheet, named, cuts, width, length):
     for shape in shapes:
         if not shape.get("data-cut"):
             x, y, across, up = numbers(shape, "x y width height")
-            drawn.append(((x, y, x + across, y + up), "Keep" if shape.get("data-kept") else shape.get("data-plate")))
+            drawn.append(((x, y, x + across, y + up), "Keep" if shape.get("data-kept") else shape.get("id")))
     assert sorted(drawn) == sorted((piece, name.split()[0]) for piece, name in named.items())
 
 
