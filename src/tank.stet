@@ -8,6 +8,9 @@ pub type Distance = Int where 0 <= it <= 100_000
 // The width that a cut eats.
 pub type Kerf = Int where 0 <= it <= 50
 
+// The extra length on a ring's closing plate, which makes up for welds that shrink.
+pub type Allowance = Int where 0 <= it <= 200
+
 // Pipe sizes, thicknesses and angles have fractions, such as 60.3 or 22.5.
 pub type Fine = Decimal(2)
 pub type FineLength = Fine where 0 < it <= 100_000
@@ -26,6 +29,7 @@ pub data Rules {
   seam_stagger: Distance = 300,      // From a seam to the seams of the rings above and below.
   min_plate_length: Length = 300,
   min_ring_height: Length = 300,
+  trim_allowance: Allowance = 0,
 }
 
 // Asks for a plan that cuts several plates from a sheet. Each offcut is one piece on the rack.

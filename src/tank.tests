@@ -32,6 +32,18 @@ test "says what is wrong with a tank" {
   expect refusal(`"stock"`, `"rules": {"stagger": 500}, "stock"`).contains("stagger")
 }
 
+fn with_allowance(value: Str) -> Text {
+  source.replace(`"stock"`, "\"rules\": \{\"trim_allowance\": {value}}, \"stock\"")
+}
+
+test "the trim allowance is a whole number from 0 to 200, and 0 if it's left out" {
+  expect read(source).rules.trim_allowance == 0
+  allowance = each(0, 1, 200)
+  expect read(with_allowance("{allowance}")).rules.trim_allowance == allowance
+  expect refusal(source, with_allowance(each("-1", "201", "1.5", `"20"`, "true", "null")))
+    .contains("rules.trim_allowance")
+}
+
 fn with_cutting(value: Str) -> Text { source.replace(`"stock"`, "\"cutting\": {value}, \"stock\"") }
 
 test "cutting may be left out, and so may its kerf and its offcuts" {
