@@ -1,6 +1,7 @@
 // tank-shell TANK --out FOLDER
 import cli
 import io
+import ./closing
 import ./cutting_list
 import ./obstructions
 import ./output
@@ -43,6 +44,14 @@ fn run(options: Options) {
   approved = search.find_layout(flat) else {
     lines = obstructions.find(flat).map(obstruction => "\n  {obstruction.text(flat)}")
     fail Failure { exit: :no_layout, message: "no layout was found{lines.join("")}" }
+  }
+
+  misfits = closing.misfits(approved).map(misfit => "\n  {misfit.text(flat)}")
+  if not misfits.is_empty() {
+    fail Failure {
+      exit: :no_layout,
+      message: "the trim_allowance of {flat.rules.trim_allowance} mm doesn't fit the stock{misfits.join("")}",
+    }
   }
 
   planned = described.cutting.map(cutting => planner.plan_for(approved, cutting))

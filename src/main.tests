@@ -439,3 +439,38 @@ test "whatever fails, two plans are never mixed, and wall.svg means a whole set"
     expect read_file("out/wall.svg") is none or whole_sets.has(saved)
   })
 }
+
+// A bare tank from stock of 1500 x 3000. `more` is any further fields, each after a comma.
+fn bare_vat(diameter: Int, height: Int, rules: Str, more: Str = "") -> Text {
+  """
+    \{"name": "Vat", "inside_diameter": {diameter}, "thickness": 2, "height": {height},
+     "stock": [\{"width": 1500, "length": 3000}], "rules": {rules}, "openings": []{more}}
+    """
+}
+
+test "a trim allowance over 200 exits with 2" with scenarios {
+  expect_refusal(bare_vat(1430, 3000, `{"trim_allowance": 201}`), 2, "trim_allowance")
+}
+
+test "with a trim allowance, an opening that's in the way is still named" with scenarios {
+  drain = `[{"name": "Drain", "angle": 0, "height": 60, "shape": {"round": 60.3}}]`
+  expect_refusal(bare_vat(1430, 3000, `{"trim_allowance": 20}`).replace("[]", drain), 1, "Drain")
+}
+
+test "an allowance that fits no stock exits with 1, and leaves the folder alone" with scenarios {
+  more = each("", `, "cutting": {}`, `, "cutting": {"offcuts": [{"width": 3000, "length": 9000}]}`)
+  with_tank(bare_vat(1900, 3000, `{"trim_allowance": 25}`, more), () => {
+    expect run_command("tank.json --out out").exit_code == 0
+    earlier = saved_files("out")
+
+    write_file("tank.json", bare_vat(1900, 3000, `{"trim_allowance": 26}`, more))
+    stderr = """
+      tank-shell: the trim_allowance of 26 mm doesn't fit the stock
+        R1-P1: it would be cut 3001 mm long, but stock that's wide enough is up to 3000 mm long, which leaves room for an allowance of 25
+        R2-P1: it would be cut 3001 mm long, but stock that's wide enough is up to 3000 mm long, which leaves room for an allowance of 25
+
+      """
+    expect run_command("tank.json --out out") == CommandResult { exit_code: 1, stderr }
+    expect saved_files("out") == earlier
+  })
+}

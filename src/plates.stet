@@ -52,7 +52,9 @@ pub fn Cutout.outline(self) -> List<Point> {
   @hole.outline.value.map(point => @on_plate(point))
 }
 
-pub fn Plate.label(self) -> Text { "R{@ring}-P{@number}" }
+pub fn label(ring: Int, number: Int) -> Text { "R{ring}-P{number}" }
+
+pub fn Plate.label(self) -> Text { label(@ring, @number) }
 
 // The smallest sheet that the plate could come from.
 pub fn Plate.size(self) -> Stock { Stock { width: @height, length: @length } }

@@ -1,0 +1,43 @@
+// Each ring has a closing plate, which is cut long, fitted last and trimmed.
+import ./cost
+import ./layout { Layout }
+import ./plates
+import ./wall { Wall }
+
+// A closing plate that fits no stock once the allowance is added. `length` is the finished one.
+pub data Misfit { label: Text, length: Int, height: Int }
+
+// Returns the place of a ring's closing plate, which is the last of its shortest.
+pub fn plate_among(lengths: [Int]) -> Int {
+  require lengths.size > 0
+
+  var found = 0
+  for at, length in lengths {
+    if length <= lengths[found] { found = at }
+  }
+
+  found
+}
+
+// The allowance may not move a seam, so a layout can't be made if it has any of these.
+pub fn misfits(approved: Layout) -> List<Misfit> {
+  wall = approved.wall
+  var found = List<Misfit>()
+  for ring_at, ring in approved.rings {
+    lengths = layout.plate_lengths(ring.seams, wall.circumference)
+    at = plate_among(lengths)
+    (length, height) = (lengths[at], ring.top - ring.bottom)
+    if cost.stock_for(wall.stock, length + wall.rules.trim_allowance, height) is none {
+      found.push(Misfit { label: plates.label(ring_at + 1, at + 1), length, height })
+    }
+  }
+
+  found
+}
+
+pub fn Misfit.text(self, wall: Wall) -> Text {
+  longest = wall.stock.filter(stock => stock.width >= @height).map(stock => stock.length).max()
+    else panic("an approved plate fits the stock")
+  cut_length = @length + wall.rules.trim_allowance
+  "{@label}: it would be cut {cut_length} mm long, but stock that's wide enough is up to {longest} mm long, which leaves room for an allowance of {longest - @length}"
+}
