@@ -7,6 +7,8 @@ import ./plates
 import ./tank { Fine, Stock }
 import ./wall { Wall }
 
+const cut_length_column = 2
+
 pub fn text(approved: Layout, planned: Plan?) -> Text {
   wall = approved.wall
   all_plates = plates.of_layout(approved)
@@ -21,12 +23,13 @@ pub fn text(approved: Layout, planned: Plan?) -> Text {
   }
 
   var rows: List<List<Text>> = [
-    ["Plate", "Length", "Height", "Bottom", "Left seam", heading, "Openings"],
+    ["Plate", "Length", "Cut length", "Height", "Bottom", "Left seam", heading, "Openings"],
   ]
   for at, plate in all_plates {
     rows.push([
       plate.label(),
       "{plate.length}",
+      "{plate.cut_length}",
       "{plate.height}",
       "{plate.bottom}",
       "{plate.start}",
@@ -35,7 +38,13 @@ pub fn text(approved: Layout, planned: Plan?) -> Text {
     ])
   }
 
-  listing = unicode.format_table(rows, [:left, :right, :right, :right, :right])
+  var alignments: List<unicode.Align> = [:left, :right, :right, :right, :right, :right]
+  if wall.rules.trim_allowance == 0 {
+    for edit row in rows { _ = row.remove(cut_length_column) }
+    _ = alignments.remove(cut_length_column)
+  }
+
+  listing = unicode.format_table(rows, alignments)
   """
     {wall.name}: {wall.circumference} mm around, {wall.height} mm high, {counts(approved)}
 

@@ -474,3 +474,68 @@ test "an allowance that fits no stock exits with 1, and leaves the folder alone"
     expect saved_files("out") == earlier
   })
 }
+
+fn vat_with_openings(rules: Str) -> Text {
+  openings = """
+    [\{"name": "Door", "angle": 0, "height": 700, "shape": \{"rectangle": [530, 410]}},
+     \{"name": "Valve", "angle": 180, "height": 200, "shape": \{"round": 60.3}},
+     \{"name": "Level", "angle": 90, "height": 2700, "shape": \{"round": 33.7}}]
+    """
+  bare_vat(1430, 3000, rules).replace("[]", openings)
+}
+
+test "each ring's shortest plate is cut longer by the allowance" with scenarios {
+  expect_listing(vat_with_openings(`{"trim_allowance": 20}`), """
+    Vat: 4499 mm around, 3000 mm high, 4 plates in 2 rings
+
+    Plate  Length  Cut length  Height  Bottom  Left seam  Stock        Openings
+    R1-P1    1499        1519    1500       0       1499  1500 x 3000  Valve
+    R1-P2    3000        3000    1500       0       2998  1500 x 3000  Door
+    R2-P1    1499        1519    1500    1500       2248  1500 x 3000
+    R2-P2    3000        3000    1500    1500       3747  1500 x 3000  Level
+
+    Stock: 4 of 1500 x 3000
+
+    """)
+}
+
+test "with an allowance of 0, the list has no cut lengths" with scenarios {
+  expect_listing(vat_with_openings(each(`{"trim_allowance": 0}`, `{}`)), """
+    Vat: 4499 mm around, 3000 mm high, 4 plates in 2 rings
+
+    Plate  Length  Height  Bottom  Left seam  Stock        Openings
+    R1-P1    1499    1500       0       1499  1500 x 3000  Valve
+    R1-P2    3000    1500       0       2998  1500 x 3000  Door
+    R2-P1    1499    1500    1500       2248  1500 x 3000
+    R2-P2    3000    1500    1500       3747  1500 x 3000  Level
+
+    Stock: 4 of 1500 x 3000
+
+    """)
+}
+
+test "of two plates that tie, the second closes the ring" with scenarios {
+  expect_listing(bare_vat(1023, 1500, `{"min_plate_length": 1610, "trim_allowance": 15}`), """
+    Vat: 3220 mm around, 1500 mm high, 2 plates in 1 ring
+
+    Plate  Length  Cut length  Height  Bottom  Left seam  Stock        Openings
+    R1-P1    1610        1610    1500       0          0  1500 x 3000
+    R1-P2    1610        1625    1500       0       1610  1500 x 3000
+
+    Stock: 2 of 1500 x 3000
+
+    """)
+}
+
+test "a ring's only plate is its closing plate" with scenarios {
+  expect_listing(bare_vat(800, 3000, `{"trim_allowance": 200}`), """
+    Vat: 2520 mm around, 3000 mm high, 2 plates in 2 rings
+
+    Plate  Length  Cut length  Height  Bottom  Left seam  Stock        Openings
+    R1-P1    2520        2720    1500       0          0  1500 x 3000
+    R2-P1    2520        2720    1500    1500       1260  1500 x 3000
+
+    Stock: 2 of 1500 x 3000
+
+    """)
+}

@@ -1,6 +1,7 @@
 // The plates of a layout, as the workshop cuts them.
 part proofs/plates
 
+import ./closing
 import ./cost
 import ./layout { Layout, Ring }
 import ./tank { Stock }
@@ -11,13 +12,15 @@ import ./wall { Coordinate, Hole, Point, Wall }
 pub data Cutout { number: Int, hole: Hole, origin: (Coordinate, Coordinate) }
 
 // Rings are numbered from the bottom, and plates from 0 degrees. `start` and `bottom` place the
-// plate's bottom left corner on the wall.
+// plate's bottom left corner on the wall. `length` is the finished one, and `cut_length` includes
+// any allowance that's trimmed off the right end.
 pub data Plate {
   ring: Int,
   number: Int,
   start: Int,
   bottom: Int,
   length: Int,
+  cut_length: Int,
   height: Int,
   stock: Stock,
   cutouts: List<Cutout>,
@@ -128,7 +131,8 @@ pub proof fn no_cut_is_near_an_edge(wall: Wall, plate: Plate, cutout: Cutout) {
   }
 }
 
-// The cutting list and all the drawings are made from these plates.
+// The cutting list and all the drawings are made from these plates. The layout must have no
+// `closing.misfits`.
 pub fn of_layout(approved: Layout) -> List<Plate> {
   spec wall = approved.wall
   claim every plate in result { is_in_place(approved, plate) and can_be_cut(wall, plate) }
@@ -188,19 +192,22 @@ pub fn of_ring(approved: Layout, ring_at: Size) -> List<Plate> {
   (wall, ring) = (approved.wall, approved.rings[ring_at])
   height = ring.top - ring.bottom
   lengths = layout.plate_lengths(ring.seams, wall.circumference)
+  closing_at = closing.plate_among(lengths)
   var plates = List<Plate>()
   for at, length in lengths {
     invariant is_row(approved, ring_at, plates) and plates.size == at
 
+    cut_length = if at == closing_at { length + wall.rules.trim_allowance } else { length }
     blank = Plate {
       ring: ring_at + 1,
       number: at + 1,
       start: ring.seams[at],
       bottom: ring.bottom,
       length,
+      cut_length,
       height,
-      stock: cost.stock_for(wall.stock, length, height)
-        else panic("an approved plate fits the stock"),
+      stock: cost.stock_for(wall.stock, cut_length, height)
+        else panic("a layout with misfits is refused"),
       cutouts: [],
     }
 

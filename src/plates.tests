@@ -1,6 +1,7 @@
 import ./planted
-import ./samples { pipe, tank_with }
+import ./samples { pipe, sizes, tank_with }
 import ./search
+import ./tank { Tank }
 import ./wall { unroll }
 
 test "the plate across 0 degrees gets the holes on both sides of it" {
@@ -35,4 +36,15 @@ test "each opening is cut once, in its place, and clear of its plate's edges" {
   }
 
   expect cut.sorted() == tank.openings.map(opening => "{opening.name}").sorted()
+}
+
+test "a closing plate comes from the smallest stock that holds its cut length" {
+  (allowance, first) = each((7, "1993 2000 1500 x 2000"), (8, "1993 2001 1500 x 3000"))
+  var tank = Tank { ..tank_with([], height: 1500), stock: sizes([(1500, 3000), (1500, 2000)]) }
+  tank.rules.trim_allowance = allowance
+  ring = Ring { bottom: 0, top: 1500, seams: [0, 1993, 3993] }
+  approved = layout.approve(unroll(tank), [ring]) else panic("it's valid")
+  plates =
+    of_layout(approved).map(plate => "{plate.length} {plate.cut_length} {plate.stock.text()}")
+  expect plates.join(", ") == "{first}, 2000 2000 1500 x 2000, 2300 2300 1500 x 3000"
 }

@@ -39,6 +39,7 @@ pub fn job_for(plates: [Stock], stock: [Stock], offcuts: [Stock] = [], kerf: Ker
         start: 0,
         bottom: 0,
         length,
+        cut_length: length,
         height,
         stock: own,
         cutouts: [],
