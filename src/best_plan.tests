@@ -8,7 +8,7 @@ fn cost_of(job: Job, sheets: [Nest]) -> (Int, Int, Int) {
 }
 
 fn model_cost(job: Job) -> (Int, Int, Int) {
-  plates = job.plates.map(plate => plate.size())
+  plates = job.plates.map(plate => Stock { width: plate.height, length: plate.cut_length })
   slow_plan.least_cost(plates, job.stock, job.cutting.offcuts, job.cutting.kerf)
 }
 

@@ -29,13 +29,13 @@ test "every plan is approved, and no plate has a new sheet to itself that it cou
     if sheet.source is not :stock or sheet.plates().size > 1 { continue }
     plate = job.plates[sheet.plates()[0]]
     for number, offcut in job.cutting.offcuts {
-      if offcut.width >= plate.height and offcut.length >= plate.length {
+      if offcut.width >= plate.height and offcut.length >= plate.cut_length {
         expect sheets.any(other => other.source == :offcut(number))
       }
     }
 
     for rect in (sheets[..at] + sheets[at + 1..]).flat_map(other => other.kept(job.rules)) {
-      expect rect.top - rect.bottom < plate.height or rect.right - rect.left < plate.length
+      expect rect.top - rect.bottom < plate.height or rect.right - rect.left < plate.cut_length
     }
   }
 }

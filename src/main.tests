@@ -539,3 +539,53 @@ test "a ring's only plate is its closing plate" with scenarios {
 
     """)
 }
+
+test "an allowance of 1 keeps two plates from sharing a sheet" with scenarios {
+  expect_listing(bare_vat(1430, 3000, `{"trim_allowance": 1}`, `, "cutting": {"kerf": 2}`), """
+    Vat: 4499 mm around, 3000 mm high, 4 plates in 2 rings
+
+    Plate  Length  Cut length  Height  Bottom  Left seam  Sheet  Openings
+    R1-P1    1499        1500    1500       0          0  S1
+    R1-P2    3000        3000    1500       0       1499  S2
+    R2-P1    1499        1500    1500    1500       2249  S3
+    R2-P2    3000        3000    1500    1500       3748  S4
+
+    Sheet  From   Size         Plates
+    S1     stock  1500 x 3000  R1-P1
+    S2     stock  1500 x 3000  R1-P2
+    S3     stock  1500 x 3000  R2-P1
+    S4     stock  1500 x 3000  R2-P2
+
+    Stock: 4 of 1500 x 3000
+    Steel: 18.00 m2 new, 0.00 m2 of offcuts, 13.50 m2 in the wall
+
+    """)
+}
+
+test "an offcut has to hold the cut length, and the sheet's drawing gives it" with scenarios {
+  cutting = """
+    , "cutting": \{"kerf": 2, "offcuts": [\{"width": 1500, "length": 1518},
+      \{"width": 1500, "length": 1519}, \{"width": 1500, "length": 1600}]}
+    """
+  stdout = """
+    Vat: 4499 mm around, 1500 mm high, 2 plates in 1 ring
+
+    Plate  Length  Cut length  Height  Bottom  Left seam  Sheet  Openings
+    R1-P1    1499        1519    1500       0          0  S1
+    R1-P2    3000        3000    1500       0       1499  S2
+
+    Sheet  From    Size         Plates
+    S1     offcut  1500 x 1519  R1-P1
+    S2     stock   1500 x 3000  R1-P2
+
+    Stock: 1 of 1500 x 3000
+    Steel: 4.50 m2 new, 2.28 m2 of offcuts, 6.75 m2 in the wall
+
+    """
+  with_tank(bare_vat(1430, 1500, `{"trim_allowance": 20}`, cutting), () => {
+    expect run_command("tank.json --out drawings") == CommandResult { stdout }
+    drawing = read_file("drawings/sheet-S1.svg") else panic("it was saved")
+    expect drawing.contains("id='R1-P1' x='0' y='0' width='1519' height='1500'")
+    expect drawing.contains(">R1-P1 · 1519 × 1500<")
+  })
+}

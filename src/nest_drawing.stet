@@ -69,7 +69,9 @@ fn size_text(size: Stock) -> Text { "{size.width} wide, {size.length} long" }
 
 fn scale_for(job: Job, steel: Nest) -> Int {
   size = (Int(steel.size.length), Int(steel.size.width))
-  shortest_side = steel.plates().map(at => min(job.plates[at].length, job.plates[at].height)).min()
+  shortest_side = steel.plates()
+      .map(at => min(job.plates[at].cut_length, job.plates[at].height))
+      .min()
     else panic("every sheet has a plate")
   legible = sheet.scale_to_fit((shortest_side, shortest_side), plate_room)
   legible.clamp(sheet.scale_to_fit(size, largest_room), sheet.scale_to_fit(size, room))
@@ -168,7 +170,7 @@ fn piece_names(job: Job, steel: Nest) -> Map<Rect, Text> {
   var names = Map<Rect, Text>()
   for piece in steel.pieces {
     plate = job.plates[piece.plate else continue]
-    names[piece.rect] = "{plate.label()} · {plate.length} × {plate.height}"
+    names[piece.rect] = "{plate.label()} · {plate.cut_length} × {plate.height}"
   }
 
   for rect in steel.kept(job.rules) { names[rect] = "Keep {size_text(rect.size())}" }

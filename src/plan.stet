@@ -28,7 +28,7 @@ spec fn has_full_size_plates(job: Job, sheet: Nest) -> Bool {
   every piece in sheet.pieces {
     if piece.plate is some(at) {
       at < job.plates.size
-        and piece.rect.right - piece.rect.left == job.plates[at].length
+        and piece.rect.right - piece.rect.left == job.plates[at].cut_length
         and piece.rect.top - piece.rect.bottom == job.plates[at].height
     }
   }
@@ -76,7 +76,7 @@ fn Job.has_sheet(self, sheet: Nest) -> Bool {
 
 fn Job.has_piece(self, piece: Piece) -> Bool {
   plate = @plates.get(piece.plate else return true) else return false
-  piece.rect.size().length == plate.length and piece.rect.size().width == plate.height
+  piece.rect.size().length == plate.cut_length and piece.rect.size().width == plate.height
 }
 
 fn cuts_per_plate(job: Job, sheets: [Nest]) -> List<Int> {

@@ -40,6 +40,17 @@ test "a plate is cut at its own size, with the job's kerf" {
   expect not is_approved([sheet_of(:stock, 2000, [0, 1], kerf: 1)])
 }
 
+test "a closing plate is cut with its allowance" {
+  var job = sample_job()
+  job.plates[0].cut_length = 920
+  plate_length = each(900, 919, 920, 921)
+  sheets: List<Nest> = [
+    sheet_of(:stock, 2000, [0], plate_length: plate_length),
+    sheet_of(:stock, 2000, [1]),
+  ]
+  expect (approve(job, sheets) is not none) == (plate_length == 920)
+}
+
 test "a sheet is in stock or on the rack, and no offcut is used twice" {
   expect is_approved([sheet_of(:offcut(0), 1000, [0]), sheet_of(:offcut(2), 2000, [1])])
   expect not is_approved([sheet_of(:offcut(0), 1000, [0]), sheet_of(:offcut(0), 1000, [1])])

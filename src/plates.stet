@@ -60,7 +60,7 @@ pub fn label(ring: Int, number: Int) -> Text { "R{ring}-P{number}" }
 pub fn Plate.label(self) -> Text { label(@ring, @number) }
 
 // The smallest sheet that the plate could come from.
-pub fn Plate.size(self) -> Stock { Stock { width: @height, length: @length } }
+pub fn Plate.size(self) -> Stock { Stock { width: @height, length: @cut_length } }
 
 // The plate is the part of its ring that runs from its own seam to the next.
 spec fn is_in_place(approved: Layout, plate: Plate) -> Bool {

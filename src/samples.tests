@@ -65,7 +65,14 @@ pub fn random_job(seed: Int, plate_count: Int) -> Job {
 
   plates = List.filled_by(plate_count, _ => kinds[rng.below(kinds.size)])
   offcuts = random_sizes(edit rng, rng.below(plate_count), 3 + rng.below(8))
-  job_for(plates, stock, offcuts, kerf: rng.below(3))
+  var job = job_for(plates, stock, offcuts, kerf: rng.below(3))
+
+  // Some are trimmed after they're cut, which mustn't matter to the plan.
+  for edit plate in job.plates {
+    plate.length -= rng.below(plate.length - job.rules.min_plate_length + 1)
+  }
+
+  job
 }
 
 fn random_sizes(edit rng: random.Rng, count: Int, most: Int) -> List<Stock> {
