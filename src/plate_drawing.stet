@@ -14,22 +14,37 @@ pub fn svg(wall: Wall, plate: Plate, steel: (Text, Stock)? = none) -> Text {
     none => ("stock", plate.stock)
   }
 
-  scale = sheet.scale_to_fit((plate.length, plate.height), room)
-  var page = Sheet(297.0, 210.0, "{plate.label()} · {wall.name}", [
-    "Cut {plate.length} × {plate.height} × {fine(wall.thickness)} from {source} {size.width} wide and {size.length} long. Millimeters, scale 1:{scale}.",
+  scale = sheet.scale_to_fit((plate.cut_length, plate.height), room)
+  var notes: List<Text> = [
+    "Cut {plate.cut_length} × {plate.height} × {fine(wall.thickness)} from {source} {size.width} wide and {size.length} long. Millimeters, scale 1:{scale}.",
     "This is the OUTSIDE face. Roll it along its length to an inside diameter of {wall.inside_diameter}. The holes are already stretched for rolling.",
     "The bottom edge goes {plate.bottom} up the wall, and the left edge {plate.start} around it, at {number(wall.angle_at(plate.start))}°.",
-  ])
+  ]
 
-  (width, height) = (F64(plate.length) / F64(scale), F64(plate.height) / F64(scale))
+  allowance = plate.cut_length - plate.length
+  if allowance > 0 {
+    notes.push(
+      "This plate closes its ring, and has {allowance} extra at its right end. Fit it last, and trim it along the dashed line at fit-up."
+    )
+  }
+
+  var page = Sheet(297.0, 210.0, "{plate.label()} · {wall.name}", notes)
+  (width, height) = (F64(plate.cut_length) / F64(scale), F64(plate.height) / F64(scale))
   face = Area { left: sheet.margin + 8.0, top: 48.0, width, height }
   page.add(cut_lines(plate, face, scale))
   page.text(face.center().x, face.top - 2.0, "▲ TOP", "middle note")
-  page.dimension_across(face.left, face.right(), face.bottom() + 9.0, "{plate.length}")
+  var dimension_y = face.bottom() + 9.0
+  if allowance > 0 {
+    mark_trim(edit page, plate, face, F64(scale), dimension_y)
+    dimension_y += 7.0
+    page.text(face.right() + 3.0, dimension_y + 1.0, "as cut")
+  }
+
+  page.dimension_across(face.left, face.right(), dimension_y, "{plate.cut_length}")
   page.dimension_up(face.right() + 6.0, face.top, face.bottom(), "{plate.height}")
   if not plate.cutouts.is_empty() {
     mark_holes(edit page, plate, face, F64(scale))
-    page.table(face.bottom() + 19.0, hole_table(plate))
+    page.table(dimension_y + 10.0, hole_table(plate))
   }
 
   page.svg()
@@ -46,9 +61,20 @@ fn cut_lines(plate: Plate, face: Area, scale: Int) -> Html {
 
   """
     <g id="cut" class="cut" transform="{face.placing(scale)}" stroke-width="{number(0.35 * F64(scale))}" fill="#fff">
-    <rect width="{plate.length}" height="{plate.height}" style="fill: #e3e9ef"/>
+    <rect width="{plate.cut_length}" height="{plate.height}" style="fill: #e3e9ef"/>
     {holes}</g>
     """
+}
+
+// The dashed line runs on down to the finished length's dimension, so that it shows even if it's
+// too near the plate's edge to be told from it. It's outside the group `cut`, or a machine would
+// cut it.
+fn mark_trim(edit page: Sheet, plate: Plate, face: Area, scale: F64, dimension_y: F64) {
+  x = face.left + F64(plate.length) / scale
+  page.line(x, face.top, x, dimension_y, "dashed")
+  page.reserve(Area { ..face, left: x, width: 0.0 })
+  page.dimension_across(face.left, x, dimension_y, "{plate.length}")
+  page.text(face.right() + 3.0, dimension_y + 1.0, "after trimming")
 }
 
 fn mark_holes(edit page: Sheet, plate: Plate, face: Area, scale: F64) {

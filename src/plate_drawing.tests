@@ -1,7 +1,7 @@
 import ./layout { Ring }
 import ./plates
 import ./samples { tank_with }
-import ./tank { Opening }
+import ./tank { Allowance, Opening }
 import ./wall { unroll }
 
 // Draws the plate that runs from 5,000 across 0 degrees to 1,000.
@@ -32,4 +32,40 @@ test "the plate's own size is the one to cut, and it's drawn upright between its
   expect drawing.contains("scale 1:15.")
   expect drawing.contains(`transform="translate(23 148) scale(0.06666667 -0.06666667)"`)
   expect drawing.contains("y1='48' x2='181.87' y2='148'")
+}
+
+// Draws a ring whose second plate, of 2,000, is its closing plate.
+fn drawings_with_allowance(allowance: Allowance) -> List<Text> {
+  door = Opening { name: "Door", angle: 180, height: 600, shape: :rectangle(400, 400) }
+  var wall = unroll(tank_with([door], height: 1500))
+  wall.rules.trim_allowance = allowance
+  ring = Ring { bottom: 0, top: 1500, seams: [0, 2100, 4100] }
+  approved = layout.approve(wall, [ring]) else panic("it's valid")
+  plates.of_layout(approved).map(plate => svg(wall, plate))
+}
+
+fn cut_group(drawing: Str) -> Text {
+  from_group = drawing.cut_text(`<g id="cut"`).1 else panic("it has the group")
+  from_group.cut_text("</g>").0
+}
+
+test "a closing plate is drawn as cut, with both lengths and a line to trim along" {
+  expect drawings_with_allowance(40)[1].contains(
+    each(
+      ">Cut 2040 × 1500 × 3 from stock",
+      "has 40 extra at its right end. Fit it last, and trim it along the dashed line at fit-up.<",
+      "<line x1='156.33' y1='48' x2='156.33' y2='157' class='dashed'/>",
+      "<line x1='23' y1='157' x2='156.33' y2='157' class=''/>",
+      ">2000<",
+      "<line x1='23' y1='164' x2='159' y2='164' class=''/>",
+      ">2040<",
+    )
+  )
+}
+
+test "the allowance only lengthens what the machine cuts, and leaves the other plates alone" {
+  (plain, long) = (drawings_with_allowance(0), drawings_with_allowance(40))
+  expect cut_group(long[1]) == cut_group(plain[1]).replace(`width="2000"`, `width="2040"`)
+  expect long[0] == plain[0] and long[2] == plain[2]
+  expect not plain[1].contains(each("trim", "'dashed'"))
 }
