@@ -14,7 +14,7 @@ import resource
 import subprocess
 
 from nest_sheet import read_nest
-from roll_up import EXAMPLE, odd, scattered
+from roll_up import EXAMPLE, build, odd, room_to_trim, scattered, with_allowance
 
 
 def run(tank, folder):
@@ -75,6 +75,10 @@ def check(name, tank, cutting):
     count = len(list(pathlib.Path("out").glob("sheet-*")))
     nests = [read_nest(pathlib.Path(f"out/sheet-S{at + 1}.svg"), tank) for at in range(count)]
     plain_rows, rows = cells(plain_table)[1:], cells(table)[1:]
+    wall_area = sum(int(row[1]) * int(row[cells(table)[0].index("Height")]) for row in rows)
+    if tank["rules"].get("trim_allowance"):
+        # The finished lengths are taken out, so that all the rest goes by the cut lengths.
+        assert [row.pop(1) for row in rows] == [row.pop(1) for row in plain_rows]
     check_same_wall(plain_rows, rows, nests)
     unused = check_rack(tank, nests)
     for nest in nests:
@@ -95,7 +99,7 @@ def check(name, tank, cutting):
     assert totals.split("\n") == [
         "Stock: " + (", ".join(f"{count} of {width} x {length}" for (width, length), count in needed.items()) or "none"),
         f"Steel: {square_meters(new)} new, {square_meters(old)} of offcuts, "
-        f"{square_meters(sum(int(row[1]) * int(row[2]) for row in rows))} in the wall",
+        f"{square_meters(wall_area)} in the wall",
     ]
     return json.loads(pathlib.Path("out/leftovers.json").read_text())
 
@@ -123,3 +127,10 @@ for name, tank, counts in [("twelve", twelve, [12]), ("many", many, range(500, 6
     for rack in [[], vast, random_rack(rng, 2000, 6000, 12_000) + vast]:
         check(f"{name}-{len(rack)}", tank, {"kerf": 2, "offcuts": rack})
         assert len(list(pathlib.Path("out").glob("plate-*"))) in counts
+
+# Closing plates are cut long, by an allowance that the stock has room for.
+for seed in range(40):
+    tank = odd(seed) if seed % 2 else scattered(900 + 130 * seed, rng.randrange(1500, 9000), 3)
+    allowance = min(rng.choice([1, 30, 200]), *room_to_trim(tank, build(tank)).values())
+    rack = random_rack(rng, rng.randrange(8), 2 * tank["stock"][0]["width"], 2 * tank["stock"][0]["length"])
+    check(f"trimmed-{seed}", with_allowance(tank, allowance), {"kerf": rng.choice([0, 2]), "offcuts": rack})

@@ -4,8 +4,9 @@ from collections import namedtuple
 
 from sheet import SVG, Sheet, bounds, middle, near, points_of, shape_text
 
-# `holes` has each hole's number and outline, from the plate's bottom left corner.
-Plate = namedtuple("Plate", "label bottom start length height stock holes")
+# `holes` has each hole's number and outline, from the plate's bottom left corner. `length` is
+# what's left after any trimming.
+Plate = namedtuple("Plate", "label bottom start length cut_length height stock holes")
 
 
 def read_plate(path, tank, around):
@@ -13,14 +14,15 @@ def read_plate(path, tank, around):
     (cut,) = sheet.all("g")
     (edge,) = cut.findall(f"{SVG}rect")
     assert cut.get("id") == "cut" and set(edge.attrib) == {"width", "height", "style"}
-    length, height = int(edge.get("width")), int(edge.get("height"))
+    cut_length, height = int(edge.get("width")), int(edge.get("height"))
     holes = [(int(hole.get("data-opening")), points_of(hole)) for hole in cut.findall(f"{SVG}polygon")]
+    assert len(cut) == 1 + len(holes), "a machine cuts the edge and the holes, and nothing else"
 
     label = path.stem.removeprefix("plate-")
     assert sheet.title == f"{label} · {tank.get('name', 'Tank')}"
-    cutting, rolling, placing = sheet.words("note")
+    cutting, rolling, placing, *trimming = sheet.words("note")
     stock_width, stock_length, scale = map(int, re.fullmatch(
-        rf"Cut {length} × {height} × {tank['thickness']:g} from stock (\d+) wide and (\d+) long\. "
+        rf"Cut {cut_length} × {height} × {tank['thickness']:g} from stock (\d+) wide and (\d+) long\. "
         r"Millimeters, scale 1:(\d+)\.",
         cutting,
     ).groups())
@@ -31,7 +33,15 @@ def read_plate(path, tank, around):
     bottom, start = int(place[1]), int(place[2])
     assert near([float(place[3])], [360 * start / around], 0.0051)
 
-    plate = Plate(label, bottom, start, length, height, (stock_width, stock_length), holes)
+    length = cut_length
+    for note in trimming:
+        length -= int(re.fullmatch(
+            r"This plate closes its ring, and has ([1-9]\d*) extra at its right end\. "
+            r"Fit it last, and trim it along the dashed line at fit-up\.",
+            note,
+        )[1])
+
+    plate = Plate(label, bottom, start, length, cut_length, height, (stock_width, stock_length), holes)
     check_picture(sheet, plate, cut.get("transform"), scale)
     check_table(sheet, plate, tank)
     return plate
@@ -45,8 +55,15 @@ def check_picture(sheet, plate, transform, scale):
     def on_paper(x, y):
         return x0 + across * x, y0 + down * y
 
-    (left, bottom), (right, top) = on_paper(0, 0), on_paper(plate.length, plate.height)
-    assert sheet.dimension_across(left, right) == str(plate.length)
+    (left, bottom), (right, top) = on_paper(0, 0), on_paper(plate.cut_length, plate.height)
+    if plate.length == plate.cut_length:
+        assert sheet.dimension_across(left, right) == str(plate.length) and not sheet.lines_of("dashed")
+    else:
+        trim, _ = on_paper(plate.length, 0)
+        ((x1, y1, x2, y2),) = sheet.lines_of("dashed")
+        assert near((x1, y1, x2), (trim, top, trim)) and y2 > bottom
+        assert sheet.dimension_across(left, trim, "after trimming") == str(plate.length)
+        assert sheet.dimension_across(left, right, "as cut") == str(plate.cut_length)
     assert sheet.dimension_up(top, bottom) == str(plate.height)
     (mark,) = [text for text in sheet.texts if text.words == "▲ TOP"]
     assert left < mark.x < right and 0 < top - mark.y < 5

@@ -1,9 +1,11 @@
 #!/usr/bin/env python3
 """Builds each tank from its plate drawings alone, as the workshop would, and checks the result.
 
-Then it checks that the wall's drawing and the cutting list describe the same plates.
+Then it checks that the wall's drawing and the cutting list describe the same plates. A tank is built
+again with a trim allowance, and once its plates are trimmed they have to be the same as before.
 """
 import collections
+import itertools
 import json
 import math
 import os
@@ -39,7 +41,7 @@ def check_plate(tank, around, plate):
     length, height = plate.length, plate.height
     assert length >= tank["rules"].get("min_plate_length", 300), plate.label
     assert height >= tank["rules"].get("min_ring_height", 300), plate.label
-    fitting = [(s["width"], s["length"]) for s in tank["stock"] if length <= s["length"] and height <= s["width"]]
+    fitting = [(s["width"], s["length"]) for s in tank["stock"] if plate.cut_length <= s["length"] and height <= s["width"]]
     assert plate.stock in fitting and math.prod(plate.stock) == min(map(math.prod, fitting)), plate.label
     for number, points in plate.holes:
         assert all(min(x, length - x, y, height - y) >= tank["rules"]["opening_clearance"] for x, y in points), number
@@ -72,16 +74,24 @@ def check_list(listing, tank, around, plates):
         names = ", ".join(tank["openings"][number - 1]["name"] for number, _ in plate.holes)
         cells = [plate.label, plate.length, plate.height, plate.bottom, plate.start, "%d x %d" % plate.stock, names]
         expected.append([str(cell) for cell in cells if cell != ""])
+    if tank["rules"].get("trim_allowance"):
+        for row, cell in zip(expected, ["Cut length"] + [str(plate.cut_length) for plate in plates]):
+            row.insert(2, cell)
     assert [re.split("  +", line) for line in table.split("\n")] == expected
 
     needed = collections.Counter(plate.stock for plate in plates)
     assert stock == "Stock: " + ", ".join(f"{count} of {width} x {length}" for (width, length), count in needed.items())
 
 
-def check(name, tank):
-    print(name, flush=True)
-    pathlib.Path(f"{name}.json").write_text(json.dumps(tank))
-    listing = subprocess.check_output([os.environ["PROGRAM"], f"{name}.json", "--out", "out"], encoding="utf-8")
+def run(tank):
+    pathlib.Path("tank.json").write_text(json.dumps(tank))
+    return subprocess.run([os.environ["PROGRAM"], "tank.json", "--out", "out"], encoding="utf-8", capture_output=True)
+
+
+def build(tank):
+    """Returns the plates."""
+    result = run(tank)
+    assert result.returncode == 0, result.stderr
     around = round(math.pi * (tank["inside_diameter"] + tank["thickness"]))
 
     plates = [read_plate(path, tank, around) for path in pathlib.Path("out").glob("plate-*")]
@@ -92,7 +102,41 @@ def check(name, tank):
     assert sorted(cut) == list(range(1, len(tank["openings"]) + 1))
     check_rings(tank, around, plates)
     check_wall("out/wall.svg", tank, around, plates)
-    check_list(listing, tank, around, plates)
+    check_list(result.stdout, tank, around, plates)
+    return plates
+
+
+def with_allowance(tank, allowance):
+    return {**tank, "rules": {**tank["rules"], "trim_allowance": allowance}}
+
+
+def room_to_trim(tank, plates):
+    """Returns how much longer each closing plate could be cut, by its label."""
+    room = {}
+    for _, ring in itertools.groupby(plates, lambda plate: plate.bottom):
+        closing = min(reversed(list(ring)), key=lambda plate: plate.length)
+        room[closing.label] = max(s["length"] for s in tank["stock"] if s["width"] >= closing.height) - closing.length
+    return room
+
+
+def check(name, tank, allowance):
+    print(name, flush=True)
+    plain = build(tank)
+    assert all(plate.cut_length == plate.length for plate in plain)
+    wall, room = pathlib.Path("out/wall.svg").read_text(), room_to_trim(tank, plain)
+
+    if min(room.values()) < allowance:
+        result = run(with_allowance(tank, allowance))
+        assert (result.returncode, result.stdout) == (1, "")
+        assert re.findall(r"(R\d+-P\d+): .* allowance of (\d+)", result.stderr) == [
+            (label, str(most)) for label, most in room.items() if most < allowance
+        ]
+        allowance = min(room.values())
+
+    for plate, before in zip(build(with_allowance(tank, allowance)), plain, strict=True):
+        assert plate.cut_length == before.length + (allowance if plate.label in room else 0), plate.label
+        assert plate._replace(cut_length=plate.length, stock=before.stock) == before, plate.label
+    assert pathlib.Path("out/wall.svg").read_text() == wall
 
 
 def scattered(diameter, height, count):
@@ -155,9 +199,9 @@ def odd(seed):
 
 if __name__ == "__main__":
     # They all share one folder, so a drawing that's left over from one tank spoils the next.
-    check("fermenter", json.loads(EXAMPLE.read_text()))
-    check("keg", scattered(450, 900, 1))
-    check("vat", scattered(3100, 6000, 12))
-    check("largest", scattered(100_000, 100_000, 200))
+    check("fermenter", json.loads(EXAMPLE.read_text()), 40)
+    check("keg", scattered(450, 900, 1), 5)
+    check("vat", scattered(3100, 6000, 12), 25)
+    build(scattered(100_000, 100_000, 200))  # slow/trim_largest.py gives this one an allowance.
     for seed in range(150):
-        check(f"odd-{seed}", odd(seed))
+        check(f"odd-{seed}", odd(seed), [1, 20, 200][seed % 3])

@@ -73,12 +73,13 @@ class Sheet:
     def lines_of(self, style):
         return [ends for found, ends in self.lines if found == style]
 
-    def dimension_across(self, left, right):
-        """Returns what's written over the dimension line between these two places."""
+    def dimension_across(self, left, right, caption=None):
+        """Returns what's written over the dimension line between these two places, beside any caption."""
         (words,) = [
             text.words
             for x1, y1, x2, y2 in self.lines_of("")
             if y1 == y2 and near((x1, x2), (left, right))
+            if caption is None or any(text.words == caption and text.x > x2 and near([text.y - 1], [y1]) for text in self.texts)
             for text in self.texts
             if text.style == "middle" and left < text.x < right and 0 < y1 - text.y < 2
         ]
