@@ -74,8 +74,13 @@ spec fn is_in_place(approved: Layout, plate: Plate) -> Bool {
 
 spec fn can_be_cut(wall: Wall, plate: Plate) -> Bool {
   wall.stock.has(plate.stock)
-    and wall.rules.min_plate_length <= plate.length <= plate.stock.length
+    and wall.rules.min_plate_length <= plate.length <= plate.cut_length <= plate.stock.length
     and wall.rules.min_ring_height <= plate.height <= plate.stock.width
+}
+
+spec fn has_its_allowance(approved: Layout, plate: Plate) -> Bool {
+  ring = approved.rings.get(plate.ring - 1) else return false
+  plate.cut_length == closing.length_to_cut(approved.wall, ring, plate.number - 1)
 }
 
 // Whether the plate covers the square millimeter that's above and to the right of this point.
@@ -91,6 +96,10 @@ spec fn layers_at(wall: Wall, plates: [Plate], x: Int, y: Int) -> Int {
 
 spec fn length_of_ring(plates: [Plate], ring: Int) -> Int {
   plates.sum(plate => if plate.ring == ring { plate.length } else { 0 })
+}
+
+spec fn cut_length_of_ring(plates: [Plate], ring: Int) -> Int {
+  plates.sum(plate => if plate.ring == ring { plate.cut_length } else { 0 })
 }
 
 spec fn times_cut(plates: [Plate], number: Int) -> Int {
@@ -138,6 +147,12 @@ pub fn of_layout(approved: Layout) -> List<Plate> {
   claim every plate in result { is_in_place(approved, plate) and can_be_cut(wall, plate) }
   claim every ring in 1..=approved.rings.size { length_of_ring(result, ring) == wall.circumference }
 
+  // Only the closing plates are cut long, and no ring goes without its allowance or gets it twice.
+  claim every plate in result { has_its_allowance(approved, plate) }
+  claim every ring in 1..=approved.rings.size {
+    cut_length_of_ring(result, ring) == wall.circumference + wall.rules.trim_allowance
+  }
+
   // Put where they say they go, the plates leave no gap in the wall, and don't overlap.
   claim every x in 0..wall.circumference {
     every y in 0..wall.height { layers_at(wall, result, x, y) == 1 }
@@ -155,6 +170,11 @@ pub fn of_layout(approved: Layout) -> List<Plate> {
   for at in 0..approved.rings.size {
     invariant every ring in 1..=approved.rings.size {
       length_of_ring(plates, ring) == if ring <= at { wall.circumference } else { 0 }
+    }
+
+    invariant every ring in 1..=approved.rings.size {
+      cut_length_of_ring(plates, ring)
+        == if ring <= at { wall.circumference + wall.rules.trim_allowance } else { 0 }
     }
 
     invariant every x in 0..wall.circumference {
@@ -176,12 +196,17 @@ pub fn of_layout(approved: Layout) -> List<Plate> {
 pub fn of_ring(approved: Layout, ring_at: Size) -> List<Plate> {
   require ring_at < approved.rings.size
   claim result.sum(plate => plate.length) == approved.wall.circumference
+  claim result.sum(plate => plate.cut_length)
+    == approved.wall.circumference + approved.wall.rules.trim_allowance
   claim result.map(plate => plate.start) == approved.rings[ring_at].seams
   claim every plate in result {
     plate.ring == ring_at + 1 and is_in_place(approved, plate) and can_be_cut(approved.wall, plate)
   }
 
-  claim every plate in result { has_its_holes(approved.wall, plate) }
+  claim every plate in result {
+    has_its_holes(approved.wall, plate) and has_its_allowance(approved, plate)
+  }
+
   claim every x in 0..approved.wall.circumference {
     every y in 0..approved.wall.height {
       layers_at(approved.wall, result, x, y)
@@ -196,6 +221,8 @@ pub fn of_ring(approved: Layout, ring_at: Size) -> List<Plate> {
   var plates = List<Plate>()
   for at, length in lengths {
     invariant is_row(approved, ring_at, plates) and plates.size == at
+    invariant plates.sum(plate => plate.cut_length)
+      == lengths[..at].sum() + if closing_at < at { wall.rules.trim_allowance } else { 0 }
 
     cut_length = if at == closing_at { length + wall.rules.trim_allowance } else { length }
     blank = Plate {

@@ -4,6 +4,7 @@ import ./cost { Cost }
 import ./layout { Layout, Ring }
 import ./seams { Style, Track }
 import ./stacking { Stacking, Step }
+import ./tank { Allowance, Rules }
 import ./wall { Wall }
 
 // The stacks that are carried on end at several heights, and are turned in several ways, so that
@@ -31,8 +32,19 @@ pub fn find_layout(wall: Wall) -> Layout? {
   claim if result is some(found) { identical(found.wall, wall) }
 
   if not wall.holes.all(hole => layout.is_inside(wall, hole, 0, wall.height)) { return none }
-  rings = try propose_rings(wall)
+
+  // The search isn't shown the trim allowance, so that it can't come to depend on it.
+  rings = try propose_rings(Wall { ..wall, rules: Rules { ..wall.rules, trim_allowance: 0 } })
   layout.approve(wall, rings) else panic("the search proposed rings that break a rule")
+}
+
+// The trim allowance moves no weld, and has no say in whether a layout is found. This is only here
+// to be proved.
+pub fn allowance_leaves_the_rings_alone(wall: Wall, trim_allowance: Allowance) -> Bool {
+  claim result
+
+  other = Wall { ..wall, rules: Rules { ..wall.rules, trim_allowance } }
+  find_layout(other)?.rings == find_layout(wall)?.rings
 }
 
 // The heights are worked out before the seams are staggered, so they may count on stock that turns

@@ -1,7 +1,7 @@
 // The tank's wall, laid flat with its outside face up. x runs to the right from 0 degrees, and y
 // runs up from the bottom edge. Both are in millimeters.
 import math { pi, tau }
-import ./tank { Fine, FineLength, Length, Name, Opening, Rules, Shape, Stock, Tank }
+import ./tank { Allowance, Fine, FineLength, Length, Name, Opening, Rules, Shape, Stock, Tank }
 
 // How far a hole's outline may stray from the true curve between two of its points.
 const outline_tolerance = 0.02
@@ -58,7 +58,7 @@ pub fn unroll(tank: Tank) -> Wall {
 
   // Rolling stretches a plate's outside and squeezes its inside. Its middle keeps its length.
   middle_diameter = F64(tank.inside_diameter) + to_float(tank.thickness)
-  var wall = Wall {
+  wall = Wall {
     name: tank.name,
     thickness: tank.thickness,
     inside_diameter: tank.inside_diameter,
@@ -69,13 +69,22 @@ pub fn unroll(tank: Tank) -> Wall {
     holes: [],
   }
 
-  for opening in tank.openings { wall.holes.push(wall.hole_for(opening)) }
-  wall
+  Wall { ..wall, holes: tank.openings.map(opening => wall.hole_for(opening)) }
 }
 
 // The search and its refusals see only the wall, so `cutting` can't affect them.
 pub proof fn cutting_leaves_the_wall_alone(tank: Tank) {
   claim identical(unroll(tank), unroll(Tank { ..tank, cutting: none }))
+}
+
+// The trim allowance moves no hole, and changes nothing else about the wall. This is only here to
+// be proved.
+pub fn allowance_leaves_the_wall_alone(tank: Tank, trim_allowance: Allowance) -> ProofOnly<Bool> {
+  claim result
+
+  rules = Rules { ..tank.rules, trim_allowance }
+  (before, after) = (unroll(tank), unroll(Tank { ..tank, rules }))
+  proof_only(identical(after, Wall { ..before, rules }))
 }
 
 // Returns how far from a hole's center to cut, so that the rolled edge is `offset` to the side of
