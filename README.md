@@ -1,12 +1,12 @@
 # tank-shell
 
-Unrolls a cylindrical tank's wall into rings of plates, and turns each ring so that welds miss the pipe openings and each other. It prints a cutting list, and saves an SVG of the unrolled wall and one of each plate, with holes stretched to come out right after rolling. It can also plan how to cut several plates from one sheet, and use up offcuts.
+Unrolls a cylindrical tank's wall into rings of plates, and turns each ring so that welds miss the pipe openings and each other. It prints a cutting list, and saves an SVG of the unrolled wall and one of each plate, with holes stretched to come out right after rolling. It can also leave extra length on each ring's closing plate, plan how to cut several plates from one sheet, and use up offcuts.
 
 Build it with `stet release -o out/tank-shell`, and then run:
 
     out/tank-shell examples/fermenter.json --out drawings
 
-That writes drawings/wall.svg, drawings/plate-R1-P1.svg and so on, and **removes any earlier drawings with such names**, along with those of an earlier cutting plan and its leftovers.json. The exit code is 1 if no layout is found, 2 for a mistake in the input, and 3 if the output can't be saved. **A run with no layout leaves the earlier drawings,** so the folder may still hold a whole set for the tank as it was.
+That writes drawings/wall.svg, drawings/plate-R1-P1.svg and so on, and **removes any earlier drawings with such names**, along with those of an earlier cutting plan and its leftovers.json. The exit code is 1 if no layout is found or its trim allowance doesn't fit the stock, 2 for a mistake in the input, and 3 if the output can't be saved. **A run that exits with 1 leaves the earlier drawings,** so the folder may still hold a whole set for the tank as it was.
 
 ## Describing a tank
 Lengths are in millimeters. Angles run from 0 to 360, counterclockwise seen from above.
@@ -18,7 +18,7 @@ Lengths are in millimeters. Angles run from 0 to 360, counterclockwise seen from
   "thickness": 2.5,
   "height": 2900,
   "stock": [{"width": 1500, "length": 3000}, {"width": 1000, "length": 2000}],
-  "rules": {"opening_clearance": 50, "seam_stagger": 300, "min_plate_length": 300, "min_ring_height": 300},
+  "rules": {"opening_clearance": 50, "seam_stagger": 300, "min_plate_length": 300, "min_ring_height": 300, "trim_allowance": 0},
   "openings": [
     {"name": "Valve", "angle": 22.5, "height": 200, "shape": {"round": 60.3}},
     {"name": "Door", "angle": 0, "height": 700, "shape": {"rectangle": [530, 410]}},
@@ -40,6 +40,19 @@ If no layout is found, each line names openings that are in the way together. Wi
 
 The search finds a place for the horizontal welds, and for each ring's own seams, whenever there is one. But it doesn't try every way to stagger the rings, so on a very crowded wall or with a very wide stagger it can miss a layout. Its message then says "no way found", and the openings that it names may not really have to move.
 
+## Leaving length to trim
+Welds shrink, so one plate of each ring can be cut long, fitted last and trimmed. Set `trim_allowance` in the `rules`, in whole millimeters from 0 to 200. The rings, the seams and wall.svg stay the same.
+
+- A ring's closing plate is its shortest, or on a tie the one of those with the highest number. It's cut longer by the allowance, at its right end, and may then need a larger size of stock.
+- The list gets a column `Cut length`. `Length` is still the finished length.
+- A closing plate's drawing shows it as cut, with both lengths, and a dashed line to trim along at fit-up. That line isn't in the group `cut`. Holes are still measured from the left edge.
+- With `cutting`, the plan and the sheets' drawings go by the cut lengths.
+
+If a closing plate would be longer than any stock that's wide enough, nothing is listed or drawn, even if an offcut would hold it. Lower the allowance, or add longer stock:
+
+    tank-shell: the trim_allowance of 30 mm doesn't fit the stock
+      R1-P1: it would be cut 3005 mm long, but stock that's wide enough is up to 3000 mm long, which leaves room for an allowance of 25
+
 ## Sharing sheets, and using offcuts
 Each plate takes a stock plate of its own, unless the tank has `cutting`:
 
@@ -58,21 +71,24 @@ Each plate takes a stock plate of its own, unless the tank has `cutting`:
 
 ## How sure it is
 **Checked on every run, by a check that's proved.** The search itself isn't proved. But its layout is listed and drawn only if it follows these rules, and the check refuses none that does:
-- the rings fill the height, with no gap or overlap, and every plate fits the stock and is no smaller than the rules allow
+- the rings fill the height, with no gap or overlap, and every finished plate fits the stock and is no smaller than the rules allow
 - every weld keeps its distance from the rectangle around every hole, across 0 degrees too
 - every seam keeps its distance from the seams of the next ring, across 0 degrees too.
 
 **Proved,** of the plates that the list and the drawings are made from:
-- Each has the ring, number, place and size that the layout gives it, and fits its stock size. Each ring's plates add up exactly to the circumference, and together the plates cover every place on the wall once.
+- Each has the ring, number, place and finished size that the layout gives it, and fits its stock size at its cut length. Each ring's finished plates add up exactly to the circumference, and together the plates cover every place on the wall once.
+- Each ring's closing plate is longer to cut by the trim allowance, and no other plate is. So a ring's cut lengths add up to the circumference and one allowance.
 - Every opening in the tank is cut exactly once, in one plate, at the place that its hole has on the unrolled wall.
-- The rectangle around a hole holds every point of the outline that's cut. So each of those points keeps the required distance from its plate's edges, to a millionth of a millimeter.
+- The rectangle around a hole holds every point of the outline that's cut. So each of those points keeps the required distance from its finished plate's edges, to a millionth of a millimeter.
 
 These proofs stop at the numbers. Working out the circumference and each hole's place and stretched shape comes before them, and writing the list and the drawings comes after. Both are only tested.
+
+**Proved,** of the trim allowance: it doesn't change the wall's size, its holes, the rings and seams that are found, or whether any are. The check of the allowance finds fault with a layout exactly when some plate's cut length fits no stock. That the command then stops, and what it says, are only tested.
 
 **Proved,** when no layout is found: at least one reason is given. An opening that's blamed on the bottom or top edge is too near one of them. Any other group that's named stops the search by itself, and doesn't if any one member is left out. That's about what this search finds, and not about whether a layout exists.
 
 **Checked on every run with `cutting`, by a check that's proved.** The planning itself isn't proved. But its plan is listed and drawn only if it follows these rules, and the check refuses none that does:
-- each of the layout's plates is cut exactly once, at its own size, and isn't turned
+- each of the layout's plates is cut exactly once, at its own height and cut length, and isn't turned
 - every sheet is a size in stock or an offcut on the rack, and is cut with the tank's kerf. No offcut is used twice
 - the new sheets have no more area than the plates' own stock plates would.
 
@@ -85,6 +101,7 @@ These proofs stop at the numbers. Working out the circumference and each hole's 
 **Only tested:**
 - reading the tank's file, the circumference, the holes' places and shapes, and the warning about overlaps
 - all that's written and drawn. test/roll_up.py reads the plate drawings back, rolls them into a tank and measures it. It then checks their notes, tables, dimensions and scale, and wall.svg and the list, against those plates. It doesn't judge colors, or whether lettering overlaps
+- that the list and the drawings agree on each length to cut. test/roll_up.py also trims the closing plates as their drawings say, and compares the plates, the holes and wall.svg with a run that has no allowance. slow/trim_largest.py does so for the largest tank
 - that the search finds a layout, and a cheap one
 - all that's written and drawn for a cutting plan. test/cut_up.py follows each sheet's table of cuts, and checks the picture, the list and leftovers.json against the pieces that it gets, and the wall against a run without `cutting`
 - that a plan is found, and is the best. Plans of up to 6 plates are compared with a slow model that tries every cut, and those of 12 only with the quick plan that's used for more
