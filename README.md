@@ -70,33 +70,33 @@ Each plate takes a stock plate of its own, unless the tank has `cutting`:
 - leftovers.json is the rack after the job: the unused offcuts, and then the kept pieces. Paste it in as the next tank's `offcuts`, **before the next run into that folder removes it.**
 
 ## How sure it is
+The proofs about plates and sheets cover their numbers. Working out the circumference and each hole's place and stretched shape comes before that, and writing the list and the drawings comes after. Both are only tested.
+
 **Checked on every run, by a check that's proved.** The search itself isn't proved. But its layout is listed and drawn only if it follows these rules, and the check refuses none that does:
 - the rings fill the height, with no gap or overlap, and every finished plate fits the stock and is no smaller than the rules allow
 - every weld keeps its distance from the rectangle around every hole, across 0 degrees too
 - every seam keeps its distance from the seams of the next ring, across 0 degrees too.
 
 **Proved,** of the plates that the list and the drawings are made from:
-- Each has the ring, number, place and finished size that the layout gives it, and fits its stock size at its cut length. Each ring's finished plates add up exactly to the circumference, and together the plates cover every place on the wall once.
+- Each has the ring, number, place and finished size that the layout gives it, and fits its stock size at its cut length. Each ring's finished plates add up exactly to the circumference, and the finished plates cover every place on the wall once.
 - Each ring's closing plate is longer to cut by the trim allowance, and no other plate is. So a ring's cut lengths add up to the circumference and one allowance.
 - Every opening in the tank is cut exactly once, in one plate, at the place that its hole has on the unrolled wall.
 - The rectangle around a hole holds every point of the outline that's cut. So each of those points keeps the required distance from its finished plate's edges, to a millionth of a millimeter.
 
-These proofs stop at the numbers. Working out the circumference and each hole's place and stretched shape comes before them, and writing the list and the drawings comes after. Both are only tested.
+**Proved,** of the trim allowance: it doesn't change the wall's size, its holes, its rings or its seams, or whether the search finds a layout. The layout is then checked against the stock, and fails exactly when some plate's cut length fits no stock size. That the command then stops, and what it says, are only tested.
 
-**Proved,** of the trim allowance: it doesn't change the wall's size, its holes, the rings and seams that are found, or whether any are. The check of the allowance finds fault with a layout exactly when some plate's cut length fits no stock. That the command then stops, and what it says, are only tested.
-
-**Proved,** when no layout is found: at least one reason is given. An opening that's blamed on the bottom or top edge is too near one of them. Any other group that's named stops the search by itself, and doesn't if any one member is left out. That's about what this search finds, and not about whether a layout exists.
+**Proved,** when no layout is found: at least one reason is given. An opening that's blamed on the bottom or top edge is too near one of them. Any other group of openings that's named stops the search by itself, and no longer does if any one of them is left out. That's about what this search finds, and not about whether a layout exists.
 
 **Checked on every run with `cutting`, by a check that's proved.** The planning itself isn't proved. But its plan is listed and drawn only if it follows these rules, and the check refuses none that does:
 - each of the layout's plates is cut exactly once, at its own height and cut length, and isn't turned
 - every sheet is a size in stock or an offcut on the rack, and is cut with the tank's kerf. No offcut is used twice
-- the new sheets have no more area than the plates' own stock plates would.
+- the plan takes no more new steel, by area, than cutting each plate from a stock plate of its own.
 
-**Proved,** of each sheet: its cuts can be made in their order, each straight across a piece that's there by then. They leave its plates and spare pieces inside the sheet and at least the kerf apart, and no cut runs through one. These proofs stop at the numbers too, so picking out the spare pieces to keep, and drawing the sheet, are only tested.
+**Proved,** of each sheet: its cuts can be made in their order, each straight across a piece that's there by then. They leave its plates and spare pieces inside the sheet and at least the kerf apart, and no cut runs through one. Picking out the spare pieces to keep is only tested.
 
 **Proved:** the wall that's given to the search is the same with `cutting` as without it.
 
-**Proved,** of the output folder: no drawing is saved until the folder has been locked and every drawing that was listed in it has been removed. No file is removed unless its name passes the test for a drawing's name. Here leftovers.json counts as a drawing. No other code saves or removes a file.
+**Proved,** of the output folder: nothing is saved until the folder has been locked and every earlier drawing found in it has been removed. Drawings are known by their names, and leftovers.json counts as one. Only the step that saves the drawings can change any file. That it leaves your other files in the folder alone is only tested.
 
 **Only tested:**
 - reading the tank's file, the circumference, the holes' places and shapes, and the warning about overlaps
