@@ -589,3 +589,34 @@ test "an offcut has to hold the cut length, and the sheet's drawing gives it" wi
     expect drawing.contains(">R1-P1 · 1519 × 1500<")
   })
 }
+
+// A bare tank that's 4 thick, and needs plates of 1411 and 3000.
+fn thick_vat(cutting: Str) -> Text {
+  bare_vat(1400, 1500, `{}`, ", \"cutting\": {cutting}")
+    .replace(`"thickness": 2,`, `"thickness": 4,`)
+}
+
+const thick_vat_from_stock = """
+  Vat: 4411 mm around, 1500 mm high, 2 plates in 1 ring
+
+  Plate  Length  Height  Bottom  Left seam  Sheet  Openings
+  R1-P1    1411    1500       0          0  S1
+  R1-P2    3000    1500       0       1411  S2
+
+  Sheet  From   Size         Plates
+  S1     stock  1500 x 3000  R1-P1
+  S2     stock  1500 x 3000  R1-P2
+
+  Stock: 2 of 1500 x 3000
+  Steel: 9.00 m2 new, 0.00 m2 of offcuts, 6.62 m2 in the wall
+
+  """
+
+test "a thin tank's leftovers don't go into a thick wall" with scenarios {
+  with_tank(bare_vat(1430, 1500, `{}`, `, "cutting": {}`), () => {
+    expect run_command("tank.json --out out").exit_code == 0
+    leftovers = read_file("out/leftovers.json") else panic("it was saved")
+    write_file("next.json", thick_vat("\{\"offcuts\": {leftovers}}"))
+    expect run_command("next.json --out out") == CommandResult { stdout: thick_vat_from_stock }
+  })
+}
