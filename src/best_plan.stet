@@ -21,7 +21,7 @@ data Partial { cost: Cost = Cost {}, uses: List<Use> = [] }
 pub fn sheets_for(job: Job) -> List<Nest> {
   require job.plates.size <= max_plates
 
-  all_sizes = job.stock + job.cutting.offcuts
+  all_sizes = job.stock + job.cutting.offcuts.map(offcut => offcut.size())
   largest = Stock {
     width: all_sizes.map(size => size.width).max() else panic("a tank has stock"),
     length: all_sizes.map(size => size.length).max() else panic("a tank has stock"),
@@ -63,7 +63,7 @@ fn stock_uses(job: Job, packings: Packings) -> List<Use> {
 // Returns the uses of each offcut that has any. The other plates can take only one offcut each, so
 // a group needs just one more than that, and those may as well be the smallest that it fits.
 fn offcut_uses(job: Job, packings: Packings) -> List<List<Use>> {
-  offcuts = job.cutting.offcuts
+  offcuts = job.cutting.offcuts.map(offcut => offcut.size())
   smallest_first = List.filled_by(offcuts.size, at => at).sorted_by(at => offcuts[at].area())
   var by_offcut = Map<Int, List<Use>>()
   for group in 1..(1 << job.plates.size) {

@@ -9,7 +9,8 @@ fn cost_of(job: Job, sheets: [Nest]) -> (Int, Int, Int) {
 
 fn model_cost(job: Job) -> (Int, Int, Int) {
   plates = job.plates.map(plate => Stock { width: plate.height, length: plate.cut_length })
-  slow_plan.least_cost(plates, job.stock, job.cutting.offcuts, job.cutting.kerf)
+  offcuts = job.cutting.offcuts.map(offcut => offcut.size())
+  slow_plan.least_cost(plates, job.stock, offcuts, job.cutting.kerf)
 }
 
 test "the plan costs as little as any that a slow model finds" {

@@ -2,10 +2,16 @@
 // decides. No sheet can be listed or drawn without a Plan, and only `approve` makes one.
 import ./nest { Nest, Piece }
 import ./plates { Plate }
-import ./tank { Cutting, Rules, Stock }
+import ./tank { Cutting, FineLength, Offcut, Rules, Stock }
 
 // The plates to cut, and what there is to cut them from.
-pub data Job { plates: List<Plate>, stock: List<Stock>, rules: Rules, cutting: Cutting }
+pub data Job {
+  plates: List<Plate>,
+  thickness: FineLength,
+  stock: List<Stock>,
+  rules: Rules,
+  cutting: Cutting,
+}
 
 pub type Plan { pub readonly job: Job, pub readonly sheets: List<Nest> }
   claim follows_rules(@job, @sheets)
@@ -20,8 +26,15 @@ spec fn follows_rules(job: Job, sheets: [Nest]) -> Bool {
 spec fn can_be_had(job: Job, sheet: Nest) -> Bool {
   sheet.kerf == job.cutting.kerf and match sheet.source {
     :stock => job.stock.has(sheet.size)
-    :offcut(at) => at < job.cutting.offcuts.size and job.cutting.offcuts[at] == sheet.size
+    :offcut(at) => job.cutting.offcuts.get(at) is some(offcut)
+      and offcut.width == sheet.size.width
+      and offcut.length == sheet.size.length
+      and not is_other_steel(job, offcut)
   }
+}
+
+spec fn is_other_steel(job: Job, offcut: Offcut) -> Bool {
+  offcut.thickness is some(thickness) and thickness != job.thickness
 }
 
 spec fn has_full_size_plates(job: Job, sheet: Nest) -> Bool {
@@ -70,7 +83,7 @@ pub fn approve(take job: Job, take sheets: List<Nest>) -> Plan? {
 fn Job.has_sheet(self, sheet: Nest) -> Bool {
   sheet.kerf == @cutting.kerf and match sheet.source {
     :stock => @stock.has(sheet.size)
-    :offcut(at) => @cutting.offcuts.get(at) == sheet.size
+    :offcut(at) => @cutting.offcuts.get(at) is some(offcut) and offcut.size() == sheet.size
   }
 }
 
@@ -130,12 +143,18 @@ pub fn Plan.sheet_of_each_plate(self) -> List<(Text, Stock)> {
 }
 
 // Returns the rack after the job: the unused offcuts, and then the kept pieces.
-pub fn Plan.leftovers(self) -> List<Stock> {
+pub fn Plan.leftovers(self) -> List<Offcut> {
+  // The harm to prevent: a piece that the next tank takes for another thickness. Other steel comes
+  // back just as it was listed, and all the rest is marked with this tank's thickness.
+  claim result.filter(piece => piece.thickness != @job.thickness)
+    == @job.cutting.offcuts.filter(offcut => is_other_steel(@job, offcut))
+
   used = Set.of(@sheets.map(sheet => sheet.source))
-  var rack = List<Stock>()
+  var rack = List<Offcut>()
   for at, offcut in @job.cutting.offcuts {
     if not used.has(:offcut(at)) { rack.push(offcut) }
   }
 
-  rack + @sheets.flat_map(sheet => sheet.kept(@job.rules).map(rect => rect.size()))
+  kept = @sheets.flat_map(sheet => sheet.kept(@job.rules).map(rect => rect.size()))
+  rack + kept.map(size => Offcut { width: size.width, length: size.length })
 }

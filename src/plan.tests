@@ -66,5 +66,6 @@ test "a plan takes no more new steel than the plates do without one" {
 test "the leftovers are the unused offcuts, however small, and then the kept pieces" {
   sheets = [sheet_of(:stock, 2001, [0]), sheet_of(:offcut(0), 1000, [1])]
   plan = approve(sample_job(), copy sheets[..]) else panic("it's valid")
-  expect plan.leftovers() == sizes([(20, 30), (1000, 2000), (1000, 1099)])
+  expect plan.leftovers().map(piece => piece.size())
+    == sizes([(20, 30), (1000, 2000), (1000, 1099)])
 }

@@ -10,10 +10,17 @@ import ./tank { Cutting }
 pub fn plan_for(approved: Layout, cutting: Cutting) -> Plan {
   claim identical(result.job.plates, plates.of_layout(approved))
   claim result.job.stock == approved.wall.stock and result.job.rules == approved.wall.rules
-  claim result.job.cutting == cutting
+  claim result.job.thickness == approved.wall.thickness and result.job.cutting == cutting
 
   wall = approved.wall
-  job = Job { plates: plates.of_layout(approved), stock: wall.stock, rules: wall.rules, cutting }
+  job = Job {
+    plates: plates.of_layout(approved),
+    thickness: wall.thickness,
+    stock: wall.stock,
+    rules: wall.rules,
+    cutting,
+  }
+
   sheets = if job.plates.size <= best_plan.max_plates {
     best_plan.sheets_for(job)
   } else {

@@ -4,7 +4,7 @@ import ./cost
 import ./plan { Job }
 import ./plates { Plate }
 import ./tank {
-  Cutting, Degrees, Distance, FineLength, Kerf, Length, Name, Opening, Rules, Stock, Tank,
+  Cutting, Degrees, Distance, FineLength, Kerf, Length, Name, Offcut, Opening, Rules, Stock, Tank,
 }
 
 pub fn pipe(take name: Name, angle: Degrees, height: Distance, diameter: FineLength) -> Opening {
@@ -27,7 +27,8 @@ pub fn sizes(pairs: [(Int, Int)]) -> List<Stock> {
   pairs.map(((width, length)) => Stock { width, length })
 }
 
-// A job whose plates needn't make up a wall. Its rules just allow the smallest of them.
+// A job that's 3 thick, and whose plates needn't make up a wall. Its rules just allow the smallest
+// of them.
 pub fn job_for(plates: [Stock], stock: [Stock], offcuts: [Stock] = [], kerf: Kerf = 0) -> Job {
   Job {
     plates: List.filled_by(plates.size, at => {
@@ -45,12 +46,16 @@ pub fn job_for(plates: [Stock], stock: [Stock], offcuts: [Stock] = [], kerf: Ker
         cutouts: [],
       }
     }),
+    thickness: 3,
     stock: copy stock,
     rules: Rules {
       min_plate_length: plates.map(size => size.length).min() else panic("a job has plates"),
       min_ring_height: plates.map(size => size.width).min() else panic("a job has plates"),
     },
-    cutting: Cutting { kerf, offcuts: copy offcuts },
+    cutting: Cutting {
+      kerf,
+      offcuts: offcuts.map(size => Offcut { width: size.width, length: size.length }),
+    },
   }
 }
 

@@ -24,6 +24,11 @@ pub data Stock { width: Length, length: Length }
 
 pub Stock is Json
 
+// One piece on the rack. If it has no thickness, it counts as the tank's.
+pub data Offcut { width: Length, length: Length, thickness: FineLength? = none }
+
+pub Offcut is Json { null_is_none = false }
+
 pub data Rules {
   opening_clearance: Distance = 50,  // From any weld to the edge of a hole.
   seam_stagger: Distance = 300,      // From a seam to the seams of the rings above and below.
@@ -32,8 +37,8 @@ pub data Rules {
   trim_allowance: Allowance = 0,
 }
 
-// Asks for a plan that cuts several plates from a sheet. Each offcut is one piece on the rack.
-pub data Cutting { kerf: Kerf = 0, offcuts: List<Stock> = [] }
+// Asks for a plan that cuts several plates from a sheet.
+pub data Cutting { kerf: Kerf = 0, offcuts: List<Offcut> = [] }
 
 // An opening's outline, seen along its pipe. The pipe is level and points at the tank's axis.
 pub type Shape =
@@ -69,6 +74,8 @@ pub fn Stock.text(self) -> Text { "{@width} x {@length}" }
 pub fn Stock.area(self) -> Int { @width * @length }
 
 pub fn Stock.holds(self, other: Stock) -> Bool { other.width <= @width and other.length <= @length }
+
+pub fn Offcut.size(self) -> Stock { Stock { width: @width, length: @length } }
 
 pub fn Shape.width(self) -> FineLength {
   match self {

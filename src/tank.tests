@@ -50,7 +50,7 @@ test "cutting may be left out, and so may its kerf and its offcuts" {
   expect read(source).cutting is none
   expect read(with_cutting(`{}`)).cutting == Cutting { kerf: 0, offcuts: [] }
   expect read(with_cutting(`{"kerf": 50, "offcuts": [{"width": 1000, "length": 1700}]}`)).cutting
-    == Cutting { kerf: 50, offcuts: [Stock { width: 1000, length: 1700 }] }
+    == Cutting { kerf: 50, offcuts: [Offcut { width: 1000, length: 1700 }] }
 }
 
 test "a bad value or an unknown field in cutting is refused, with its place" {
@@ -69,6 +69,25 @@ test "a bad value or an unknown field in cutting is refused, with its place" {
     ("null", "cutting"),
   )
   expect refusal(source, with_cutting(value)).contains(place)
+}
+
+fn with_offcut(thickness: Str) -> Text {
+  with_cutting(`{"offcuts": [{"width": 9, "length": 8, "thickness": ?}]}`.replace("?", thickness))
+}
+
+test "an offcut may have a thickness, with the same limits as the tank's" {
+  (text, thickness) = each<(Str, FineLength)>(("0.01", 0.01), ("4.0", 4), ("100000", 100_000))
+  expect read(with_offcut(text)).cutting
+    == Cutting { offcuts: [Offcut { width: 9, length: 8, thickness }] }
+}
+
+test "an offcut's bad thickness is refused, with its place" {
+  bad = each("0", "-2", "100000.01", "2.001", `"two"`, "true", "null")
+  expect refusal(source, with_offcut(bad)).contains("cutting.offcuts[0].thickness")
+}
+
+test "stock has no thickness" {
+  expect refusal(`"length": 3000`, `"length": 3000, "thickness": 2.5`).contains("stock[0]")
 }
 
 test "a damaged file is read or refused, without a panic" (position: u16, new_byte: u8?) {

@@ -54,6 +54,7 @@ fn whole(number: F64) -> Int { number.to_int() else panic("a tank's lengths are 
 pub fn unroll(tank: Tank) -> Wall {
   // The wall is judged by the drafter's own stock and rules, and has a hole for every opening.
   claim result.height == tank.height and result.stock == tank.stock and result.rules == tank.rules
+  claim result.thickness == tank.thickness
   claim result.holes.map(hole => hole.opening) == tank.openings
 
   // Rolling stretches a plate's outside and squeezes its inside. Its middle keeps its length.

@@ -33,6 +33,10 @@ def pairs(sizes):
     return [(size["width"], size["length"]) for size in sizes]
 
 
+def drawings(folder):
+    return {path.name: path.read_text() for path in pathlib.Path(folder).glob("*.svg")}
+
+
 def square_meters(area):
     return "%d.%02d m2" % divmod((area + 5000) // 10_000, 100)
 
@@ -52,16 +56,27 @@ def check_same_wall(plain_rows, rows, nests):
 
 
 def check_rack(tank, nests):
-    """Returns the unused offcuts."""
-    offcuts = pairs(tank["cutting"]["offcuts"])
+    """Returns the sizes of the unused offcuts that have the tank's thickness."""
+    own = tank["thickness"]
+    offcuts = [(piece["width"], piece["length"], piece.get("thickness", own)) for piece in tank["cutting"]["offcuts"]]
     assert all(nest.size in pairs(tank["stock"]) for nest in nests if nest.is_new)
-    rack = pairs(json.loads(pathlib.Path("out/leftovers.json").read_text()))
+    leftovers = json.loads(pathlib.Path("out/leftovers.json").read_text())
+    rack = [(piece["width"], piece["length"], piece["thickness"]) for piece in leftovers]
     for nest in reversed(nests):
-        assert sorted(rack.pop() for _ in nest.kept) == sorted(nest.kept)
-    assert sorted(rack + [nest.size for nest in nests if not nest.is_new]) == sorted(offcuts)
+        assert sorted(rack.pop() for _ in nest.kept) == sorted((*size, own) for size in nest.kept)
+    assert sorted(rack + [(*nest.size, own) for nest in nests if not nest.is_new]) == sorted(offcuts)
     in_order = iter(offcuts)
-    assert all(size in in_order for size in rack)
-    return rack
+    assert all(piece in in_order for piece in rack)
+    return [(width, length) for width, length, thickness in rack if thickness == own]
+
+
+def check_other_steel_is_ignored(tank, listing):
+    """The list and the drawings are those that the tank gets if only its own thickness is listed."""
+    own, offcuts = tank["thickness"], tank["cutting"]["offcuts"]
+    usable = [{"width": piece["width"], "length": piece["length"]} for piece in offcuts if piece.get("thickness", own) == own]
+    if usable != offcuts:
+        assert run({**tank, "cutting": {**tank["cutting"], "offcuts": usable}}, "own")[0] == listing
+        assert drawings("own") == drawings("out")
 
 
 def check(name, tank, cutting):
@@ -69,7 +84,8 @@ def check(name, tank, cutting):
     print(name, flush=True)
     (plain_summary, plain_table, _), plain_seconds = run(tank, "plain")
     tank = {**tank, "cutting": cutting}
-    (summary, table, sheet_table, totals), seconds = run(tank, "out")
+    listing, seconds = run(tank, "out")
+    summary, table, sheet_table, totals = listing
     assert summary == plain_summary and seconds < 2 * plain_seconds + 10, seconds
 
     count = len(list(pathlib.Path("out").glob("sheet-*")))
@@ -81,6 +97,7 @@ def check(name, tank, cutting):
         assert [row.pop(1) for row in rows] == [row.pop(1) for row in plain_rows]
     check_same_wall(plain_rows, rows, nests)
     unused = check_rack(tank, nests)
+    check_other_steel_is_ignored(tank, listing)
     for nest in nests:
         if nest.is_new and len(nest.plates) == 1:
             ((length, height),) = nest.plates.values()
@@ -134,3 +151,12 @@ for seed in range(40):
     allowance = min(rng.choice([1, 30, 200]), *room_to_trim(tank, build(tank)).values())
     rack = random_rack(rng, rng.randrange(8), 2 * tank["stock"][0]["width"], 2 * tank["stock"][0]["length"])
     check(f"trimmed-{seed}", with_allowance(tank, allowance), {"kerf": rng.choice([0, 2]), "offcuts": rack})
+
+# One rack is passed among tanks of several thicknesses, and now and then gets a piece with none.
+rack = []
+for number in range(40):
+    tank = {**scattered(900 + 110 * number, rng.randrange(1500, 9000), 3), "thickness": rng.choice([2, 2.5, 3.99, 4, 4.0])}
+    rack += [{**piece, "thickness": rng.choice([2, 3.99, 4, 4.01])} for piece in random_rack(rng, 3, 3000, 7000)]
+    rack += random_rack(rng, rng.randrange(2), 3000, 7000)
+    rng.shuffle(rack)
+    rack = check(f"mixed-{number}", tank, {"kerf": 2, "offcuts": rack})
