@@ -57,17 +57,18 @@ If a closing plate would be longer than any stock that's wide enough, nothing is
 Each plate takes a stock plate of its own, unless the tank has `cutting`:
 
 ```json
-"cutting": {"kerf": 2, "offcuts": [{"width": 1000, "length": 1700}]}
+"cutting": {"kerf": 2, "offcuts": [{"width": 1000, "length": 1700, "thickness": 2.5}]}
 ```
 
 `kerf` is the width that a cut eats, from 0 to 50, and is 0 if it's left out. Each offcut is one piece on the rack, and by default there are none. The rings, seams and plates stay the same, and a cutting plan is added.
 
+- Only offcuts of exactly the tank's `thickness` are used, and the plan is the one that it would get without the others. **An offcut with no `thickness` counts as the tank's,** so give one to any piece that may differ. Stock has none.
 - A sheet is a new stock plate or an offcut. Plates are never turned, and each cut runs straight across the piece that it divides.
-- The plan takes the least new steel, then the least area of offcuts, then the fewest sheets. With up to 12 plates it's the best there is. With more it may not be, but no plate gets a new sheet to itself if it fits an unused offcut or a piece that's kept from another sheet.
+- The plan takes the least new steel, then the least area of offcuts, then the fewest sheets. With up to 12 plates it's the best there is. With more it may not be, but no plate gets a new sheet to itself if it fits an unused offcut of its thickness or a piece that's kept from another sheet.
 - The list and the plates' drawings name each plate's sheet, and the list ends with the sheets and the steel that they take.
 - sheet-S1.svg and so on show the plates, the pieces to keep and the cuts, with a table of the cuts in their order. The coordinates in the group `cut` are true millimeters from the sheet's bottom left corner. Its lines are on the edge of the part to their left or below, and the kerf falls on the other side.
 - A spare piece is kept if it's at least `min_ring_height` wide and `min_plate_length` long.
-- leftovers.json is the rack after the job: the unused offcuts, and then the kept pieces. Paste it in as the next tank's `offcuts`, **before the next run into that folder removes it.**
+- leftovers.json is the rack after the job: the unused offcuts of every thickness, and then the kept pieces. Each has its `thickness`, which is the tank's for a kept piece or an offcut that had none. Paste it in as the next tank's `offcuts`, **before the next run into that folder removes it.**
 
 ## How sure it is
 The proofs about plates and sheets cover their numbers. Working out the circumference and each hole's place and stretched shape comes before that, and writing the list and the drawings comes after. Both are only tested.
@@ -89,10 +90,12 @@ The proofs about plates and sheets cover their numbers. Working out the circumfe
 
 **Checked on every run with `cutting`, by a check that's proved.** The planning itself isn't proved. But its plan is listed and drawn only if it follows these rules, and the check refuses none that does:
 - each of the layout's plates is cut exactly once, at its own height and cut length, and isn't turned
-- every sheet is a size in stock or an offcut on the rack, and is cut with the tank's kerf. No offcut is used twice
+- every sheet is a size in stock or an offcut on the rack, and is cut with the tank's kerf. No offcut is used twice, and none that's listed with another thickness than the tank's is used at all
 - the plan takes no more new steel, by area, than cutting each plate from a stock plate of its own.
 
 **Proved,** of each sheet: its cuts can be made in their order, each straight across a piece that's there by then. They leave its plates and spare pieces inside the sheet and at least the kerf apart, and no cut runs through one. Picking out the spare pieces to keep is only tested.
+
+**Proved,** of the rack after the job: its pieces of other thicknesses are just those that were listed, unchanged and in their order, and every other piece is marked with the tank's thickness. Writing it to leftovers.json and reading it back are only tested.
 
 **Proved:** the wall that's given to the search is the same with `cutting` as without it.
 
@@ -104,6 +107,7 @@ The proofs about plates and sheets cover their numbers. Working out the circumfe
 - that the list and the drawings agree on each length to cut. test/roll_up.py also trims the closing plates as their drawings say, and compares the plates, the holes and wall.svg with a run that has no allowance. slow/trim_largest.py does so for the largest tank
 - that the search finds a layout, and a cheap one
 - all that's written and drawn for a cutting plan. test/cut_up.py follows each sheet's table of cuts, and checks the picture, the list and leftovers.json against the pieces that it gets, and the wall against a run without `cutting`
+- that offcuts of other thicknesses don't affect the plan. test/cut_up.py passes one rack among tanks of several thicknesses, and compares each with a run that lists only its own
 - that a plan is found, and is the best. Plans of up to 6 plates are compared with a slow model that tries every cut, and those of 12 only with the quick plan that's used for more
 - that no plate has a new sheet to itself needlessly, and, on a few examples, that spare steel is left in few, large pieces
 - that a layout is found without the named openings, and the wording and choice of each reason

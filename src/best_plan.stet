@@ -21,7 +21,7 @@ data Partial { cost: Cost = Cost {}, uses: List<Use> = [] }
 pub fn sheets_for(job: Job) -> List<Nest> {
   require job.plates.size <= max_plates
 
-  all_sizes = job.stock + job.cutting.offcuts.map(offcut => offcut.size())
+  all_sizes = job.stock + job.usable_offcuts().map(((_, size)) => size)
   largest = Stock {
     width: all_sizes.map(size => size.width).max() else panic("a tank has stock"),
     length: all_sizes.map(size => size.length).max() else panic("a tank has stock"),
@@ -63,14 +63,13 @@ fn stock_uses(job: Job, packings: Packings) -> List<Use> {
 // Returns the uses of each offcut that has any. The other plates can take only one offcut each, so
 // a group needs just one more than that, and those may as well be the smallest that it fits.
 fn offcut_uses(job: Job, packings: Packings) -> List<List<Use>> {
-  offcuts = job.cutting.offcuts.map(offcut => offcut.size())
-  smallest_first = List.filled_by(offcuts.size, at => at).sorted_by(at => offcuts[at].area())
-  var by_offcut = Map<Int, List<Use>>()
+  smallest_first = job.usable_offcuts().sorted_by(((_, size)) => size.area())
+  var by_offcut = Map<Source, List<Use>>()
   for group in 1..(1 << job.plates.size) {
     var needed = job.plates.size - Int(u64(group).count_ones()) + 1
-    for at in smallest_first {
-      if not packings.fits(group, offcuts[at]) { continue }
-      by_offcut.get_or_insert(at, []).push(Use { group, source: :offcut(at), size: offcuts[at] })
+    for (source, size) in smallest_first {
+      if not packings.fits(group, size) { continue }
+      by_offcut.get_or_insert(source, []).push(Use { group, source, size })
       needed -= 1
       if needed == 0 { break }
     }

@@ -1,5 +1,5 @@
 import ./greedy_plan
-import ./samples { job_for, random_job, sizes }
+import ./samples { job_for, random_job, sizes, with_other_steel }
 import ./slow_plan
 
 fn cost_of(job: Job, sheets: [Nest]) -> (Int, Int, Int) {
@@ -9,8 +9,10 @@ fn cost_of(job: Job, sheets: [Nest]) -> (Int, Int, Int) {
 
 fn model_cost(job: Job) -> (Int, Int, Int) {
   plates = job.plates.map(plate => Stock { width: plate.height, length: plate.cut_length })
-  offcuts = job.cutting.offcuts.map(offcut => offcut.size())
-  slow_plan.least_cost(plates, job.stock, offcuts, job.cutting.kerf)
+  own = job.cutting.offcuts.filter(
+    offcut => offcut.thickness is none or offcut.thickness == job.thickness
+  )
+  slow_plan.least_cost(plates, job.stock, own.map(offcut => offcut.size()), job.cutting.kerf)
 }
 
 test "the plan costs as little as any that a slow model finds" {
@@ -22,6 +24,12 @@ test "the plan is still the best from a rack with more offcuts than plates" {
   seed = each(0..150)
   var job = random_job(seed, plate_count: 3)
   job.cutting.offcuts = random_job(seed, plate_count: 25).cutting.offcuts
+  expect cost_of(job, sheets_for(job)) == model_cost(job)
+}
+
+test "the plan is still the best from a rack of mixed thicknesses" {
+  seed = each(0..150)
+  job = with_other_steel(random_job(seed, plate_count: 4), seed)
   expect cost_of(job, sheets_for(job)) == model_cost(job)
 }
 

@@ -12,12 +12,7 @@ data Filling { source: Source, size: Stock, plates: List<Placed> }
 pub fn sheets_for(job: Job) -> List<Nest> {
   var waiting = List.filled_by(job.plates.size, at => Size(at))
   waiting.sort_by(at => -job.plates[at].size().area())
-  var rack = smallest_first(
-    List.filled_by(
-      job.cutting.offcuts.size,
-      at => (Source.offcut(at), job.cutting.offcuts[at].size()),
-    )
-  )
+  var rack = smallest_first(job.usable_offcuts())
   stock = smallest_first(job.stock.map(size => (Source.stock, size)))
 
   var sheets = List<Nest>()

@@ -1,4 +1,5 @@
 // These tests run the real main on a simulated machine.
+import json
 import server/scenarios { CommandResult, read_file, run_command, write_file }
 
 const small_tank = """
@@ -384,7 +385,7 @@ test "the leftovers can be pasted in as the next tank's offcuts" with scenarios 
     expect run_command("tank.json --out out").exit_code == 0
     leftovers = read_file("out/leftovers.json") else panic("it was saved")
     expect leftovers.words().list().join("")
-      == `[{"width":100,"length":200},{"width":900,"length":400}]`
+      == `[{"width":100,"length":200,"thickness":2.00},{"width":900,"length":400,"thickness":2.00}]`
 
     cutting = "\"cutting\": \{\"offcuts\": {leftovers}}, \"stock\""
     write_file("next.json", small_tank.replace(`"stock"`, cutting))
@@ -619,4 +620,51 @@ test "a thin tank's leftovers don't go into a thick wall" with scenarios {
     write_file("next.json", thick_vat("\{\"offcuts\": {leftovers}}"))
     expect run_command("next.json --out out") == CommandResult { stdout: thick_vat_from_stock }
   })
+}
+
+test "an offcut of another thickness isn't used" with scenarios {
+  rack = `{"offcuts": [{"width": 1500, "length": 1501, "thickness": 2}]}`
+  expect_listing(thick_vat(rack), thick_vat_from_stock)
+}
+
+test "only offcuts of the tank's thickness are used, and the others stay in order" with scenarios {
+  cutting = """
+    \{"kerf": 2, "offcuts": [
+      \{"width": 1500, "length": 1411, "thickness": 2},
+      \{"width": 1500, "length": 1450, "thickness": 3.99},
+      \{"width": 1500, "length": 3000, "thickness": 4.5},
+      \{"width": 1500, "length": 1600, "thickness": 4.0},
+      \{"width": 1500, "length": 1600, "thickness": 5},
+      \{"width": 1500, "length": 3100}]}
+    """
+  stdout = """
+    Vat: 4411 mm around, 1500 mm high, 2 plates in 1 ring
+
+    Plate  Length  Height  Bottom  Left seam  Sheet  Openings
+    R1-P1    1411    1500       0          0  S1
+    R1-P2    3000    1500       0       1411  S2
+
+    Sheet  From    Size         Plates
+    S1     offcut  1500 x 1600  R1-P1
+    S2     offcut  1500 x 3100  R1-P2
+
+    Stock: none
+    Steel: 0.00 m2 new, 7.05 m2 of offcuts, 6.62 m2 in the wall
+
+    """
+  with_tank(thick_vat(cutting), () => {
+    expect run_command("tank.json --out out") == CommandResult { stdout }
+    leftovers = read_file("out/leftovers.json") else panic("it was saved")
+    expect json.decode_strict<List<tank.Offcut>>(leftovers) == [
+      tank.Offcut { width: 1500, length: 1411, thickness: 2 },
+      tank.Offcut { width: 1500, length: 1450, thickness: 3.99 },
+      tank.Offcut { width: 1500, length: 3000, thickness: 4.5 },
+      tank.Offcut { width: 1500, length: 1600, thickness: 5 },
+    ]
+  })
+}
+
+test "an offcut's bad thickness exits with 2" with scenarios {
+  cutting = `, "cutting": {"offcuts": [{"width": 1500, "length": 1501, "thickness": 0}]}`
+  expect_refusal(bare_vat(1430, 1500, `{}`, cutting), 2, "offcuts[0].thickness")
 }

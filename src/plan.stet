@@ -1,6 +1,6 @@
 // The rules that a cutting plan has to follow. The planners only propose sheets, and `approve`
 // decides. No sheet can be listed or drawn without a Plan, and only `approve` makes one.
-import ./nest { Nest, Piece }
+import ./nest { Nest, Piece, Source }
 import ./plates { Plate }
 import ./tank { Cutting, FineLength, Offcut, Rules, Stock }
 
@@ -80,10 +80,25 @@ pub fn approve(take job: Job, take sheets: List<Nest>) -> Plan? {
   Plan { job, sheets }
 }
 
+fn Job.thickness_of(self, offcut: Offcut) -> FineLength { offcut.thickness else @thickness }
+
+fn Job.can_use(self, offcut: Offcut) -> Bool { @thickness_of(offcut) == @thickness }
+
+// Returns the offcuts that have the tank's thickness, in their order. The planners see no others.
+pub fn Job.usable_offcuts(self) -> List<(Source, Stock)> {
+  var usable = List<(Source, Stock)>()
+  for at, offcut in @cutting.offcuts {
+    if @can_use(offcut) { usable.push((:offcut(at), offcut.size())) }
+  }
+
+  usable
+}
+
 fn Job.has_sheet(self, sheet: Nest) -> Bool {
   sheet.kerf == @cutting.kerf and match sheet.source {
     :stock => @stock.has(sheet.size)
-    :offcut(at) => @cutting.offcuts.get(at) is some(offcut) and offcut.size() == sheet.size
+    :offcut(at) =>
+      @cutting.offcuts.get(at) is some(offcut) and offcut.size() == sheet.size and @can_use(offcut)
   }
 }
 
@@ -152,9 +167,12 @@ pub fn Plan.leftovers(self) -> List<Offcut> {
   used = Set.of(@sheets.map(sheet => sheet.source))
   var rack = List<Offcut>()
   for at, offcut in @job.cutting.offcuts {
-    if not used.has(:offcut(at)) { rack.push(offcut) }
+    if not used.has(:offcut(at)) {
+      rack.push(Offcut { ..offcut, thickness: @job.thickness_of(offcut) })
+    }
   }
 
   kept = @sheets.flat_map(sheet => sheet.kept(@job.rules).map(rect => rect.size()))
-  rack + kept.map(size => Offcut { width: size.width, length: size.length })
+  rack
+    + kept.map(size => Offcut { width: size.width, length: size.length, thickness: @job.thickness })
 }

@@ -58,6 +58,13 @@ test "a sheet is in stock or on the rack, and no offcut is used twice" {
   expect not is_approved([sheet_of(:stock, 1999, [0, 1])])
 }
 
+test "an offcut is only used if it has exactly the tank's thickness" {
+  var job = sample_job()
+  thickness = each<FineLength>(2.99, 3, 3.01)
+  job.cutting.offcuts[2].thickness = thickness
+  expect (approve(job, [sheet_of(:offcut(2), 2000, [0, 1])]) is not none) == (thickness == 3)
+}
+
 test "a plan takes no more new steel than the plates do without one" {
   expect is_approved([sheet_of(:stock, 2000, [0]), sheet_of(:stock, 2000, [1])])
   expect not is_approved([sheet_of(:stock, 2000, [0]), sheet_of(:stock, 2001, [1])])

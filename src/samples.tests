@@ -80,6 +80,23 @@ pub fn random_job(seed: Int, plate_count: Int) -> Job {
   job
 }
 
+// Puts offcuts of other thicknesses in among a job's own, and gives some of its own their
+// thickness.
+pub fn with_other_steel(take job: Job, seed: Int) -> Job {
+  var rng = random.new(u64(seed))
+  for edit offcut in job.cutting.offcuts {
+    if rng.below(2) == 0 { offcut.thickness = job.thickness }
+  }
+
+  for size in random_sizes(edit rng, 1 + rng.below(6), 12) {
+    thickness = if rng.below(2) == 0 { job.thickness - 0.01 } else { job.thickness + 1 }
+    other = Offcut { width: size.width, length: size.length, thickness }
+    job.cutting.offcuts.insert(rng.below(job.cutting.offcuts.size + 1), other)
+  }
+
+  job
+}
+
 fn random_sizes(edit rng: random.Rng, count: Int, most: Int) -> List<Stock> {
   List.filled_by(count, _ => Stock { width: 1 + rng.below(most), length: 1 + rng.below(most) })
 }
