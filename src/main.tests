@@ -668,3 +668,15 @@ test "an offcut's bad thickness exits with 2" with scenarios {
   cutting = `, "cutting": {"offcuts": [{"width": 1500, "length": 1501, "thickness": 0}]}`
   expect_refusal(bare_vat(1430, 1500, `{}`, cutting), 2, "offcuts[0].thickness")
 }
+
+const door = `{"name": "Door", "angle": 0, "height": 700, "shape": {"rectangle": [530, 410]}}`
+
+test "a plate that's a whole sheet still has its door to cut" with scenarios {
+  with_tank(bare_vat(1430, 1500, `{}`, `, "cutting": {}`).replace("[]", "[{door}]"), () => {
+    expect run_command("tank.json --out out").exit_code == 0
+    drawing = read_file("out/sheet-S2.svg") else panic("it was saved")
+    expect not drawing.contains("nothing to cut")
+    expect drawing.contains("own drawing: R1-P2<")
+    expect read_file("out/sheet-S1.svg") is some(other) and not other.contains("holes")
+  })
+}
