@@ -55,6 +55,13 @@ def check_same_wall(plain_rows, rows, nests):
         assert planned == re.sub(r"from stock \d+ wide and \d+ long", source, plain)
 
 
+def check_holes_are_named(labels, nests):
+    """A sheet's drawing names just those of its plates whose own drawings have a hole to cut."""
+    holed = [label for label in labels if "<polygon" in pathlib.Path(f"out/plate-{label}.svg").read_text()]
+    for nest in nests:
+        assert nest.holed == [label for label in holed if label in nest.plates], nest.label
+
+
 def check_rack(tank, nests):
     """Returns the sizes of the unused offcuts that have the tank's thickness."""
     own = tank["thickness"]
@@ -96,6 +103,7 @@ def check(name, tank, cutting):
         # The finished lengths are taken out, so that all the rest goes by the cut lengths.
         assert [row.pop(1) for row in rows] == [row.pop(1) for row in plain_rows]
     check_same_wall(plain_rows, rows, nests)
+    check_holes_are_named([row[0] for row in rows], nests)
     unused = check_rack(tank, nests)
     check_other_steel_is_ignored(tank, listing)
     for nest in nests:
@@ -160,3 +168,11 @@ for number in range(40):
     rack += random_rack(rng, rng.randrange(2), 3000, 7000)
     rng.shuffle(rack)
     rack = check(f"mixed-{number}", tank, {"kerf": 2, "offcuts": rack})
+
+# Most of these plates are whole sheets, or else all share one, and many of them have holes.
+for count in [5, 60]:
+    tank = {**scattered(6000, 9000, count), "stock": [{"width": 1500, "length": 3000}]}
+    for opening in tank["openings"]:
+        opening["height"] = opening["height"] // 1500 * 1500 + 750
+    for rack in [[], vast]:
+        check(f"holed-{count}-{len(rack)}", tank, {"offcuts": rack})

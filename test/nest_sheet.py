@@ -4,8 +4,9 @@ from collections import namedtuple
 
 from sheet import Sheet, near, numbers
 
-# `size` and those in `kept` are a width and a length. `plates` has each one's length and height.
-Nest = namedtuple("Nest", "label is_new size plates kept")
+# `size` and those in `kept` are a width and a length. `plates` has each one's length and height, and
+# `holed` has the labels of those that are said to have holes.
+Nest = namedtuple("Nest", "label is_new size plates kept holed")
 
 
 def size_text(piece):
@@ -66,8 +67,13 @@ def read_nest(path, tank):
 
     named = {piece: name for piece, name in pieces.items() if name != "Scrap"}
     check_true_lines(sheet, named, cuts, width, length)
-    check_picture(sheet, labels, named, cuts, width, length, scale)
-    return Nest(label, kind == "New stock", (width, length), plates, kept)
+    picture_top = check_picture(sheet, labels, named, cuts, width, length, scale)
+
+    holed = []
+    if warning := sheet.warning(picture_top):
+        holed = re.fullmatch(r"These plates have holes, shown on each plate's own drawing: (.+)", warning)[1].split(", ")
+    assert any("nothing to cut" in text.words for text in sheet.texts) == (not cuts and not holed)
+    return Nest(label, kind == "New stock", (width, length), plates, kept, holed)
 
 
 def check_true_lines(sheet, named, cuts, width, length):
@@ -86,6 +92,7 @@ def check_true_lines(sheet, named, cuts, width, length):
 
 
 def check_picture(sheet, labels, named, cuts, width, length, scale):
+    """Returns where the picture starts, from the top of the paper."""
     transform = sheet.all("g")[0].get("transform")
     x0, y0, across, down = map(float, re.fullmatch(r"translate\((\S+) (\S+)\) scale\((\S+) (\S+)\)", transform).groups())
     assert near((across, down), (1 / scale, -1 / scale), 1e-8), "to scale, upright and not mirrored"
@@ -119,3 +126,4 @@ def check_picture(sheet, labels, named, cuts, width, length, scale):
         else:
             spots = [(x1 + 1.5, (top + bottom) / 2 + 1) for x1, y1, x2, y2 in ruled if x1 == x2 and near((y1, y2), (top, bottom))]
         assert any(text.words == str(end - start) and near(text[:2], spot) for spot in spots for text in sheet.texts)
+    return y0 - width / scale

@@ -70,6 +70,17 @@ class Sheet:
     def words(self, style):
         return [text.words for text in self.texts if text.style == style]
 
+    def warning(self, picture_top):
+        """Returns any warning, which has to be in a frame of its own, between the notes and the picture."""
+        lines = [text for text in self.texts if text.style == "warning"]
+        frames = [numbers(rect, "x y width height") for rect in self.all("rect") if rect.get("class") == "warning-frame"]
+        assert len(frames) == min(len(lines), 1)
+        for left, top, width, height in frames:
+            assert self.holds(left + width, top + height) and top + height < picture_top
+            assert [text for text in self.texts if top <= text.y <= top + height + 3] == lines
+            assert all(left < text.x and text.x + 2 * len(text.words) < left + width for text in lines)
+        return " ".join(text.words for text in lines)
+
     def lines_of(self, style):
         return [ends for found, ends in self.lines if found == style]
 
