@@ -17,6 +17,7 @@
 11. Once trimmed, the plates make the same wall as without the trim allowance, with every hole in the same place.
 12. The list and the drawings agree on the length to cut each plate.
 13. No plate is cut from steel of another thickness, and a piece keeps its thickness however often the rack is passed on.
+14. No sheet's drawing passes over a plate that has holes.
 
 ## Other rules
 - The diameter is the inside one. The circumference is measured at the middle of the plate, which keeps its length in the rolls.
@@ -57,7 +58,8 @@
 - A spare piece is measured after the kerf. An unused offcut stays on the rack whatever its size.
 - Sheets are numbered in the order of their first plates. `Stock:` counts only new sheets, by size in order of first use. `Steel:` gives the areas of whole sheets and of the finished wall, with no holes taken out, to two decimals with halves rounded up.
 - A cut is measured from the left or bottom edge of the piece that it divides, and its kerf falls on the far side.
-- A sheet's drawing is on A4, but grows if its plates would be too small to label, or its dimensions or its table don't fit.
+- A sheet's drawing is on A4, but grows if its plates would be too small to label, or its warning, its dimensions or its table don't fit.
+- A sheet's drawing says that there's nothing to cut only if it has no cuts and its plate has no holes.
 - leftovers.json lists the unused offcuts in their order, whatever their thickness, and then the kept pieces, sheet by sheet. It writes each thickness with two decimals.
 - An offcut's `thickness` has the same limits as the tank's, and is compared by value, so 4.0 is 4 and 3.99 isn't.
 - Every run that saves drawings removes earlier sheets' drawings and leftovers.json, even without `cutting`.

@@ -67,6 +67,7 @@ Each plate takes a stock plate of its own, unless the tank has `cutting`:
 - The plan takes the least new steel, then the least area of offcuts, then the fewest sheets. With up to 12 plates it's the best there is. With more it may not be, but no plate gets a new sheet to itself if it fits an unused offcut of its thickness or a piece that's kept from another sheet.
 - The list and the plates' drawings name each plate's sheet, and the list ends with the sheets and the steel that they take.
 - sheet-S1.svg and so on show the plates, the pieces to keep and the cuts, with a table of the cuts in their order. The coordinates in the group `cut` are true millimeters from the sheet's bottom left corner. Its lines are on the edge of the part to their left or below, and the kerf falls on the other side.
+- A sheet's drawing doesn't show holes. It names its plates that have any, in a red frame, and their holes are on each plate's own drawing.
 - A spare piece is kept if it's at least `min_ring_height` wide and `min_plate_length` long.
 - leftovers.json is the rack after the job: the unused offcuts of every thickness, and then the kept pieces. Each has its `thickness`, which is the tank's for a kept piece or an offcut that had none. Paste it in as the next tank's `offcuts`, **before the next run into that folder removes it.**
 
@@ -106,7 +107,7 @@ The proofs about plates and sheets cover their numbers. Working out the circumfe
 - all that's written and drawn. test/roll_up.py reads the plate drawings back, rolls them into a tank and measures it. It then checks their notes, tables, dimensions and scale, and wall.svg and the list, against those plates. It doesn't judge colors, or whether lettering overlaps
 - that the list and the drawings agree on each length to cut. test/roll_up.py also trims the closing plates as their drawings say, and compares the plates, the holes and wall.svg with a run that has no allowance. slow/trim_largest.py does so for the largest tank
 - that the search finds a layout, and a cheap one
-- all that's written and drawn for a cutting plan. test/cut_up.py follows each sheet's table of cuts, and checks the picture, the list and leftovers.json against the pieces that it gets, and the wall against a run without `cutting`
+- all that's written and drawn for a cutting plan. test/cut_up.py follows each sheet's table of cuts, and checks the picture, the list and leftovers.json against the pieces that it gets, the plates that are said to have holes against their own drawings, and the wall against a run without `cutting`
 - that offcuts of other thicknesses don't affect the plan. test/cut_up.py passes one rack among tanks of several thicknesses, and compares each with a run that lists only its own
 - that a plan is found, and is the best. Plans of up to 6 plates are compared with a slow model that tries every cut, and those of 12 only with the quick plan that's used for more
 - that no plate has a new sheet to itself needlessly, and, on a few examples, that spare steel is left in few, large pieces

@@ -33,28 +33,33 @@ fn View.area(self, rect: Rect) -> Area {
 pub fn svg(wall: Wall, planned: Plan, sheet_at: Size) -> Text {
   (job, steel) = (planned.job, planned.sheets[sheet_at])
   scale = scale_for(job, steel)
+  with_holes =
+    steel.plates().map(at => job.plates[at]).filter(plate => not plate.cutouts.is_empty())
+  kind = if steel.source is :stock { "New stock" } else { "Offcut" }
+  var page = Sheet(297.0, 210.0, "{sheet_label(sheet_at)} · {wall.name}", [
+    "{kind}, {size_text(steel.size)}, {fine(wall.thickness)} thick. Millimeters, scale 1:{scale}.",
+    if not steel.cuts.is_empty() {
+      "Make the cuts (red) in order. Measure each from the left or bottom edge of the piece that it divides, and let the kerf of {steel.kerf} fall beyond the line."
+    } else if with_holes.is_empty() {
+      "The plate is the whole sheet, so there's nothing to cut."
+    } else {
+      "The plate is the whole sheet, but its holes still have to be cut."
+    },
+    "The finish runs from left to right, and plates are given as length × height. Green pieces go back on the rack, and white ones are scrap.",
+  ])
+
+  page.warn_of(
+    "These plates have holes, shown on each plate's own drawing",
+    with_holes.map(plate => plate.label()),
+  )
+
   (width, height) = (F64(steel.size.length) / F64(scale), F64(steel.size.width) / F64(scale))
-  face = Area { left: sheet.margin + 8.0, top: 44.0, width, height }
+  face = Area { left: sheet.margin + 8.0, top: max(44.0, page.header_bottom + 3.0), width, height }
   view = View { face, scale: F64(scale) }
 
   (below, beside) = (lanes(steel, :across, 12 * scale), lanes(steel, :along, 4 * scale))
   table_top = face.bottom() + 12.0 + lane_height * F64(below.size)
-  right_edge = face.right() + 6.0 + lane_width * F64(beside.size)
-  kind = if steel.source is :stock { "New stock" } else { "Offcut" }
-  var page = Sheet(
-    max(297.0, right_edge),
-    max(210.0, table_top),
-    "{sheet_label(sheet_at)} · {wall.name}",
-    [
-      "{kind}, {size_text(steel.size)}, {fine(wall.thickness)} thick. Millimeters, scale 1:{scale}.",
-      if steel.cuts.is_empty() {
-        "The plate is the whole sheet, so there's nothing to cut."
-      } else {
-        "Make the cuts (red) in order. Measure each from the left or bottom edge of the piece that it divides, and let the kerf of {steel.kerf} fall beyond the line."
-      },
-      "The finish runs from left to right, and plates are given as length × height. Green pieces go back on the rack, and white ones are scrap.",
-    ],
-  )
+  page.grow_to(face.right() + 6.0 + lane_width * F64(beside.size), table_top)
 
   page.add(cut_lines(job, steel, face, scale))
   draw_dimensions(edit page, view, below, beside)

@@ -6,17 +6,21 @@ import ./tank { Fine, Shape }
 import ./wall { Point }
 
 const style: Html = embed "sheet.html"
+const warning_style: Html = embed "warning.html"
 pub const margin = 15.0
 const row_height = 5.0
+const line_height = 4.5
 const balloon_radius = 2.4
 
 pub data Area { left: F64, top: F64, width: F64, height: F64 }
 
-// `taken` is where lettering mustn't go. A sheet grows to fit its title and its table.
+// `header_bottom` is where the notes and any warning end, and `taken` is where lettering mustn't
+// go. A sheet grows to fit its title, its warning and its table.
 pub type Sheet {
   width: F64,
   height: F64,
   title: Text,
+  pub readonly header_bottom: F64,
   parts: List<Html> = [],
   taken: List<Area> = [],
 }
@@ -71,10 +75,47 @@ fn Area.overlaps(self, other: Area) -> Bool {
 
 pub fn Sheet.new(width: F64, height: F64, title: Str, notes: [Text]) -> Sheet {
   title_width = 3.8 * F64(unicode.display_width(title))
-  var sheet = Sheet { width: max(width, title_width + 2.0 * margin), height, title }
+  header_bottom = 21.5 + line_height * F64(notes.size)
+  var sheet = Sheet { width: max(width, title_width + 2.0 * margin), height, title, header_bottom }
   sheet.text(margin, 18.0, title, "title")
-  for at, note in notes { sheet.text(margin, 25.0 + 4.5 * F64(at), note, "note") }
+  for at, note in notes {
+    sheet.text(margin, 25.0 + line_height * F64(at), note, "note")
+  }
+
   sheet
+}
+
+pub fn Sheet.grow_to(edit self, width: F64, height: F64) {
+  @width = max(@width, width)
+  @height = max(@height, height)
+}
+
+fn warning_width(line: Str) -> F64 { 2.6 * F64(unicode.display_width(line)) + 4.0 }
+
+// Adds a framed warning below the notes, if there's anything to name. The names follow the words,
+// on as many lines as they need, and none is split.
+pub fn Sheet.warn_of(edit self, words: Str, names: [Text]) {
+  if names.is_empty() { return }
+  var lines: List<Text> = ["{words}:"]
+  for at, name in names {
+    item = if at + 1 < names.size { "{name}," } else { name }
+    longer = "{lines[lines.size - 1]} {item}"
+    if warning_width(longer) <= @width - 2.0 * margin {
+      lines[lines.size - 1] = longer
+    } else {
+      lines.push(item)
+    }
+  }
+
+  height = line_height * F64(lines.size) + 1.5
+  for line in lines { @grow_to(warning_width(line) + 2.0 * margin, @height) }
+  frame = Area { left: margin, top: @header_bottom + 1.5, width: @width - 2.0 * margin, height }
+  @add("{warning_style}{frame.rectangle("warning-frame")}")
+  for at, line in lines {
+    @text(margin + 2.0, frame.top + 4.2 + line_height * F64(at), line, "warning")
+  }
+
+  @header_bottom = frame.bottom()
 }
 
 pub fn Sheet.add(edit self, take part: Html) { @parts.push("{part}\n") }
@@ -212,8 +253,7 @@ pub fn Sheet.table(edit self, top: F64, rows: [List<Text>]) {
   }
 
   @line(margin, top + 1.5, x - 6.0, top + 1.5)
-  @width = max(@width, x - 6.0 + margin)
-  @height = max(@height, top + row_height * F64(rows.size - 1) + margin)
+  @grow_to(x - 6.0 + margin, top + row_height * F64(rows.size - 1) + margin)
 }
 
 pub fn Sheet.svg(self) -> Text {
