@@ -14,14 +14,16 @@ import resource
 import subprocess
 
 from nest_sheet import read_nest
-from roll_up import EXAMPLE, build, odd, room_to_trim, scattered, with_allowance
+from roll_up import EXAMPLE, build, odd, room_to_trim, scattered, split_warnings, with_allowance
 
 
 def run(tank, folder):
-    """Returns the list's paragraphs, and the seconds of processor time that the run took."""
+    """Returns the list's paragraphs before any warnings, and the seconds of processor time that the run took."""
     pathlib.Path("tank.json").write_text(json.dumps(tank))
     before = resource.getrusage(resource.RUSAGE_CHILDREN).ru_utime
-    listing = subprocess.check_output([os.environ["PROGRAM"], "tank.json", "--out", folder], encoding="utf-8")
+    result = subprocess.run([os.environ["PROGRAM"], "tank.json", "--out", folder], encoding="utf-8", capture_output=True)
+    assert result.returncode == 0, result.stderr
+    listing, _ = split_warnings(result)
     return listing.removesuffix("\n").split("\n\n"), resource.getrusage(resource.RUSAGE_CHILDREN).ru_utime - before
 
 

@@ -5,8 +5,8 @@ from collections import namedtuple
 from sheet import SVG, Sheet, bounds, middle, near, points_of, shape_text
 
 # `holes` has each hole's number and outline, from the plate's bottom left corner. `length` is
-# what's left after any trimming.
-Plate = namedtuple("Plate", "label bottom start length cut_length height stock holes")
+# what's left after any trimming. `warned_of` has the names of the openings that are said to overlap.
+Plate = namedtuple("Plate", "label bottom start length cut_length height stock holes warned_of")
 
 
 def read_plate(path, tank, around):
@@ -41,7 +41,12 @@ def read_plate(path, tank, around):
             note,
         )[1])
 
-    plate = Plate(label, bottom, start, length, cut_length, height, (stock_width, stock_length), holes)
+    (mark,) = [text for text in sheet.texts if text.words == "▲ TOP"]
+    warned_of = []
+    if warning := sheet.warning(mark.y - 3):
+        warned_of = re.fullmatch("WARNING! Each of these openings overlaps another: “(.+)”", warning)[1].split("”, “")
+
+    plate = Plate(label, bottom, start, length, cut_length, height, (stock_width, stock_length), holes, warned_of)
     check_picture(sheet, plate, cut.get("transform"), scale)
     check_table(sheet, plate, tank)
     return plate

@@ -83,6 +83,14 @@ def check_list(listing, tank, around, plates):
     assert stock == "Stock: " + ", ".join(f"{count} of {width} x {length}" for (width, length), count in needed.items())
 
 
+def split_warnings(result):
+    """Returns the list without its warnings, which have to be the terminal's, and the names in them."""
+    pairs = [re.fullmatch('tank-shell: warning: "(.+)" and "(.+)" overlap', line).groups() for line in result.stderr.splitlines()]
+    ending = "\n" * bool(pairs) + "".join('Warning: "%s" and "%s" overlap\n' % pair for pair in pairs)
+    assert result.stdout.endswith(ending), "the list leaves out a warning"
+    return result.stdout.removesuffix(ending), {name for pair in pairs for name in pair}
+
+
 def run(tank):
     pathlib.Path("tank.json").write_text(json.dumps(tank))
     return subprocess.run([os.environ["PROGRAM"], "tank.json", "--out", "out"], encoding="utf-8", capture_output=True)
@@ -102,7 +110,11 @@ def build(tank):
     assert sorted(cut) == list(range(1, len(tank["openings"]) + 1))
     check_rings(tank, around, plates)
     check_wall("out/wall.svg", tank, around, plates)
-    check_list(result.stdout, tank, around, plates)
+    listing, overlapping = split_warnings(result)
+    check_list(listing, tank, around, plates)
+    for plate in plates:
+        names = [tank["openings"][number - 1]["name"] for number, _ in plate.holes]
+        assert plate.warned_of == [name for name in names if name in overlapping], plate.label
     return plates
 
 
@@ -159,6 +171,24 @@ def scattered(diameter, height, count):
     }
 
 
+def clustered(seed):
+    """A tank whose openings, some with long names, come in clusters where they often overlap."""
+    rng = random.Random(seed)
+    spots = [(rng.choice([0, 120, 240]), rng.choice([700, 2200])) for _ in range(3)]
+    return {
+        **scattered(1400 + 50 * seed, 3000, 0),
+        "openings": [
+            {
+                "name": f"N{number} " + rng.choice(["<&>", 'da 2", è', "SCARICO PARZIALE DEL MOSTO", "-".join(["lunghissimo"] * 12)]),
+                "angle": (angle + rng.randint(-10, 10)) % 360,
+                "height": height + rng.randint(-200, 200),
+                "shape": rng.choice([{"round": 60.3}, {"oval": [240, 110]}, {"rectangle": [200, 90]}]),
+            }
+            for number, (angle, height) in enumerate(rng.choices(spots, k=2 + seed))
+        ],
+    }
+
+
 def odd(seed):
     """A tank of any proportions, with mixed stock, and rules that may ask for no distance at all.
 
@@ -205,3 +235,5 @@ if __name__ == "__main__":
     build(scattered(100_000, 100_000, 200))  # slow/trim_largest.py gives this one an allowance.
     for seed in range(150):
         check(f"odd-{seed}", odd(seed), [1, 20, 200][seed % 3])
+    for seed in range(30):
+        check(f"clustered-{seed}", clustered(seed), 20)
