@@ -18,6 +18,7 @@
 12. The list and the drawings agree on the length to cut each plate.
 13. No plate is cut from steel of another thickness, and a piece keeps its thickness however often the rack is passed on.
 14. No sheet's drawing passes over a plate that has holes.
+15. Every overlap that the terminal warns of is in the list and on its plate's drawing.
 
 ## Other rules
 - The diameter is the inside one. The circumference is measured at the middle of the plate, which keeps its length in the rolls.
@@ -36,12 +37,12 @@
 - Distances are measured to the rectangle around the stretched hole, rounded outward to whole millimeters. Exactly the required distance is allowed.
 - Thicknesses, angles and openings' sizes may have two decimals, and all other numbers are whole. No length may be over 100 m.
 - A file is refused if it has an unknown field, no stock, two openings with one name, or an opening as wide as the tank.
-- Openings that overlap get a warning, and are still drawn. Those with any steel between them get none.
+- Openings that overlap don't change the exit code. The list then ends with a blank line, and a line for each pair in the terminal's order, such as `Warning: "Door" and "Probe" overlap`. A plate's drawing names each of its openings that's in a pair.
 - Each named group of openings blocks the layout by itself, and needs all its members to. Without all the named openings, a layout is found. Moving just one may bring out another conflict of the rest.
 - The horizontal welds are only blamed if they have no place even with the seams left aside. If each kind of weld has a place but not together, the reason says so.
 - If the stock and the rules leave no layout even with no openings, it says so, and only names openings that are too near the bottom or top edge.
 - If saving fails, the folder may hold part of one run's files, and then it has no wall.svg.
-- Drawings show the outside face. A plate's drawing is scaled to A4, but the coordinates in its group `cut` are true millimeters. The paper grows if its table doesn't fit.
+- Drawings show the outside face. A plate's drawing is scaled to A4, but the coordinates in its group `cut` are true millimeters. The paper grows if its warning or its table doesn't fit.
 - Rings are numbered from the bottom, and plates from the first seam at or after 0 degrees.
 
 ### With a `trim_allowance`

@@ -31,7 +31,7 @@ Lengths are in millimeters. Angles run from 0 to 360, counterclockwise seen from
 - A stock plate's `length` goes around the tank. A size may be used any number of times.
 - An opening's `angle` and `height` are those of its center. Its `shape` is a diameter, or a width and a height, as seen along the pipe.
 - `opening_clearance` is from any weld to a hole's edge, and `seam_stagger` is from a vertical seam to those of the next ring.
-- Openings get a warning only if they overlap, however little steel is left between them.
+- Openings that overlap are still drawn, with a warning on the terminal, at the end of the list, and in a red frame on their plate's drawing. Those with any steel between them get none, however little it is.
 
 If no layout is found, each line names openings that are in the way together. With the hatch above at a height of 1400 and a size of `[440, 1100]`, it says:
 
@@ -103,7 +103,8 @@ The proofs about plates and sheets cover their numbers. Working out the circumfe
 **Proved,** of the output folder: nothing is saved until the folder has been locked and every earlier drawing found in it has been removed. Drawings are known by their names, and leftovers.json counts as one. Only the step that saves the drawings can change any file. That it leaves your other files in the folder alone is only tested.
 
 **Only tested:**
-- reading the tank's file, the circumference, the holes' places and shapes, and the warning about overlaps
+- reading the tank's file, the circumference, the holes' places and shapes, and finding the overlaps
+- that each overlap that the terminal warns of is in the list and on its plate's drawing
 - all that's written and drawn. test/roll_up.py reads the plate drawings back, rolls them into a tank and measures it. It then checks their notes, tables, dimensions and scale, and wall.svg and the list, against those plates. It doesn't judge colors, or whether lettering overlaps
 - that the list and the drawings agree on each length to cut. test/roll_up.py also trims the closing plates as their drawings say, and compares the plates, the holes and wall.svg with a run that has no allowance. slow/trim_largest.py does so for the largest tank
 - that the search finds a layout, and a cheap one

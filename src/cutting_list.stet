@@ -1,15 +1,15 @@
-// The summary that's printed: a line for each plate, any cutting plan's sheets, and the stock to
-// fetch.
+// The summary that's printed: a line for each plate, any cutting plan's sheets, the stock to
+// fetch, and any warnings.
 import unicode
 import ./layout { Layout }
 import ./plan { Plan, sheet_label }
 import ./plates
 import ./tank { Fine, Stock }
-import ./wall { Wall }
+import ./wall { Overlap, Wall, overlap_text }
 
 const cut_length_column = 2
 
-pub fn text(approved: Layout, planned: Plan?) -> Text {
+pub fn text(approved: Layout, planned: Plan?, overlaps: [Overlap]) -> Text {
   wall = approved.wall
   all_plates = plates.of_layout(approved)
   (heading, sources, totals) = match planned {
@@ -51,8 +51,13 @@ pub fn text(approved: Layout, planned: Plan?) -> Text {
     {listing.trim_end()}
 
     {totals}
-
+    {warnings(overlaps)}
     """
+}
+
+fn warnings(overlaps: [Overlap]) -> Text {
+  if overlaps.is_empty() { return "" }
+  "\n" + overlaps.map(pair => "Warning: {overlap_text(pair)}\n").join("")
 }
 
 pub fn counts(approved: Layout) -> Text {

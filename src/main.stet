@@ -37,8 +37,9 @@ fn read_tank(path: Path) -> tank.Tank {
 fn run(options: Options) {
   described = read_tank(options.tank.path())
   flat = wall.unroll(described)
-  for (first, second) in flat.overlaps() {
-    io.print_error("tank-shell: warning: \"{first}\" and \"{second}\" overlap")
+  overlaps = flat.overlaps()
+  for pair in overlaps {
+    io.print_error("tank-shell: warning: {wall.overlap_text(pair)}")
   }
 
   approved = search.find_layout(flat) else {
@@ -55,11 +56,11 @@ fn run(options: Options) {
   }
 
   planned = described.cutting.map(cutting => planner.plan_for(approved, cutting))
-  output.save_drawings(options.out.path(), approved, planned) catch e {
+  output.save_drawings(options.out.path(), approved, planned, overlaps) catch e {
     fail Failure { exit: :output_lost, message: "the drawings weren't saved: {e}" }
   }
 
-  io.write_stdout(cutting_list.text(approved, planned)) catch e {
+  io.write_stdout(cutting_list.text(approved, planned, overlaps)) catch e {
     fail Failure { exit: :output_lost, message: "{e}" }
   }
 }

@@ -6,6 +6,7 @@ import ./nest_drawing
 import ./plan { Plan, sheet_label }
 import ./plate_drawing
 import ./plates
+import ./wall { Overlap }
 import ./wall_drawing
 
 const wall_file = "wall.svg"
@@ -25,7 +26,7 @@ fn is_drawing(name: Str) -> Bool {
 // A plate cut from an earlier layout's drawing would be scrap, so all the old drawings go before
 // any new one is saved. wall.svg goes first and comes last, so it's only there while the set is
 // whole.
-pub fn save_drawings(path: Path, approved: Layout, planned: Plan?) {
+pub fn save_drawings(path: Path, approved: Layout, planned: Plan?, overlaps: [Overlap]) {
   claim before io.Folder.remove(_, name, _) { is_drawing(name) }
 
   // Nothing is saved until the folder has been locked and cleared, and nothing is removed after.
@@ -54,10 +55,14 @@ pub fn save_drawings(path: Path, approved: Layout, planned: Plan?) {
     if is_drawing(name) { folder.remove(name) }
   }
 
+  overlapping = Set.of(overlaps.flat_map(((first, second)) => [first, second]))
   sheets = planned.map(chosen => chosen.sheet_of_each_plate())
   for at, plate in plates.of_layout(approved) {
     steel = sheets.map(all => all[at])
-    folder.save("plate-{plate.label()}.svg", plate_drawing.svg(approved.wall, plate, steel))
+    folder.save(
+      "plate-{plate.label()}.svg",
+      plate_drawing.svg(approved.wall, plate, overlapping, steel),
+    )
   }
 
   if planned is some(chosen) {

@@ -2,13 +2,14 @@
 import markup
 import ./plates { Cutout, Plate }
 import ./sheet { Area, Sheet, fine, number }
-import ./tank { Stock }
+import ./tank { Name, Stock }
 import ./wall { Point, Wall }
 
 const room = (235, 100)
 
-// If there's a cutting plan, `steel` is the name and the size of the plate's sheet.
-pub fn svg(wall: Wall, plate: Plate, steel: (Text, Stock)? = none) -> Text {
+// `overlapping` has each of the tank's openings that overlaps another. If there's a cutting plan,
+// `steel` is the name and the size of the plate's sheet.
+pub fn svg(wall: Wall, plate: Plate, overlapping: Set<Name>, steel: (Text, Stock)? = none) -> Text {
   (source, size) = match steel {
     some((label, sheet_size)) => ("sheet {label},", sheet_size)
     none => ("stock", plate.stock)
@@ -29,8 +30,14 @@ pub fn svg(wall: Wall, plate: Plate, steel: (Text, Stock)? = none) -> Text {
   }
 
   var page = Sheet(297.0, 210.0, "{plate.label()} · {wall.name}", notes)
+  names = plate.cutouts.map(cutout => cutout.hole.opening.name)
+  page.warn_of(
+    "WARNING! Each of these openings overlaps another",
+    names.filter(name => overlapping.has(name)).map(name => "“{name}”"),
+  )
+
   (width, height) = (F64(plate.cut_length) / F64(scale), F64(plate.height) / F64(scale))
-  face = Area { left: sheet.margin + 8.0, top: 48.0, width, height }
+  face = Area { left: sheet.margin + 8.0, top: max(48.0, page.header_bottom + 8.0), width, height }
   page.add(cut_lines(plate, face, scale))
   page.text(face.center().x, face.top - 2.0, "▲ TOP", "middle note")
   var dimension_y = face.bottom() + 9.0

@@ -9,7 +9,7 @@ fn drawing_with(opening: Opening) -> Text {
   wall = unroll(tank_with([opening], height: 1500))
   ring = Ring { bottom: 0, top: 1500, seams: [1000, 3000, 5000] }
   approved = layout.approve(wall, [ring]) else panic("it's valid")
-  svg(wall, plates.of_layout(approved)[2])
+  svg(wall, plates.of_layout(approved)[2], Set())
 }
 
 test "a plate and its stretched hole are drawn in true millimeters" {
@@ -41,7 +41,7 @@ fn drawings_with_allowance(allowance: Allowance) -> List<Text> {
   wall.rules.trim_allowance = allowance
   ring = Ring { bottom: 0, top: 1500, seams: [0, 2100, 4100] }
   approved = layout.approve(wall, [ring]) else panic("it's valid")
-  plates.of_layout(approved).map(plate => svg(wall, plate))
+  plates.of_layout(approved).map(plate => svg(wall, plate, Set()))
 }
 
 fn cut_group(drawing: Str) -> Text {

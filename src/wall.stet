@@ -148,10 +148,13 @@ fn Wall.point_count(self, half_width: F64, half_height: F64) -> Int {
   whole((tau / step).ceil()).round_up(4)
 }
 
-// Returns the pairs of holes that run into each other, which is most likely a slip in an angle or a
-// height.
-pub fn Wall.overlaps(self) -> List<(Name, Name)> {
-  var pairs = List<(Name, Name)>()
+// Two holes that run into each other, which is most likely a slip in an angle or a height.
+pub type Overlap = (Name, Name)
+
+pub fn overlap_text(pair: Overlap) -> Text { "\"{pair.0}\" and \"{pair.1}\" overlap" }
+
+pub fn Wall.overlaps(self) -> List<Overlap> {
+  var pairs = List<Overlap>()
   for at, second in @holes {
     for first in @holes[..at] {
       if @overlap(first, second) { pairs.push((first.opening.name, second.opening.name)) }
