@@ -776,3 +776,25 @@ test "openings with any steel between them get no warning" with scenarios {
     expect read_file("out/plate-R1-P2.svg") is some(drawing) and not drawing.contains("overlap")
   })
 }
+
+const stale_line =
+  "tank-shell: nothing was saved, so any drawings in the output folder are from an earlier run"
+
+test "a refusal says that any drawings are stale, whatever the folder holds" with scenarios {
+  drain = `}}, {"name": "Drain", "angle": 30, "height": 40, "shape": {"round": 60}}]`
+  with_tank(vat_with_near_miss(), () => {
+    expect run_command("tank.json --out out").exit_code == 0
+    folder = each("out", "fresh")
+    earlier = saved_files(folder)
+
+    write_file("tank.json", vat_with_near_miss().replace("}}]", drain))
+    stderr = """
+      tank-shell: no layout was found
+        "Drain": its edge must be at least 50 mm above the wall's bottom
+      {stale_line}
+
+      """
+    expect run_command("tank.json --out {folder}") == CommandResult { exit_code: 1, stderr }
+    expect saved_files(folder) == earlier
+  })
+}
