@@ -27,6 +27,9 @@ table Exit    | code: u8 {
   output_lost | 3
 }
 
+const stale_notice =
+  "tank-shell: nothing was saved, so any drawings in the output folder are from an earlier run"
+
 data Failure { exit: Exit, message: Text }
 
 fn read_tank(path: Path) -> tank.Tank {
@@ -66,6 +69,13 @@ fn run(options: Options) {
 }
 
 fn main() -> u8 {
+  // Whatever the reason for a refusal, its last words are these, and they're true.
+  claim if result == 1 {
+    last io.print_error(line) returned _ and line == stale_notice
+  }
+
+  claim if result == 1 { output.save_drawings never called }
+
   options = cli.read<Options>("tank-shell") catch e { return cli.report(e) }
   run(options) catch failure {
     io.print_error("tank-shell: {failure.message}")
