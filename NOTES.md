@@ -28,7 +28,7 @@
 - No gap is left at a weld.
 - The search may miss a layout, on a crowded wall with a wide stagger, and it then names openings that needn't move.
 - The search doesn't try every way to save steel, and offcuts, sharing a sheet and the trim allowance don't affect its choice.
-- A run with no layout, or with a trim allowance that doesn't fit, leaves the folder as it was, with any earlier drawings.
+- A run with no layout, or with a trim allowance that doesn't fit, leaves the folder as it was, with any earlier drawings. Every run that exits with 1, and no other, ends by saying so on standard error, without looking in the folder.
 - Of the layouts that it finds, it picks the one with the fewest rings, then the fewest plates, the least stock by area, the fewest plates to cut to length, and the most room around the seams.
 - If a tank gets a layout, it still gets one when a size that's shorter than all the others is added to its stock. It may be another layout, with less room for a trim allowance.
 - Without `cutting`, each plate is cut from a stock plate of its own, the smallest that it fits at its cut length. Stock isn't turned sideways.

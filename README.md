@@ -6,7 +6,7 @@ Build it with `stet release -o out/tank-shell`, and then run:
 
     out/tank-shell examples/fermenter.json --out drawings
 
-That writes drawings/wall.svg, drawings/plate-R1-P1.svg and so on, and **removes any earlier drawings with such names**, along with those of an earlier cutting plan and its leftovers.json. The exit code is 1 if no layout is found or its trim allowance doesn't fit the stock, 2 for a mistake in the input, and 3 if the output can't be saved. **A run that exits with 1 leaves the earlier drawings,** so the folder may still hold a whole set for the tank as it was.
+That writes drawings/wall.svg, drawings/plate-R1-P1.svg and so on, and **removes any earlier drawings with such names**, along with those of an earlier cutting plan and its leftovers.json. The exit code is 1 if no layout is found or its trim allowance doesn't fit the stock, 2 for a mistake in the input, and 3 if the output can't be saved. **A run that exits with 1 leaves the earlier drawings,** so the folder may still hold a whole set for the tank as it was. Its last line says so, whatever the folder holds.
 
 ## Describing a tank
 Lengths are in millimeters. Angles run from 0 to 360, counterclockwise seen from above.
@@ -37,6 +37,7 @@ If no layout is found, each line names openings that are in the way together. Wi
 
     tank-shell: no layout was found
       "Door", "Hatch": no place for the horizontal welds, with rings of at least 300 mm and stock up to 1500 mm wide
+    tank-shell: nothing was saved, so any drawings in the output folder are from an earlier run
 
 The search finds a place for the horizontal welds, and for each ring's own seams, whenever there is one. But it doesn't try every way to stagger the rings, so on a very crowded wall or with a very wide stagger it can miss a layout. Its message then says "no way found", and the openings that it names may not really have to move.
 
@@ -52,6 +53,7 @@ If a closing plate would be longer than any stock that's wide enough, nothing is
 
     tank-shell: the trim_allowance of 30 mm doesn't fit the stock
       R1-P1: it would be cut 3005 mm long, but stock that's wide enough is up to 3000 mm long, which leaves room for an allowance of 25
+    tank-shell: nothing was saved, so any drawings in the output folder are from an earlier run
 
 ## Sharing sheets, and using offcuts
 Each plate takes a stock plate of its own, unless the tank has `cutting`:
@@ -101,6 +103,8 @@ The proofs about plates and sheets cover their numbers. Working out the circumfe
 **Proved:** the wall that's given to the search is the same with `cutting` as without it.
 
 **Proved,** of the output folder: nothing is saved until the folder has been locked and every earlier drawing found in it has been removed. Drawings are known by their names, and leftovers.json counts as one. Only the step that saves the drawings can change any file. That it leaves your other files in the folder alone is only tested.
+
+**Proved,** of a run that exits with 1: it hasn't begun to save or remove drawings, and the last message that it prints is the one that says that nothing was saved. That a refusal exits with 1 is only tested.
 
 **Only tested:**
 - reading the tank's file, the circumference, the holes' places and shapes, and finding the overlaps

@@ -79,6 +79,7 @@ fn main() -> u8 {
   options = cli.read<Options>("tank-shell") catch e { return cli.report(e) }
   run(options) catch failure {
     io.print_error("tank-shell: {failure.message}")
+    if failure.exit is :no_layout { io.print_error(stale_notice) }
     return failure.exit.code
   }
 

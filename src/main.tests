@@ -40,11 +40,15 @@ test "a missing or invalid tank exits with 2" with scenarios {
   })
 }
 
+const stale_line =
+  "tank-shell: nothing was saved, so any drawings in the output folder are from an earlier run"
+
 test "a tank with no layout exits with 1, and names what is in the way" with scenarios {
   with_tank(small_tank.replace(`"round": 100`, `"round": 901`), () => {
     stderr = """
       tank-shell: no layout was found
         "Valve": no place for the horizontal welds, with rings of at least 300 mm and stock up to 1000 mm wide
+      {stale_line}
 
       """
     expect run_command("tank.json --out out") == CommandResult { exit_code: 1, stderr }
@@ -60,6 +64,7 @@ test "every obstruction gets a line" with scenarios {
         tank-shell: no layout was found
           "Drain": its edge must be at least 50 mm above the wall's bottom
           "Valve": no place for the horizontal welds, with rings of at least 300 mm and stock up to 1000 mm wide
+        {stale_line}
 
         """
       expect run_command("tank.json --out out") == CommandResult { exit_code: 1, stderr }
@@ -469,6 +474,7 @@ test "an allowance that fits no stock exits with 1, and leaves the folder alone"
       tank-shell: the trim_allowance of 26 mm doesn't fit the stock
         R1-P1: it would be cut 3001 mm long, but stock that's wide enough is up to 3000 mm long, which leaves room for an allowance of 25
         R2-P1: it would be cut 3001 mm long, but stock that's wide enough is up to 3000 mm long, which leaves room for an allowance of 25
+      {stale_line}
 
       """
     expect run_command("tank.json --out out") == CommandResult { exit_code: 1, stderr }
@@ -776,9 +782,6 @@ test "openings with any steel between them get no warning" with scenarios {
     expect read_file("out/plate-R1-P2.svg") is some(drawing) and not drawing.contains("overlap")
   })
 }
-
-const stale_line =
-  "tank-shell: nothing was saved, so any drawings in the output folder are from an earlier run"
 
 test "a refusal says that any drawings are stale, whatever the folder holds" with scenarios {
   drain = `}}, {"name": "Drain", "angle": 30, "height": 40, "shape": {"round": 60}}]`
