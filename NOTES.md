@@ -1,7 +1,7 @@
 # Notes
 
 ## Open questions about the spec
-- **What if a closing plate, with its trim allowance, is longer than any stock that's wide enough?** The ticket keeps the seams where they are, and rule 4 says that every plate comes from stock. So the tank is refused, with exit code 1, and each such plate is named with the allowance that it has room for. It takes a ring whose plates are all nearly as long as the stock, such as 2975 and 3000 from stock of 3000, with an allowance of 30. Should that ring get a smaller allowance instead, or one more plate, or use a long offcut?
+None.
 
 ## Rules that must always hold
 1. The finished plates of each ring add up exactly to the circumference, in whole millimeters, and the rings add up to the height.
@@ -49,7 +49,7 @@
 - A ring's closing plate is its shortest, or on a tie the one of those with the highest number. It's cut longer by the whole allowance, at its right end, even if it then needs a larger size of stock.
 - `min_plate_length` and the distance from a hole to its plate's edges go by the finished length.
 - The line to trim along is never in the group `cut`, and only the closing plate's own drawing shows it.
-- An offcut doesn't make up for a closing plate that fits no stock.
+- If a closing plate fits no stock, the tank is refused with exit code 1, and each such plate is named with the allowance that it has room for. Its ring doesn't get a smaller allowance, another plate or a long offcut instead.
 
 ### With `cutting`
 - Plates are at least the kerf apart, and may touch the sheet's edges.

@@ -49,11 +49,13 @@ Welds shrink, so one plate of each ring can be cut long, fitted last and trimmed
 - A closing plate's drawing shows it as cut, with both lengths, and a dashed line to trim along at fit-up. That line isn't in the group `cut`. Holes are still measured from the left edge.
 - With `cutting`, the plan and the sheets' drawings go by the cut lengths.
 
-If a closing plate would be longer than any stock that's wide enough, nothing is listed or drawn, even if an offcut would hold it. Lower the allowance, or add longer stock:
+If a closing plate would be longer than any stock that's wide enough, nothing is listed or drawn, even if an offcut would hold it:
 
     tank-shell: the trim_allowance of 30 mm doesn't fit the stock
       R1-P1: it would be cut 3005 mm long, but stock that's wide enough is up to 3000 mm long, which leaves room for an allowance of 25
     tank-shell: nothing was saved, so any drawings in the output folder are from an earlier run
+
+Lower the allowance, or try other stock. The layout is chosen without regard to the allowance, so **other stock may give another layout,** with more room to trim or with less. Longer stock may help, but it can also cause a refusal, and leaving out a size can help too. A diameter of 1900 with an allowance of 50 is drawn from stock 3000 and 4000 long, and refused once 6000 is added, since its ring is then one plate of 5975.
 
 ## Sharing sheets, and using offcuts
 Each plate takes a stock plate of its own, unless the tank has `cutting`:

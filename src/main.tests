@@ -801,3 +801,22 @@ test "a refusal says that any drawings are stale, whatever the folder holds" wit
     expect saved_files(folder) == earlier
   })
 }
+
+// This is README.md's example, in which a ring of one plate has no room for the allowance.
+test "longer stock can get an allowance refused, and leaving it out is a cure" with scenarios {
+  more = each("", `, "cutting": {"offcuts": [{"width": 1500, "length": 6500}]}`)
+  vat = bare_vat(1900, 1500, `{"trim_allowance": 50}`, more)
+    .replace("3000}", `3000}, {"width": 1500, "length": 4000}`)
+  with_tank(vat.replace("4000}", `4000}, {"width": 1500, "length": 6000}`), () => {
+    stderr = """
+      tank-shell: the trim_allowance of 50 mm doesn't fit the stock
+        R1-P1: it would be cut 6025 mm long, but stock that's wide enough is up to 6000 mm long, which leaves room for an allowance of 25
+      {stale_line}
+
+      """
+    expect run_command("tank.json --out out") == CommandResult { exit_code: 1, stderr }
+
+    write_file("tank.json", vat)
+    expect run_command("tank.json --out out").exit_code == 0
+  })
+}
