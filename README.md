@@ -69,7 +69,7 @@ Each plate takes a stock plate of its own, unless the tank has `cutting`:
 - Only offcuts of exactly the tank's `thickness` are used, and the plan is the one that it would get without the others. **An offcut with no `thickness` counts as the tank's,** so give one to any piece that may differ. Stock has none.
 - A sheet is a new stock plate or an offcut. Plates are never turned, and each cut runs straight across the piece that it divides.
 - The plan takes the least new steel, then the least area of offcuts, then the fewest sheets. With up to 12 plates it's the best there is. With more it may not be, but no plate gets a new sheet to itself if it fits an unused offcut of its thickness or a piece that's kept from another sheet.
-- The list and the plates' drawings name each plate's sheet, and the list ends with the sheets and the steel that they take.
+- The list and the plates' drawings name each plate's sheet, and the list goes on to give the sheets and the steel that they take.
 - sheet-S1.svg and so on show the plates, the pieces to keep and the cuts, with a table of the cuts in their order. The coordinates in the group `cut` are true millimeters from the sheet's bottom left corner. Its lines are on the edge of the part to their left or below, and the kerf falls on the other side.
 - A sheet's drawing doesn't show holes. It names its plates that have any, in a red frame, and their holes are on each plate's own drawing.
 - A spare piece is kept if it's at least `min_ring_height` wide and `min_plate_length` long.
@@ -106,7 +106,7 @@ The proofs about plates and sheets cover their numbers. Working out the circumfe
 
 **Proved,** of the output folder: nothing is saved until the folder has been locked and every earlier drawing found in it has been removed. Drawings are known by their names, and leftovers.json counts as one. Only the step that saves the drawings can change any file. That it leaves your other files in the folder alone is only tested.
 
-**Proved,** of a run that exits with 1: it hasn't begun to save or remove drawings, and the last message that it prints is the one that says that nothing was saved. That a refusal exits with 1 is only tested.
+**Proved,** of a run that exits with 1: it hasn't begun to save or remove drawings, and it has printed the notice that nothing was saved. The notice's wording, that nothing follows it, and that a refusal exits with 1 are only tested.
 
 **Only tested:**
 - reading the tank's file, the circumference, the holes' places and shapes, and finding the overlaps
