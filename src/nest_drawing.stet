@@ -2,7 +2,7 @@
 import markup
 import ./nest { Cut, Direction, Nest, Rect }
 import ./plan { Job, Plan, sheet_label }
-import ./sheet { Area, Sheet, fine, number }
+import ./paper { Area, Page, fine, number }
 import ./tank { Stock }
 import ./wall { Point, Wall }
 
@@ -36,7 +36,7 @@ pub fn svg(wall: Wall, planned: Plan, sheet_at: Size) -> Text {
   with_holes =
     steel.plates().map(at => job.plates[at]).filter(plate => not plate.cutouts.is_empty())
   kind = if steel.source is :stock { "New stock" } else { "Offcut" }
-  var page = Sheet(297.0, 210.0, "{sheet_label(sheet_at)} · {wall.name}", [
+  var page = Page(297.0, 210.0, "{sheet_label(sheet_at)} · {wall.name}", [
     "{kind}, {size_text(steel.size)}, {fine(wall.thickness)} thick. Millimeters, scale 1:{scale}.",
     if not steel.cuts.is_empty() {
       "Make the cuts (red) in order. Measure each from the left or bottom edge of the piece that it divides, and let the kerf of {steel.kerf} fall beyond the line."
@@ -54,7 +54,7 @@ pub fn svg(wall: Wall, planned: Plan, sheet_at: Size) -> Text {
   )
 
   (width, height) = (F64(steel.size.length) / F64(scale), F64(steel.size.width) / F64(scale))
-  face = Area { left: sheet.margin + 8.0, top: max(44.0, page.header_bottom + 3.0), width, height }
+  face = Area { left: paper.margin + 8.0, top: max(44.0, page.header_bottom + 3.0), width, height }
   view = View { face, scale: F64(scale) }
 
   (below, beside) = (lanes(steel, :across, 12 * scale), lanes(steel, :along, 4 * scale))
@@ -78,8 +78,8 @@ fn scale_for(job: Job, steel: Nest) -> Int {
       .map(at => min(job.plates[at].cut_length, job.plates[at].height))
       .min()
     else panic("every sheet has a plate")
-  legible = sheet.scale_to_fit((shortest_side, shortest_side), plate_room)
-  legible.clamp(sheet.scale_to_fit(size, largest_room), sheet.scale_to_fit(size, room))
+  legible = paper.scale_to_fit((shortest_side, shortest_side), plate_room)
+  legible.clamp(paper.scale_to_fit(size, largest_room), paper.scale_to_fit(size, room))
 }
 
 fn ends_of(cut: Cut) -> ((Int, Int), (Int, Int)) {
@@ -139,7 +139,7 @@ fn lanes(steel: Nest, direction: Direction, label_size: Int) -> List<List<(Int, 
 }
 
 fn draw_dimensions(
-  edit page: Sheet,
+  edit page: Page,
   view: View,
   below: [List<(Int, Int)>],
   beside: [List<(Int, Int)>],
@@ -161,7 +161,7 @@ fn draw_dimensions(
 }
 
 // A number keeps clear of the places where cuts meet, so that it's plain which one it's on.
-fn number_cuts(edit page: Sheet, view: View, cuts: [Cut]) {
+fn number_cuts(edit page: Page, view: View, cuts: [Cut]) {
   lines = cuts.map(cut => (view.point(ends_of(cut).0), view.point(ends_of(cut).1)))
   for (from, to) in lines {
     for end in [from, to] { page.reserve(Area.around(end, 0.0, 0.0)) }

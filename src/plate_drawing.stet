@@ -1,7 +1,7 @@
 // The drawing that one plate is cut from, on A4.
 import markup
 import ./plates { Cutout, Plate }
-import ./sheet { Area, Sheet, fine, number }
+import ./paper { Area, Page, fine, number }
 import ./tank { Name, Stock }
 import ./wall { Point, Wall }
 
@@ -15,7 +15,7 @@ pub fn svg(wall: Wall, plate: Plate, overlapping: Set<Name>, steel: (Text, Stock
     none => ("stock", plate.stock)
   }
 
-  scale = sheet.scale_to_fit((plate.cut_length, plate.height), room)
+  scale = paper.scale_to_fit((plate.cut_length, plate.height), room)
   var notes: List<Text> = [
     "Cut {plate.cut_length} × {plate.height} × {fine(wall.thickness)} from {source} {size.width} wide and {size.length} long. Millimeters, scale 1:{scale}.",
     "This is the OUTSIDE face. Roll it along its length to an inside diameter of {wall.inside_diameter}. The holes are already stretched for rolling.",
@@ -29,7 +29,7 @@ pub fn svg(wall: Wall, plate: Plate, overlapping: Set<Name>, steel: (Text, Stock
     )
   }
 
-  var page = Sheet(297.0, 210.0, "{plate.label()} · {wall.name}", notes)
+  var page = Page(297.0, 210.0, "{plate.label()} · {wall.name}", notes)
   names = plate.cutouts.map(cutout => cutout.hole.opening.name)
   page.warn_of(
     "WARNING! Each of these openings overlaps another",
@@ -37,7 +37,7 @@ pub fn svg(wall: Wall, plate: Plate, overlapping: Set<Name>, steel: (Text, Stock
   )
 
   (width, height) = (F64(plate.cut_length) / F64(scale), F64(plate.height) / F64(scale))
-  face = Area { left: sheet.margin + 8.0, top: max(48.0, page.header_bottom + 8.0), width, height }
+  face = Area { left: paper.margin + 8.0, top: max(48.0, page.header_bottom + 8.0), width, height }
   page.add(cut_lines(plate, face, scale))
   page.text(face.center().x, face.top - 2.0, "▲ TOP", "middle note")
   var dimension_y = face.bottom() + 9.0
@@ -76,7 +76,7 @@ fn cut_lines(plate: Plate, face: Area, scale: Int) -> Html {
 // The dashed line runs on down to the finished length's dimension, so that it shows even if it's
 // too near the plate's edge to be told from it. It's outside the group `cut`, or a machine would
 // cut it.
-fn mark_trim(edit page: Sheet, plate: Plate, face: Area, scale: F64, dimension_y: F64) {
+fn mark_trim(edit page: Page, plate: Plate, face: Area, scale: F64, dimension_y: F64) {
   x = face.left + F64(plate.length) / scale
   page.line(x, face.top, x, dimension_y, "dashed")
   page.reserve(Area { ..face, left: x, width: 0.0 })
@@ -84,7 +84,7 @@ fn mark_trim(edit page: Sheet, plate: Plate, face: Area, scale: F64, dimension_y
   page.text(face.right() + 3.0, dimension_y + 1.0, "after trimming")
 }
 
-fn mark_holes(edit page: Sheet, plate: Plate, face: Area, scale: F64) {
+fn mark_holes(edit page: Page, plate: Plate, face: Area, scale: F64) {
   areas = plate.cutouts.map(cutout => {
     center = Point {
       x: face.left + cutout.center().x / scale,
@@ -123,7 +123,7 @@ fn hole_table(plate: Plate) -> List<List<Text>> {
       number(cutout.center().x),
       number(cutout.center().y),
       "{number(hole.flat_width)} × {number(hole.flat_height())}",
-      sheet.shape_text(hole.opening.shape),
+      paper.shape_text(hole.opening.shape),
     ])
   }
 

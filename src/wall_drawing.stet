@@ -3,13 +3,13 @@ import markup
 import ./cutting_list
 import ./layout { Layout }
 import ./plates { Plate }
-import ./sheet { Area, Sheet, fine, number }
+import ./paper { Area, Page, fine, number }
 import ./wall { Wall }
 
-// The sheet's size, and how much of it the wall may take.
-table Paper | width: F64 | height: F64 | room: (Int, Int) {
-  landscape | 420.0      | 297.0       | (350, 175)
-  portrait  | 297.0      | 420.0       | (230, 290)
+// The page's size, and how much of it the wall may take.
+table Orientation | width: F64 | height: F64 | room: (Int, Int) {
+  landscape       | 420.0      | 297.0       | (350, 175)
+  portrait        | 297.0      | 420.0       | (230, 290)
 }
 
 // Where the wall is on the paper.
@@ -30,9 +30,14 @@ fn View.area(self, left: Int, right: Int, bottom: Int, top: Int) -> Area {
 
 pub fn svg(approved: Layout) -> Text {
   wall = approved.wall
-  paper: Paper = if 4 * wall.height > 3 * wall.circumference { :portrait } else { :landscape }
-  scale = sheet.scale_to_fit((wall.circumference, wall.height), paper.room)
-  var page = Sheet(paper.width, paper.height, "Unrolled wall · {wall.name}", [
+  orientation: Orientation = if 4 * wall.height > 3 * wall.circumference {
+    :portrait
+  } else {
+    :landscape
+  }
+
+  scale = paper.scale_to_fit((wall.circumference, wall.height), orientation.room)
+  var page = Page(orientation.width, orientation.height, "Unrolled wall · {wall.name}", [
     "Inside diameter {wall.inside_diameter}, height {wall.height}, thickness {fine(wall.thickness)}, {cutting_list.counts(approved)}. Millimeters, scale 1:{scale}.",
     "This is the OUTSIDE face. Angles run counterclockwise seen from above. The left and right edges meet when the wall is rolled.",
     "Welds (red) keep {wall.rules.opening_clearance} from the openings (yellow), and seams keep {wall.rules.seam_stagger} from those of the next ring.",
@@ -40,7 +45,7 @@ pub fn svg(approved: Layout) -> Text {
 
   (width, height) = (F64(wall.circumference) / F64(scale), F64(wall.height) / F64(scale))
   view = View {
-    face: Area { left: sheet.margin + 15.0, top: 52.0, width, height },
+    face: Area { left: paper.margin + 15.0, top: 52.0, width, height },
     scale: F64(scale),
   }
 
@@ -69,7 +74,7 @@ fn pieces(view: View, wall: Wall, plate: Plate) -> List<Area> {
   areas
 }
 
-fn draw_steel(edit page: Sheet, view: View, wall: Wall, all_plates: [Plate]) {
+fn draw_steel(edit page: Page, view: View, wall: Wall, all_plates: [Plate]) {
   for plate in all_plates {
     class = if (plate.ring + plate.number) % 2 == 0 { "steel" } else { "other-steel" }
     for area in pieces(view, wall, plate) { page.add(area.rectangle(class)) }
@@ -77,7 +82,7 @@ fn draw_steel(edit page: Sheet, view: View, wall: Wall, all_plates: [Plate]) {
 }
 
 // Whatever hangs over one edge is drawn again at the other.
-fn draw_holes(edit page: Sheet, view: View, wall: Wall) {
+fn draw_holes(edit page: Page, view: View, wall: Wall) {
   var zones = List<Html>(), outlines = List<Html>()
   clearance = wall.rules.opening_clearance
   for hole in wall.holes {
@@ -100,7 +105,7 @@ fn draw_holes(edit page: Sheet, view: View, wall: Wall) {
   page.add("<g clip-path='url(#wall)'>{zones}\n{outlines}</g>")
 }
 
-fn draw_welds(edit page: Sheet, view: View, approved: Layout) {
+fn draw_welds(edit page: Page, view: View, approved: Layout) {
   face = view.face
   for x in [face.left, face.right()] { page.line(x, face.top, x, face.bottom(), "dashed") }
   page.line(face.left, face.bottom(), face.right(), face.bottom(), "weld")
@@ -121,7 +126,7 @@ fn draw_welds(edit page: Sheet, view: View, approved: Layout) {
 }
 
 // Angles go along the top, the heights of welds on the left, and those of rings on the right.
-fn draw_scales(edit page: Sheet, view: View, approved: Layout) {
+fn draw_scales(edit page: Page, view: View, approved: Layout) {
   face = view.face
   step = if face.width >= 120.0 { 30 } else { 180 }
   for angle in 0..=360 by step {
@@ -145,14 +150,14 @@ fn draw_scales(edit page: Sheet, view: View, approved: Layout) {
   )
 }
 
-fn label_holes(edit page: Sheet, view: View, wall: Wall) {
+fn label_holes(edit page: Page, view: View, wall: Wall) {
   page.reserve_around(view.face)
   for at, hole in wall.holes {
     page.balloon(view.area(hole.left, hole.right, hole.bottom, hole.top), at + 1)
   }
 }
 
-fn label_plates(edit page: Sheet, view: View, wall: Wall, all_plates: [Plate]) {
+fn label_plates(edit page: Page, view: View, wall: Wall, all_plates: [Plate]) {
   for plate in all_plates {
     label = "{plate.label()} · {plate.length}"
     areas = pieces(view, wall, plate)
@@ -176,7 +181,7 @@ fn opening_table(all_plates: [Plate]) -> List<List<Text>> {
       opening.name,
       "{fine(opening.angle)}°",
       "{opening.height}",
-      sheet.shape_text(opening.shape),
+      paper.shape_text(opening.shape),
       label,
     ])
   }

@@ -4,7 +4,7 @@ import ./search
 import ./tank { Opening }
 import ./wall { unroll }
 
-// The scale is 1:20, and the wall's left edge is 30 mm into the sheet.
+// The scale is 1:20, and the wall's left edge is 30 mm into the page.
 fn drawing_with(opening: Opening) -> Text {
   ring = Ring { bottom: 0, top: 1500, seams: [1000, 3000, 5000] }
   svg(layout.approve(unroll(tank_with([opening], height: 1500)), [ring]) else panic("it's valid"))
@@ -17,7 +17,7 @@ test "each seam is drawn in its place" {
 }
 
 test "a hole is drawn at its own height, which is measured from the bottom" {
-  // The wall's bottom edge is 127 mm down the sheet, and this door is from 200 to 600 above it.
+  // The wall's bottom edge is 127 mm down the page, and this door is from 200 to 600 above it.
   door = Opening { name: "Door", angle: 120, height: 400, shape: :rectangle(1000, 400) }
   expect drawing_with(door).contains("points='161.1,97 108.66,97 108.66,117 161.1,117'")
 }
@@ -29,7 +29,7 @@ test "a plate and a hole across 0 degrees show at both edges" {
   expect drawing_with(pipe("Valve", 90, 600, 100)).count("class='hole'") == 1
 }
 
-test "a tall tank is drawn on an upright sheet" {
+test "a tall tank is drawn on an upright page" {
   approved = search.find_layout(unroll(tank_with([], height: 9000))) else panic("it has a layout")
   expect svg(approved).contains(`width="297mm" height="420mm"`)
   expect drawing_with(pipe("Valve", 90, 600, 100)).contains(`width="420mm" height="297mm"`)

@@ -13,7 +13,7 @@ import re
 import resource
 import subprocess
 
-from nest_sheet import read_nest
+from sheet_drawing import read_nest
 from roll_up import EXAMPLE, build, odd, room_to_trim, scattered, split_warnings, with_allowance
 
 

@@ -14,9 +14,9 @@ import random
 import re
 import subprocess
 
-from plate_sheet import read_plate
-from sheet import size_of
-from wall_sheet import check_wall, counts
+from plate_drawing import read_plate
+from paper import size_of
+from wall_drawing import check_wall, counts
 
 EXAMPLE = pathlib.Path(__file__).parent.parent / "examples" / "fermenter.json"
 

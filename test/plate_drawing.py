@@ -2,7 +2,7 @@
 import re
 from collections import namedtuple
 
-from sheet import SVG, Sheet, bounds, middle, near, points_of, shape_text
+from paper import SVG, Page, bounds, middle, near, points_of, shape_text
 
 # `holes` has each hole's number and outline, from the plate's bottom left corner. `length` is
 # what's left after any trimming. `warned_of` has the names of the openings that are said to overlap.
@@ -10,8 +10,8 @@ Plate = namedtuple("Plate", "label bottom start length cut_length height stock h
 
 
 def read_plate(path, tank, around):
-    sheet = Sheet(path)
-    (cut,) = sheet.all("g")
+    page = Page(path)
+    (cut,) = page.all("g")
     (edge,) = cut.findall(f"{SVG}rect")
     assert cut.get("id") == "cut" and set(edge.attrib) == {"width", "height", "style"}
     cut_length, height = int(edge.get("width")), int(edge.get("height"))
@@ -19,8 +19,8 @@ def read_plate(path, tank, around):
     assert len(cut) == 1 + len(holes), "a machine cuts the edge and the holes, and nothing else"
 
     label = path.stem.removeprefix("plate-")
-    assert sheet.title == f"{label} · {tank.get('name', 'Tank')}"
-    cutting, rolling, placing, *trimming = sheet.words("note")
+    assert page.title == f"{label} · {tank.get('name', 'Tank')}"
+    cutting, rolling, placing, *trimming = page.words("note")
     stock_width, stock_length, scale = map(int, re.fullmatch(
         rf"Cut {cut_length} × {height} × {tank['thickness']:g} from stock (\d+) wide and (\d+) long\. "
         r"Millimeters, scale 1:(\d+)\.",
@@ -41,18 +41,18 @@ def read_plate(path, tank, around):
             note,
         )[1])
 
-    (mark,) = [text for text in sheet.texts if text.words == "▲ TOP"]
+    (mark,) = [text for text in page.texts if text.words == "▲ TOP"]
     warned_of = []
-    if warning := sheet.warning(mark.y - 3):
+    if warning := page.warning(mark.y - 3):
         warned_of = re.fullmatch("WARNING! Each of these openings overlaps another: “(.+)”", warning)[1].split("”, “")
 
     plate = Plate(label, bottom, start, length, cut_length, height, (stock_width, stock_length), holes, warned_of)
-    check_picture(sheet, plate, cut.get("transform"), scale)
-    check_table(sheet, plate, tank)
+    check_picture(page, plate, cut.get("transform"), scale)
+    check_table(page, plate, tank)
     return plate
 
 
-def check_picture(sheet, plate, transform, scale):
+def check_picture(page, plate, transform, scale):
     """Follows the lines to cut through their transform, to where they're seen on the paper."""
     x0, y0, across, down = map(float, re.fullmatch(r"translate\((\S+) (\S+)\) scale\((\S+) (\S+)\)", transform).groups())
     assert near((across, down), (1 / scale, -1 / scale), 1e-8), "to scale, upright and not mirrored"
@@ -62,27 +62,27 @@ def check_picture(sheet, plate, transform, scale):
 
     (left, bottom), (right, top) = on_paper(0, 0), on_paper(plate.cut_length, plate.height)
     if plate.length == plate.cut_length:
-        assert sheet.dimension_across(left, right) == str(plate.length) and not sheet.lines_of("dashed")
+        assert page.dimension_across(left, right) == str(plate.length) and not page.lines_of("dashed")
     else:
         trim, _ = on_paper(plate.length, 0)
-        ((x1, y1, x2, y2),) = sheet.lines_of("dashed")
+        ((x1, y1, x2, y2),) = page.lines_of("dashed")
         assert near((x1, y1, x2), (trim, top, trim)) and y2 > bottom
-        assert sheet.dimension_across(left, trim, "after trimming") == str(plate.length)
-        assert sheet.dimension_across(left, right, "as cut") == str(plate.cut_length)
-    assert sheet.dimension_up(top, bottom) == str(plate.height)
-    (mark,) = [text for text in sheet.texts if text.words == "▲ TOP"]
+        assert page.dimension_across(left, trim, "after trimming") == str(plate.length)
+        assert page.dimension_across(left, right, "as cut") == str(plate.cut_length)
+    assert page.dimension_up(top, bottom) == str(plate.height)
+    (mark,) = [text for text in page.texts if text.words == "▲ TOP"]
     assert left < mark.x < right and 0 < top - mark.y < 5
 
-    center_lines = [middle([ends[:2], ends[2:]]) for ends in sheet.lines_of("faint")]
-    assert len(center_lines) == 2 * len(plate.holes) and len(sheet.words("number")) == len(plate.holes)
+    center_lines = [middle([ends[:2], ends[2:]]) for ends in page.lines_of("faint")]
+    assert len(center_lines) == 2 * len(plate.holes) and len(page.words("number")) == len(plate.holes)
     for number, points in plate.holes:
         center = on_paper(*middle(points))
         assert sum(near(crossing, center) for crossing in center_lines) >= 2, number
-        assert sheet.points_at(number, center), number
+        assert page.points_at(number, center), number
 
 
-def check_table(sheet, plate, tank):
-    rows = sheet.table()
+def check_table(page, plate, tank):
+    rows = page.table()
     assert len(rows) == len(plate.holes)
     for row, (number, points) in zip(rows, plate.holes):
         opening = tank["openings"][number - 1]

@@ -2,7 +2,7 @@
 import math
 import re
 
-from sheet import PAPER_ROUNDING, SVG, Sheet, middle, near, numbers, points_of, shape_text, size_of
+from paper import PAPER_ROUNDING, SVG, Page, middle, near, numbers, points_of, shape_text, size_of
 
 
 def corners(rectangle):
@@ -29,7 +29,7 @@ def counts(plates):
     return f"{len(plates):,} plate{'s' * (len(plates) != 1)} in {rings:,} ring{'s' * (rings != 1)}"
 
 
-class WallSheet(Sheet):
+class WallPage(Page):
     def __init__(self, path, tank, around, plates):
         super().__init__(path)
         self.tank, self.around, self.plates = tank, around, plates
@@ -143,10 +143,10 @@ class WallSheet(Sheet):
 
 
 def check_wall(path, tank, around, plates):
-    sheet = WallSheet(path, tank, around, plates)
-    sheet.check_notes()
-    sheet.check_plates()
-    sheet.check_welds()
-    sheet.check_scales()
-    sheet.check_holes()
-    sheet.check_table()
+    page = WallPage(path, tank, around, plates)
+    page.check_notes()
+    page.check_plates()
+    page.check_welds()
+    page.check_scales()
+    page.check_holes()
+    page.check_table()

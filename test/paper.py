@@ -41,7 +41,7 @@ def shape_text(opening):
     return f"Ø {width:g}" if kind == "round" else f"{kind} {width:g} × {height:g}"
 
 
-class Sheet:
+class Page:
     """Places are in millimeters on paper, and y runs down."""
 
     def __init__(self, path):

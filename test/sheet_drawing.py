@@ -2,7 +2,7 @@
 import re
 from collections import namedtuple
 
-from sheet import Sheet, near, numbers
+from paper import Page, near, numbers
 
 # `size` and those in `kept` are a width and a length. `plates` has each one's length and height, and
 # `holed` has the labels of those that are said to have holes.
@@ -38,17 +38,17 @@ def follow(rows, width, length, kerf):
 
 
 def read_nest(path, tank):
-    sheet, kerf, rules = Sheet(path), tank["cutting"].get("kerf", 0), tank["rules"]
+    page, kerf, rules = Page(path), tank["cutting"].get("kerf", 0), tank["rules"]
     label = path.stem.removeprefix("sheet-")
-    assert sheet.title == f"{label} · {tank.get('name', 'Tank')}"
-    steel, cutting, _ = sheet.words("note")
+    assert page.title == f"{label} · {tank.get('name', 'Tank')}"
+    steel, cutting, _ = page.words("note")
     kind, *sizes = re.fullmatch(
         rf"(New stock|Offcut), (\d+) wide, (\d+) long, {tank['thickness']:g} thick\. Millimeters, scale 1:(\d+)\.", steel
     ).groups()
     width, length, scale = map(int, sizes)
 
-    labels = [text for text in sheet.all("text") if text.get("transform")]
-    pieces, cuts = follow(sheet.table(), width, length, kerf)
+    labels = [text for text in page.all("text") if text.get("transform")]
+    pieces, cuts = follow(page.table(), width, length, kerf)
     if cuts:
         assert f"the kerf of {kerf} fall beyond the line" in cutting
     else:
@@ -66,18 +66,18 @@ def read_nest(path, tank):
             assert name == "Scrap"
 
     named = {piece: name for piece, name in pieces.items() if name != "Scrap"}
-    check_true_lines(sheet, named, cuts, width, length)
-    picture_top = check_picture(sheet, labels, named, cuts, width, length, scale)
+    check_true_lines(page, named, cuts, width, length)
+    picture_top = check_picture(page, labels, named, cuts, width, length, scale)
 
     holed = []
-    if warning := sheet.warning(picture_top):
+    if warning := page.warning(picture_top):
         holed = re.fullmatch(r"These plates have holes, shown on each plate's own drawing: (.+)", warning)[1].split(", ")
-    assert any("nothing to cut" in text.words for text in sheet.texts) == (not cuts and not holed)
+    assert any("nothing to cut" in text.words for text in page.texts) == (not cuts and not holed)
     return Nest(label, kind == "New stock", (width, length), plates, kept, holed)
 
 
-def check_true_lines(sheet, named, cuts, width, length):
-    (group,) = sheet.all("g")
+def check_true_lines(page, named, cuts, width, length):
+    (group,) = page.all("g")
     *shapes, edge = group
     assert group.get("id") == "cut" and edge.attrib == {"width": str(length), "height": str(width)}
     lines = [(int(shape.get("data-cut")), numbers(shape, "x1 y1 x2 y2")) for shape in shapes if shape.get("data-cut")]
@@ -91,9 +91,9 @@ def check_true_lines(sheet, named, cuts, width, length):
     assert sorted(drawn) == sorted((piece, name.split()[0]) for piece, name in named.items())
 
 
-def check_picture(sheet, labels, named, cuts, width, length, scale):
+def check_picture(page, labels, named, cuts, width, length, scale):
     """Returns where the picture starts, from the top of the paper."""
-    transform = sheet.all("g")[0].get("transform")
+    transform = page.all("g")[0].get("transform")
     x0, y0, across, down = map(float, re.fullmatch(r"translate\((\S+) (\S+)\) scale\((\S+) (\S+)\)", transform).groups())
     assert near((across, down), (1 / scale, -1 / scale), 1e-8), "to scale, upright and not mirrored"
 
@@ -109,7 +109,7 @@ def check_picture(sheet, labels, named, cuts, width, length, scale):
     for piece, name in named.items():
         assert any(words == name and is_on(piece, x, y) for words, x, y in spots), name
 
-    balloons = [text for text in sheet.texts if text.style == "number"]
+    balloons = [text for text in page.texts if text.style == "number"]
     assert [text.words for text in balloons] == [str(at + 1) for at in range(len(cuts))]
     assert all(is_on(line, text.x, text.y - 0.95) for text, (_, line) in zip(balloons, cuts))
 
@@ -118,12 +118,12 @@ def check_picture(sheet, labels, named, cuts, width, length, scale):
     for piece, line in cuts:
         axis = 0 if line[0] == line[2] else 1
         stretches.add((axis, piece[axis], line[axis]))
-    ruled = sheet.lines_of("")
+    ruled = page.lines_of("")
     for axis, start, end in stretches:
         left, top, right, bottom = on_paper(start, start, end, end)
         if axis == 0:
             spots = [((left + right) / 2, y1 - 1.2) for x1, y1, x2, y2 in ruled if y1 == y2 and near((x1, x2), (left, right))]
         else:
             spots = [(x1 + 1.5, (top + bottom) / 2 + 1) for x1, y1, x2, y2 in ruled if x1 == x2 and near((y1, y2), (top, bottom))]
-        assert any(text.words == str(end - start) and near(text[:2], spot) for spot in spots for text in sheet.texts)
+        assert any(text.words == str(end - start) and near(text[:2], spot) for spot in spots for text in page.texts)
     return y0 - width / scale

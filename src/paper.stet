@@ -5,7 +5,7 @@ import unicode
 import ./tank { Fine, Shape }
 import ./wall { Point }
 
-const style: Html = embed "sheet.html"
+const style: Html = embed "paper.html"
 const warning_style: Html = embed "warning.html"
 pub const margin = 15.0
 const row_height = 5.0
@@ -15,8 +15,8 @@ const balloon_radius = 2.4
 pub data Area { left: F64, top: F64, width: F64, height: F64 }
 
 // `header_bottom` is where the notes and any warning end, and `taken` is where lettering mustn't
-// go. A sheet grows to fit its title, its warning and its table.
-pub type Sheet {
+// go. A page grows to fit its title, its warning and its table.
+pub type Page {
   width: F64,
   height: F64,
   title: Text,
@@ -73,19 +73,19 @@ fn Area.overlaps(self, other: Area) -> Bool {
     and other.top < @bottom()
 }
 
-pub fn Sheet.new(width: F64, height: F64, title: Str, notes: [Text]) -> Sheet {
+pub fn Page.new(width: F64, height: F64, title: Str, notes: [Text]) -> Page {
   title_width = 3.8 * F64(unicode.display_width(title))
   header_bottom = 21.5 + line_height * F64(notes.size)
-  var sheet = Sheet { width: max(width, title_width + 2.0 * margin), height, title, header_bottom }
-  sheet.text(margin, 18.0, title, "title")
+  var page = Page { width: max(width, title_width + 2.0 * margin), height, title, header_bottom }
+  page.text(margin, 18.0, title, "title")
   for at, note in notes {
-    sheet.text(margin, 25.0 + line_height * F64(at), note, "note")
+    page.text(margin, 25.0 + line_height * F64(at), note, "note")
   }
 
-  sheet
+  page
 }
 
-pub fn Sheet.grow_to(edit self, width: F64, height: F64) {
+pub fn Page.grow_to(edit self, width: F64, height: F64) {
   @width = max(@width, width)
   @height = max(@height, height)
 }
@@ -94,7 +94,7 @@ fn warning_width(line: Str) -> F64 { 2.6 * F64(unicode.display_width(line)) + 4.
 
 // Adds a framed warning below the notes, if there's anything to name. The names follow the words,
 // on as many lines as they need, and none is split.
-pub fn Sheet.warn_of(edit self, words: Str, names: [Text]) {
+pub fn Page.warn_of(edit self, words: Str, names: [Text]) {
   if names.is_empty() { return }
   var lines: List<Text> = ["{words}:"]
   for at, name in names {
@@ -118,36 +118,36 @@ pub fn Sheet.warn_of(edit self, words: Str, names: [Text]) {
   @header_bottom = frame.bottom()
 }
 
-pub fn Sheet.add(edit self, take part: Html) { @parts.push("{part}\n") }
+pub fn Page.add(edit self, take part: Html) { @parts.push("{part}\n") }
 
-pub fn Sheet.text(edit self, x: F64, y: F64, words: Str, class: Str = "") {
+pub fn Page.text(edit self, x: F64, y: F64, words: Str, class: Str = "") {
   @add("<text x='{number(x)}' y='{number(y)}' class='{class}'>{words}</text>")
 }
 
-pub fn Sheet.line(edit self, x1: F64, y1: F64, x2: F64, y2: F64, class: Str = "") {
+pub fn Page.line(edit self, x1: F64, y1: F64, x2: F64, y2: F64, class: Str = "") {
   @add(
     "<line x1='{number(x1)}' y1='{number(y1)}' x2='{number(x2)}' y2='{number(y2)}' class='{class}'/>"
   )
 }
 
 // Draws a dimension line from `left` to `right`, with its label above it.
-pub fn Sheet.dimension_across(edit self, left: F64, right: F64, y: F64, label: Str) {
+pub fn Page.dimension_across(edit self, left: F64, right: F64, y: F64, label: Str) {
   @line(left, y, right, y)
   for x in [left, right] { @line(x, y - 2.0, x, y + 2.0) }
   @text((left + right) / 2.0, y - 1.2, label, "middle")
 }
 
 // Draws a dimension line from `top` to `bottom`, with its label to the right.
-pub fn Sheet.dimension_up(edit self, x: F64, top: F64, bottom: F64, label: Str) {
+pub fn Page.dimension_up(edit self, x: F64, top: F64, bottom: F64, label: Str) {
   @line(x, top, x, bottom)
   for y in [top, bottom] { @line(x - 2.0, y, x + 2.0, y) }
   @text(x + 1.5, (top + bottom) / 2.0 + 1.0, label)
 }
 
-pub fn Sheet.reserve(edit self, area: Area) { @taken.push(area) }
+pub fn Page.reserve(edit self, area: Area) { @taken.push(area) }
 
 // Keeps lettering from straying out of this area, onto the scales and dimensions around it.
-pub fn Sheet.reserve_around(edit self, area: Area) {
+pub fn Page.reserve_around(edit self, area: Area) {
   band = 30.0
   for top in [area.top - band, area.bottom()] {
     @reserve(Area { left: area.left - band, top, width: area.width + 2.0 * band, height: band })
@@ -157,7 +157,7 @@ pub fn Sheet.reserve_around(edit self, area: Area) {
 }
 
 // Reserves the first of these areas that's free. If none is, lettering has to overlap in the first.
-fn Sheet.reserve_one_of(edit self, choices: [Area]) -> Area {
+fn Page.reserve_one_of(edit self, choices: [Area]) -> Area {
   chosen =
     choices.first_where(area => not @taken.any(other => other.overlaps(area))) else choices[0]
   @reserve(chosen)
@@ -165,7 +165,7 @@ fn Sheet.reserve_one_of(edit self, choices: [Area]) -> Area {
 }
 
 // Points at a hole with its opening's number, from a free spot nearby.
-pub fn Sheet.balloon(edit self, hole: Area, label: Int) {
+pub fn Page.balloon(edit self, hole: Area, label: Int) {
   center = hole.center()
   directions: List<(F64, F64)> = [
     (1.0, -1.0),
@@ -195,7 +195,7 @@ pub fn Sheet.balloon(edit self, hole: Area, label: Int) {
 }
 
 // Puts a number on a line, as near its middle as there's room.
-pub fn Sheet.balloon_on_line(edit self, from: Point, to: Point, label: Int) {
+pub fn Page.balloon_on_line(edit self, from: Point, to: Point, label: Int) {
   choices = [0.5, 0.35, 0.65, 0.2, 0.8].map(share => {
     spot = Point { x: from.x + share * (to.x - from.x), y: from.y + share * (to.y - from.y) }
     Area.around(spot, 2.0 * balloon_radius, 2.0 * balloon_radius)
@@ -205,7 +205,7 @@ pub fn Sheet.balloon_on_line(edit self, from: Point, to: Point, label: Int) {
   @balloon_at(spot, label)
 }
 
-fn Sheet.balloon_at(edit self, spot: Point, label: Int) {
+fn Page.balloon_at(edit self, spot: Point, label: Int) {
   @add(
     "<circle cx='{number(spot.x)}' cy='{number(spot.y)}' r='{number(balloon_radius)}' class='balloon'/>"
   )
@@ -214,7 +214,7 @@ fn Sheet.balloon_at(edit self, spot: Point, label: Int) {
 
 // Writes in an area, as near its middle as there's room. In a narrow area the words stand on end,
 // and they shrink if that isn't enough.
-pub fn Sheet.label(edit self, area: Area, words: Str) {
+pub fn Page.label(edit self, area: Area, words: Str) {
   (length, height) = (1.7 * F64(unicode.display_width(words)) + 2.0, 4.0)
   lying = min(1.0, min(area.width / length, area.height / height))
   standing = min(1.0, min(area.height / length, area.width / height))
@@ -240,7 +240,7 @@ pub fn Sheet.label(edit self, area: Area, words: Str) {
 }
 
 // Draws a table whose first row is its heading. Its columns are as wide as their longest cells.
-pub fn Sheet.table(edit self, top: F64, rows: [List<Text>]) {
+pub fn Page.table(edit self, top: F64, rows: [List<Text>]) {
   var x = margin
   for column in 0..rows[0].size {
     var widest = 0
@@ -256,14 +256,14 @@ pub fn Sheet.table(edit self, top: F64, rows: [List<Text>]) {
   @grow_to(x - 6.0 + margin, top + row_height * F64(rows.size - 1) + margin)
 }
 
-pub fn Sheet.svg(self) -> Text {
+pub fn Page.svg(self) -> Text {
   (width, height) = (number(@width), number(@height))
-  page: Html = """
+  drawing: Html = """
     <svg xmlns="http://www.w3.org/2000/svg" width="{width}mm" height="{height}mm" viewBox="0 0 {width} {height}">
     <title>{@title}</title>
     {style}<rect width="{width}" height="{height}" class="paper"/>
     {@parts}</svg>
 
     """
-  page.xml()
+  drawing.xml()
 }
