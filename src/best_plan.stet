@@ -1,7 +1,7 @@
 // Finds the best plan for a few plates, by trying every way to share them among the sheets.
-import ./nest { Nest, Source }
 import ./packings { Group, Packings }
 import ./plan { Job }
+import ./sheet { Sheet, Source }
 import ./tank { Stock }
 
 // Each further plate would take three times as long.
@@ -18,7 +18,7 @@ Cost is Ordered
 // A way to cut some of the plates.
 data Partial { cost: Cost = Cost {}, uses: List<Use> = [] }
 
-pub fn sheets_for(job: Job) -> List<Nest> {
+pub fn sheets_for(job: Job) -> List<Sheet> {
   require job.plates.size <= max_plates
 
   all_sizes = job.stock + job.usable_offcuts().map(((_, size)) => size)
@@ -95,7 +95,7 @@ fn Cost.plus(self, use: Use) -> Cost {
 }
 
 // Adding up the squares of the kept areas favors one large piece over two that are half its size.
-fn cut_up(job: Job, packings: Packings, use: Use) -> Nest {
+fn cut_up(job: Job, packings: Packings, use: Use) -> Sheet {
   packings.blocks(use.group, use.size)
       .map(block => block.cut_from(use.source, use.size, job.cutting.kerf, job.rules))
       .max_by(

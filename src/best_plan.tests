@@ -2,7 +2,7 @@ import ./greedy_plan
 import ./samples { job_for, random_job, sizes, with_other_steel }
 import ./slow_plan
 
-fn cost_of(job: Job, sheets: [Nest]) -> (Int, Int, Int) {
+fn cost_of(job: Job, sheets: [Sheet]) -> (Int, Int, Int) {
   expect plan.approve(job, sheets.list()) is not none
   (plan.new_area(sheets), plan.offcut_area(sheets), sheets.size)
 }

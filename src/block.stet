@@ -1,5 +1,5 @@
 // Plates that are arranged to come from one sheet, and the cuts that part them.
-import ./nest { Direction, Nest, Rect, Source }
+import ./sheet { Direction, Rect, Sheet, Source, is_worth_keeping }
 import ./tank { Kerf, Rules, Stock }
 
 pub data Placed { plate: Size, rect: Rect }
@@ -84,7 +84,7 @@ fn Block.divisions(
 
     (x, y) = if direction is :across { (at + kerf, reach) } else { (reach, at + kerf) }
     (width, length) = (piece.width - y, piece.length - x)
-    spare_area = if nest.is_worth_keeping(width, length, rules) { width * length } else { 0 }
+    spare_area = if is_worth_keeping(width, length, rules) { width * length } else { 0 }
     divisions.push(Division { direction, near, is_trim: near == strips.size, spare_area })
   }
 
@@ -92,8 +92,8 @@ fn Block.divisions(
 }
 
 // Cuts the block's plates from a sheet that it fits, and always makes for the largest spare piece.
-pub fn Block.cut_from(self, source: Source, size: Stock, kerf: Kerf, rules: Rules) -> Nest {
-  var sheet = Nest(source, size, kerf), waiting: List<(Size, Block)> = [(0, self)]
+pub fn Block.cut_from(self, source: Source, size: Stock, kerf: Kerf, rules: Rules) -> Sheet {
+  var sheet = Sheet(source, size, kerf), waiting: List<(Size, Block)> = [(0, self)]
   while waiting.pop() is some((piece_at, block)) {
     piece = sheet.pieces[piece_at].rect
     if block.plates.size == 1 and block.bounds.size() == piece.size() {

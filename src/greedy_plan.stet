@@ -1,7 +1,7 @@
 // Plans any number of plates quickly, by filling one sheet at a time, the largest plates first.
 import ./block { Block, Placed }
-import ./nest { Direction, Nest, Rect, Source }
 import ./plan { Job }
+import ./sheet { Cut, Direction, Rect, Sheet, Source, is_worth_keeping }
 import ./tank { Stock }
 
 // Of the sizes of sheet that hold the next plate, only the smallest few are tried.
@@ -9,13 +9,13 @@ const sizes_tried = 16
 
 data Filling { source: Source, size: Stock, plates: List<Placed> }
 
-pub fn sheets_for(job: Job) -> List<Nest> {
+pub fn sheets_for(job: Job) -> List<Sheet> {
   var waiting = List.filled_by(job.plates.size, at => Size(at))
   waiting.sort_by(at => -job.plates[at].size().area())
   var rack = smallest_first(job.usable_offcuts())
   stock = smallest_first(job.stock.map(size => (Source.stock, size)))
 
-  var sheets = List<Nest>()
+  var sheets = List<Sheet>()
   while not waiting.is_empty() {
     chosen = best_filling(job, rack, waiting)
       else best_filling(job, stock, waiting)
@@ -35,7 +35,7 @@ fn smallest_first(take sheets: List<(Source, Stock)>) -> List<(Source, Stock)> {
   sheets
 }
 
-fn cut_up(job: Job, filling: Filling) -> Nest {
+fn cut_up(job: Job, filling: Filling) -> Sheet {
   Block.of(filling.plates).cut_from(filling.source, filling.size, job.cutting.kerf, job.rules)
 }
 
@@ -69,12 +69,10 @@ fn fill(job: Job, size: Stock, first_cut: Direction, waiting: [Size]) -> List<Pl
     plates.push(Placed { plate, rect })
     for direction in [first_cut, first_cut.other()] {
       if rect.end(direction) == piece.end(direction) { continue }
-      cut = nest.Cut { piece, direction, at: rect.end(direction) }
+      cut = Cut { piece, direction, at: rect.end(direction) }
       piece = cut.near_part()
       rest = cut.far_part(job.cutting.kerf) else continue
-      if nest.is_worth_keeping(rest.size().width, rest.size().length, job.rules) {
-        spare.push(rest)
-      }
+      if is_worth_keeping(rest.size().width, rest.size().length, job.rules) { spare.push(rest) }
     }
   }
 
@@ -88,7 +86,7 @@ fn smallest_holding(pieces: [Rect], size: Stock) -> Int? {
 
 // Moves each plate that has a new sheet to itself into a piece that's kept from another, if it
 // fits. Returns whether any moved, since a sheet that's cut afresh may leave room for more.
-fn move_lone_plates(job: Job, edit sheets: List<Nest>) -> Bool {
+fn move_lone_plates(job: Job, edit sheets: List<Sheet>) -> Bool {
   count_before = sheets.size
   var kept = sheets.map(sheet => sheet.kept(job.rules))
   for at in reverse 0..count_before {

@@ -2,10 +2,10 @@
 import io
 import json
 import ./layout { Layout }
-import ./nest_drawing
 import ./plan { Plan, sheet_label }
 import ./plate_drawing
 import ./plates
+import ./sheet_drawing
 import ./wall { Overlap }
 import ./wall_drawing
 
@@ -67,7 +67,7 @@ pub fn save_drawings(path: Path, approved: Layout, planned: Plan?, overlaps: [Ov
 
   if planned is some(chosen) {
     for at in 0..chosen.sheets.size {
-      folder.save("sheet-{sheet_label(at)}.svg", nest_drawing.svg(approved.wall, chosen, at))
+      folder.save("sheet-{sheet_label(at)}.svg", sheet_drawing.svg(approved.wall, chosen, at))
     }
 
     folder.save(leftovers_file, "{json.pretty(json.encode(chosen.leftovers()))}\n")

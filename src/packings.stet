@@ -1,6 +1,6 @@
 // Works out every tightest way to arrange each group of a few plates on one sheet.
 import ./block { Block, Placed }
-import ./nest { Direction, Rect }
+import ./sheet { Direction, Rect }
 import ./tank { Kerf, Stock }
 
 // A set of plates, with a bit for each.

@@ -1,7 +1,7 @@
 // The rules that a cutting plan has to follow. The planners only propose sheets, and `approve`
 // decides. No sheet can be listed or drawn without a Plan, and only `approve` makes one.
-import ./nest { Nest, Piece, Source }
 import ./plates { Plate }
+import ./sheet { Piece, Sheet, Source }
 import ./tank { Cutting, FineLength, Offcut, Rules, Stock }
 
 // The plates to cut, and what there is to cut them from.
@@ -13,17 +13,17 @@ pub data Job {
   cutting: Cutting,
 }
 
-pub type Plan { pub readonly job: Job, pub readonly sheets: List<Nest> }
+pub type Plan { pub readonly job: Job, pub readonly sheets: List<Sheet> }
   claim follows_rules(@job, @sheets)
 
-spec fn follows_rules(job: Job, sheets: [Nest]) -> Bool {
+spec fn follows_rules(job: Job, sheets: [Sheet]) -> Bool {
   (every sheet in sheets { can_be_had(job, sheet) and has_full_size_plates(job, sheet) })
     and (every plate in 0..job.plates.size { times_cut(sheets, plate) == 1 })
     and (every offcut in 0..job.cutting.offcuts.size { times_used(sheets, offcut) <= 1 })
     and new_steel(sheets) <= job.plates.sum(plate => plate.stock.width * plate.stock.length)
 }
 
-spec fn can_be_had(job: Job, sheet: Nest) -> Bool {
+spec fn can_be_had(job: Job, sheet: Sheet) -> Bool {
   sheet.kerf == job.cutting.kerf and match sheet.source {
     :stock => job.stock.has(sheet.size)
     :offcut(at) => job.cutting.offcuts.get(at) is some(offcut)
@@ -37,7 +37,7 @@ spec fn is_other_steel(job: Job, offcut: Offcut) -> Bool {
   offcut.thickness is some(thickness) and thickness != job.thickness
 }
 
-spec fn has_full_size_plates(job: Job, sheet: Nest) -> Bool {
+spec fn has_full_size_plates(job: Job, sheet: Sheet) -> Bool {
   every piece in sheet.pieces {
     if piece.plate is some(at) {
       at < job.plates.size
@@ -47,7 +47,7 @@ spec fn has_full_size_plates(job: Job, sheet: Nest) -> Bool {
   }
 }
 
-spec fn times_cut(sheets: [Nest], plate: Int) -> Int {
+spec fn times_cut(sheets: [Sheet], plate: Int) -> Int {
   sheets.sum(sheet => times_among(sheet.pieces, plate))
 }
 
@@ -55,16 +55,16 @@ spec fn times_among(pieces: [Piece], plate: Int) -> Int {
   pieces.count(piece => piece.plate is some(at) and at == plate)
 }
 
-spec fn times_used(sheets: [Nest], offcut: Int) -> Int {
+spec fn times_used(sheets: [Sheet], offcut: Int) -> Int {
   sheets.count(sheet => sheet.source is :offcut(at) and at == offcut)
 }
 
-spec fn new_steel(sheets: [Nest]) -> Int {
+spec fn new_steel(sheets: [Sheet]) -> Int {
   sheets.sum(sheet => if sheet.source is :stock { sheet.size.width * sheet.size.length } else { 0 })
 }
 
 // Returns a plan if the sheets follow every rule.
-pub fn approve(take job: Job, take sheets: List<Nest>) -> Plan? {
+pub fn approve(take job: Job, take sheets: List<Sheet>) -> Plan? {
   claim (result is not none) == follows_rules(old job, old sheets)
   claim if result is some(plan) { identical(plan.job, old job) and plan.sheets == old sheets }
 
@@ -94,7 +94,7 @@ pub fn Job.usable_offcuts(self) -> List<(Source, Stock)> {
   usable
 }
 
-fn Job.has_sheet(self, sheet: Nest) -> Bool {
+fn Job.has_sheet(self, sheet: Sheet) -> Bool {
   sheet.kerf == @cutting.kerf and match sheet.source {
     :stock => @stock.has(sheet.size)
     :offcut(at) =>
@@ -107,7 +107,7 @@ fn Job.has_piece(self, piece: Piece) -> Bool {
   piece.rect.size().length == plate.cut_length and piece.rect.size().width == plate.height
 }
 
-fn cuts_per_plate(job: Job, sheets: [Nest]) -> List<Int> {
+fn cuts_per_plate(job: Job, sheets: [Sheet]) -> List<Int> {
   claim result.size == job.plates.size
   claim every plate in 0..result.size { result[plate] == times_cut(sheets, plate) }
 
@@ -125,7 +125,7 @@ fn cuts_per_plate(job: Job, sheets: [Nest]) -> List<Int> {
   counts
 }
 
-fn uses_per_offcut(job: Job, sheets: [Nest]) -> List<Int> {
+fn uses_per_offcut(job: Job, sheets: [Sheet]) -> List<Int> {
   claim result.size == job.cutting.offcuts.size
   claim every offcut in 0..result.size { result[offcut] == times_used(sheets, offcut) }
 
@@ -137,11 +137,11 @@ fn uses_per_offcut(job: Job, sheets: [Nest]) -> List<Int> {
   counts
 }
 
-pub fn new_area(sheets: [Nest]) -> Int {
+pub fn new_area(sheets: [Sheet]) -> Int {
   sheets.sum(sheet => if sheet.source is :stock { sheet.size.area() } else { 0 })
 }
 
-pub fn offcut_area(sheets: [Nest]) -> Int {
+pub fn offcut_area(sheets: [Sheet]) -> Int {
   sheets.sum(sheet => if sheet.source is :stock { 0 } else { sheet.size.area() })
 }
 

@@ -1,5 +1,5 @@
-import ./nest { Source }
 import ./samples { job_for, sizes }
+import ./sheet { Source }
 import ./tank { Kerf }
 
 // Two plates of 1000 x 900, which take 1000 x 2000 each without a plan.
@@ -16,8 +16,8 @@ fn sheet_of(
   plates: [Size],
   kerf: Kerf = 2,
   plate_length: Int = 900,
-) -> Nest {
-  var sheet = Nest(source, Stock { width: 1000, length }, kerf)
+) -> Sheet {
+  var sheet = Sheet(source, Stock { width: 1000, length }, kerf)
   for at, plate in plates {
     sheet.cut(at, :across, sheet.pieces[at].rect.left + plate_length)
     sheet.mark(at, plate)
@@ -26,7 +26,7 @@ fn sheet_of(
   sheet
 }
 
-fn is_approved(sheets: [Nest]) -> Bool { approve(sample_job(), copy sheets) is not none }
+fn is_approved(sheets: [Sheet]) -> Bool { approve(sample_job(), copy sheets) is not none }
 
 test "every plate is cut exactly once" {
   expect is_approved([sheet_of(:stock, 2000, [1, 0])])
@@ -44,7 +44,7 @@ test "a closing plate is cut with its allowance" {
   var job = sample_job()
   job.plates[0].cut_length = 920
   plate_length = each(900, 919, 920, 921)
-  sheets: List<Nest> = [
+  sheets: List<Sheet> = [
     sheet_of(:stock, 2000, [0], plate_length: plate_length),
     sheet_of(:stock, 2000, [1]),
   ]

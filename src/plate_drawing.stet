@@ -1,7 +1,7 @@
 // The drawing that one plate is cut from, on A4.
 import markup
-import ./plates { Cutout, Plate }
 import ./paper { Area, Page, fine, number }
+import ./plates { Cutout, Plate }
 import ./tank { Name, Stock }
 import ./wall { Point, Wall }
 

@@ -2,8 +2,8 @@
 import markup
 import ./cutting_list
 import ./layout { Layout }
-import ./plates { Plate }
 import ./paper { Area, Page, fine, number }
+import ./plates { Plate }
 import ./wall { Wall }
 
 // The page's size, and how much of it the wall may take.

@@ -13,7 +13,7 @@ import re
 import resource
 import subprocess
 
-from sheet_drawing import read_nest
+from sheet_drawing import read_sheet
 from roll_up import EXAMPLE, build, odd, room_to_trim, scattered, split_warnings, with_allowance
 
 
@@ -43,37 +43,37 @@ def square_meters(area):
     return "%d.%02d m2" % divmod((area + 5000) // 10_000, 100)
 
 
-def check_same_wall(plain_rows, rows, nests):
+def check_same_wall(plain_rows, rows, sheets):
     """Only the words that say where a plate comes from may differ."""
     assert pathlib.Path("out/wall.svg").read_text() == pathlib.Path("plain/wall.svg").read_text()
-    cut = [(label, size) for nest in nests for label, size in nest.plates.items()]
+    cut = [(label, size) for sheet in sheets for label, size in sheet.plates.items()]
     assert sorted(cut) == sorted((row[0], (int(row[1]), int(row[2]))) for row in plain_rows)
 
-    nest_of = {label: nest for nest in nests for label in nest.plates}
-    assert rows == [row[:5] + [nest_of[row[0]].label] + row[6:] for row in plain_rows]
+    sheet_of = {label: sheet for sheet in sheets for label in sheet.plates}
+    assert rows == [row[:5] + [sheet_of[row[0]].label] + row[6:] for row in plain_rows]
     for row in plain_rows:
-        nest, (plain, planned) = nest_of[row[0]], (pathlib.Path(f"{f}/plate-{row[0]}.svg").read_text() for f in ["plain", "out"])
-        source = "from sheet %s, %d wide and %d long" % (nest.label, *nest.size)
+        sheet, (plain, planned) = sheet_of[row[0]], (pathlib.Path(f"{f}/plate-{row[0]}.svg").read_text() for f in ["plain", "out"])
+        source = "from sheet %s, %d wide and %d long" % (sheet.label, *sheet.size)
         assert planned == re.sub(r"from stock \d+ wide and \d+ long", source, plain)
 
 
-def check_holes_are_named(labels, nests):
+def check_holes_are_named(labels, sheets):
     """A sheet's drawing names just those of its plates whose own drawings have a hole to cut."""
     holed = [label for label in labels if "<polygon" in pathlib.Path(f"out/plate-{label}.svg").read_text()]
-    for nest in nests:
-        assert nest.holed == [label for label in holed if label in nest.plates], nest.label
+    for sheet in sheets:
+        assert sheet.holed == [label for label in holed if label in sheet.plates], sheet.label
 
 
-def check_rack(tank, nests):
+def check_rack(tank, sheets):
     """Returns the sizes of the unused offcuts that have the tank's thickness."""
     own = tank["thickness"]
     offcuts = [(piece["width"], piece["length"], piece.get("thickness", own)) for piece in tank["cutting"]["offcuts"]]
-    assert all(nest.size in pairs(tank["stock"]) for nest in nests if nest.is_new)
+    assert all(sheet.size in pairs(tank["stock"]) for sheet in sheets if sheet.is_new)
     leftovers = json.loads(pathlib.Path("out/leftovers.json").read_text())
     rack = [(piece["width"], piece["length"], piece["thickness"]) for piece in leftovers]
-    for nest in reversed(nests):
-        assert sorted(rack.pop() for _ in nest.kept) == sorted((*size, own) for size in nest.kept)
-    assert sorted(rack + [(*nest.size, own) for nest in nests if not nest.is_new]) == sorted(offcuts)
+    for sheet in reversed(sheets):
+        assert sorted(rack.pop() for _ in sheet.kept) == sorted((*size, own) for size in sheet.kept)
+    assert sorted(rack + [(*sheet.size, own) for sheet in sheets if not sheet.is_new]) == sorted(offcuts)
     in_order = iter(offcuts)
     assert all(piece in in_order for piece in rack)
     return [(width, length) for width, length, thickness in rack if thickness == own]
@@ -98,31 +98,31 @@ def check(name, tank, cutting):
     assert summary == plain_summary and seconds < 2 * plain_seconds + 10, seconds
 
     count = len(list(pathlib.Path("out").glob("sheet-*")))
-    nests = [read_nest(pathlib.Path(f"out/sheet-S{at + 1}.svg"), tank) for at in range(count)]
+    sheets = [read_sheet(pathlib.Path(f"out/sheet-S{at + 1}.svg"), tank) for at in range(count)]
     plain_rows, rows = cells(plain_table)[1:], cells(table)[1:]
     wall_area = sum(int(row[1]) * int(row[cells(table)[0].index("Height")]) for row in rows)
     if tank["rules"].get("trim_allowance"):
         # The finished lengths are taken out, so that all the rest goes by the cut lengths.
         assert [row.pop(1) for row in rows] == [row.pop(1) for row in plain_rows]
-    check_same_wall(plain_rows, rows, nests)
-    check_holes_are_named([row[0] for row in rows], nests)
-    unused = check_rack(tank, nests)
+    check_same_wall(plain_rows, rows, sheets)
+    check_holes_are_named([row[0] for row in rows], sheets)
+    unused = check_rack(tank, sheets)
     check_other_steel_is_ignored(tank, listing)
-    for nest in nests:
-        if nest.is_new and len(nest.plates) == 1:
-            ((length, height),) = nest.plates.values()
-            spare = unused + [size for other in nests if other is not nest for size in other.kept]
-            assert not any(height <= size[0] and length <= size[1] for size in spare), nest.label
+    for sheet in sheets:
+        if sheet.is_new and len(sheet.plates) == 1:
+            ((length, height),) = sheet.plates.values()
+            spare = unused + [size for other in sheets if other is not sheet for size in other.kept]
+            assert not any(height <= size[0] and length <= size[1] for size in spare), sheet.label
 
-    assert list(dict.fromkeys(row[5] for row in rows)) == [nest.label for nest in nests]
+    assert list(dict.fromkeys(row[5] for row in rows)) == [sheet.label for sheet in sheets]
     assert cells(sheet_table) == [["Sheet", "From", "Size", "Plates"]] + [
-        [nest.label, "stock" if nest.is_new else "offcut", "%d x %d" % nest.size, ", ".join(row[0] for row in rows if row[5] == nest.label)]
-        for nest in nests
+        [sheet.label, "stock" if sheet.is_new else "offcut", "%d x %d" % sheet.size, ", ".join(row[0] for row in rows if row[5] == sheet.label)]
+        for sheet in sheets
     ]
 
-    new, old = (sum(math.prod(nest.size) for nest in nests if nest.is_new == is_new) for is_new in [True, False])
+    new, old = (sum(math.prod(sheet.size) for sheet in sheets if sheet.is_new == is_new) for is_new in [True, False])
     assert new <= sum(math.prod(map(int, row[5].split(" x "))) for row in plain_rows)
-    needed = collections.Counter(nest.size for nest in nests if nest.is_new)
+    needed = collections.Counter(sheet.size for sheet in sheets if sheet.is_new)
     assert totals.split("\n") == [
         "Stock: " + (", ".join(f"{count} of {width} x {length}" for (width, length), count in needed.items()) or "none"),
         f"Steel: {square_meters(new)} new, {square_meters(old)} of offcuts, "

@@ -6,7 +6,7 @@ from paper import Page, near, numbers
 
 # `size` and those in `kept` are a width and a length. `plates` has each one's length and height, and
 # `holed` has the labels of those that are said to have holes.
-Nest = namedtuple("Nest", "label is_new size plates kept holed")
+Sheet = namedtuple("Sheet", "label is_new size plates kept holed")
 
 
 def size_text(piece):
@@ -37,7 +37,7 @@ def follow(rows, width, length, kerf):
     return pieces, cuts
 
 
-def read_nest(path, tank):
+def read_sheet(path, tank):
     page, kerf, rules = Page(path), tank["cutting"].get("kerf", 0), tank["rules"]
     label = path.stem.removeprefix("sheet-")
     assert page.title == f"{label} · {tank.get('name', 'Tank')}"
@@ -73,7 +73,7 @@ def read_nest(path, tank):
     if warning := page.warning(picture_top):
         holed = re.fullmatch(r"These plates have holes, shown on each plate's own drawing: (.+)", warning)[1].split(", ")
     assert any("nothing to cut" in text.words for text in page.texts) == (not cuts and not holed)
-    return Nest(label, kind == "New stock", (width, length), plates, kept, holed)
+    return Sheet(label, kind == "New stock", (width, length), plates, kept, holed)
 
 
 def check_true_lines(page, named, cuts, width, length):

@@ -1,8 +1,8 @@
 // The drawing that one sheet of steel is cut from. It's on A4, unless it needs more room.
 import markup
-import ./nest { Cut, Direction, Nest, Rect }
-import ./plan { Job, Plan, sheet_label }
 import ./paper { Area, Page, fine, number }
+import ./plan { Job, Plan, sheet_label }
+import ./sheet { Cut, Direction, Rect, Sheet }
 import ./tank { Stock }
 import ./wall { Point, Wall }
 
@@ -31,15 +31,15 @@ fn View.area(self, rect: Rect) -> Area {
 }
 
 pub fn svg(wall: Wall, planned: Plan, sheet_at: Size) -> Text {
-  (job, steel) = (planned.job, planned.sheets[sheet_at])
-  scale = scale_for(job, steel)
+  (job, sheet) = (planned.job, planned.sheets[sheet_at])
+  scale = scale_for(job, sheet)
   with_holes =
-    steel.plates().map(at => job.plates[at]).filter(plate => not plate.cutouts.is_empty())
-  kind = if steel.source is :stock { "New stock" } else { "Offcut" }
+    sheet.plates().map(at => job.plates[at]).filter(plate => not plate.cutouts.is_empty())
+  kind = if sheet.source is :stock { "New stock" } else { "Offcut" }
   var page = Page(297.0, 210.0, "{sheet_label(sheet_at)} · {wall.name}", [
-    "{kind}, {size_text(steel.size)}, {fine(wall.thickness)} thick. Millimeters, scale 1:{scale}.",
-    if not steel.cuts.is_empty() {
-      "Make the cuts (red) in order. Measure each from the left or bottom edge of the piece that it divides, and let the kerf of {steel.kerf} fall beyond the line."
+    "{kind}, {size_text(sheet.size)}, {fine(wall.thickness)} thick. Millimeters, scale 1:{scale}.",
+    if not sheet.cuts.is_empty() {
+      "Make the cuts (red) in order. Measure each from the left or bottom edge of the piece that it divides, and let the kerf of {sheet.kerf} fall beyond the line."
     } else if with_holes.is_empty() {
       "The plate is the whole sheet, so there's nothing to cut."
     } else {
@@ -53,28 +53,28 @@ pub fn svg(wall: Wall, planned: Plan, sheet_at: Size) -> Text {
     with_holes.map(plate => plate.label()),
   )
 
-  (width, height) = (F64(steel.size.length) / F64(scale), F64(steel.size.width) / F64(scale))
+  (width, height) = (F64(sheet.size.length) / F64(scale), F64(sheet.size.width) / F64(scale))
   face = Area { left: paper.margin + 8.0, top: max(44.0, page.header_bottom + 3.0), width, height }
   view = View { face, scale: F64(scale) }
 
-  (below, beside) = (lanes(steel, :across, 12 * scale), lanes(steel, :along, 4 * scale))
+  (below, beside) = (lanes(sheet, :across, 12 * scale), lanes(sheet, :along, 4 * scale))
   table_top = face.bottom() + 12.0 + lane_height * F64(below.size)
   page.grow_to(face.right() + 6.0 + lane_width * F64(beside.size), table_top)
 
-  page.add(cut_lines(job, steel, face, scale))
+  page.add(cut_lines(job, sheet, face, scale))
   draw_dimensions(edit page, view, below, beside)
-  number_cuts(edit page, view, steel.cuts)
-  names = piece_names(job, steel)
+  number_cuts(edit page, view, sheet.cuts)
+  names = piece_names(job, sheet)
   for rect, name in names { page.label(view.area(rect), name) }
-  if not steel.cuts.is_empty() { page.table(table_top, cut_table(steel, names)) }
+  if not sheet.cuts.is_empty() { page.table(table_top, cut_table(sheet, names)) }
   page.svg()
 }
 
 fn size_text(size: Stock) -> Text { "{size.width} wide, {size.length} long" }
 
-fn scale_for(job: Job, steel: Nest) -> Int {
-  size = (Int(steel.size.length), Int(steel.size.width))
-  shortest_side = steel.plates()
+fn scale_for(job: Job, sheet: Sheet) -> Int {
+  size = (Int(sheet.size.length), Int(sheet.size.width))
+  shortest_side = sheet.plates()
       .map(at => min(job.plates[at].cut_length, job.plates[at].height))
       .min()
     else panic("every sheet has a plate")
@@ -90,22 +90,22 @@ fn ends_of(cut: Cut) -> ((Int, Int), (Int, Int)) {
 }
 
 // Inside this group, coordinates are true millimeters from the sheet's bottom left corner.
-fn cut_lines(job: Job, steel: Nest, face: Area, scale: Int) -> Html {
+fn cut_lines(job: Job, sheet: Sheet, face: Area, scale: Int) -> Html {
   var shapes = List<Html>()
-  for piece in steel.pieces {
+  for piece in sheet.pieces {
     (rect, label) = (piece.rect, job.plates[piece.plate else continue].label())
     shapes.push(
       "<rect id='{label}' x='{rect.left}' y='{rect.bottom}' width='{rect.size().length}' height='{rect.size().width}' style='fill: #e3e9ef; stroke: none'/>\n"
     )
   }
 
-  for at, rect in steel.kept(job.rules) {
+  for at, rect in sheet.kept(job.rules) {
     shapes.push(
       "<rect data-kept='{at + 1}' x='{rect.left}' y='{rect.bottom}' width='{rect.size().length}' height='{rect.size().width}' style='fill: #d5eccf; stroke: none'/>\n"
     )
   }
 
-  for at, cut in steel.cuts {
+  for at, cut in sheet.cuts {
     ((x1, y1), (x2, y2)) = ends_of(cut)
     shapes.push(
       "<line data-cut='{at + 1}' x1='{x1}' y1='{y1}' x2='{x2}' y2='{y2}' style='stroke: #c2410c; stroke-width: inherit'/>\n"
@@ -114,15 +114,15 @@ fn cut_lines(job: Job, steel: Nest, face: Area, scale: Int) -> Html {
 
   """
     <g id="cut" class="cut" transform="{face.placing(scale)}" stroke-width="{number(0.35 * F64(scale))}" fill="none">
-    {shapes}<rect width="{steel.size.length}" height="{steel.size.width}"/>
+    {shapes}<rect width="{sheet.size.length}" height="{sheet.size.width}"/>
     </g>
     """
 }
 
 // Returns the stretches to dimension: one from its piece's edge to each cut in this direction, and
 // last the whole sheet. Those in a lane don't overlap, and nor do labels of this size.
-fn lanes(steel: Nest, direction: Direction, label_size: Int) -> List<List<(Int, Int)>> {
-  cuts = steel.cuts.filter(cut => cut.direction == direction)
+fn lanes(sheet: Sheet, direction: Direction, label_size: Int) -> List<List<(Int, Int)>> {
+  cuts = sheet.cuts.filter(cut => cut.direction == direction)
   stretches = Set.of(cuts.map(cut => (Int(cut.piece.start(direction)), Int(cut.at)))).keys()
   var found = List<List<(Int, Int)>>()
   for (start, end) in stretches.sorted() {
@@ -134,7 +134,7 @@ fn lanes(steel: Nest, direction: Direction, label_size: Int) -> List<List<(Int, 
     if free is some(at) { found[at].push((start, end)) } else { found.push([(start, end)]) }
   }
 
-  found.push([(0, Rect.of_size(steel.size).end(direction))])
+  found.push([(0, Rect.of_size(sheet.size).end(direction))])
   found
 }
 
@@ -171,28 +171,28 @@ fn number_cuts(edit page: Page, view: View, cuts: [Cut]) {
 }
 
 // Returns what to call each plate and each kept piece.
-fn piece_names(job: Job, steel: Nest) -> Map<Rect, Text> {
+fn piece_names(job: Job, sheet: Sheet) -> Map<Rect, Text> {
   var names = Map<Rect, Text>()
-  for piece in steel.pieces {
+  for piece in sheet.pieces {
     plate = job.plates[piece.plate else continue]
     names[piece.rect] = "{plate.label()} · {plate.cut_length} × {plate.height}"
   }
 
-  for rect in steel.kept(job.rules) { names[rect] = "Keep {size_text(rect.size())}" }
+  for rect in sheet.kept(job.rules) { names[rect] = "Keep {size_text(rect.size())}" }
   names
 }
 
-fn cut_table(steel: Nest, take names: Map<Rect, Text>) -> List<List<Text>> {
-  for at, cut in steel.cuts { names[cut.piece] = "Goes to cut {at + 1}" }
+fn cut_table(sheet: Sheet, take names: Map<Rect, Text>) -> List<List<Text>> {
+  for at, cut in sheet.cuts { names[cut.piece] = "Goes to cut {at + 1}" }
   var rows: List<List<Text>> = [["No.", "Piece", "Cut at", "Before the line", "Beyond the line"]]
-  for at, cut in steel.cuts {
+  for at, cut in sheet.cuts {
     edge = if cut.direction is :across { "left" } else { "bottom" }
     rows.push([
       "{at + 1}",
       size_text(cut.piece.size()),
       "{cut.distance()} from the {edge}",
       names.get(cut.near_part()) else "Scrap",
-      if cut.far_part(steel.kerf) is some(rect) { names.get(rect) else "Scrap" } else { "Nothing" },
+      if cut.far_part(sheet.kerf) is some(rect) { names.get(rect) else "Scrap" } else { "Nothing" },
     ])
   }
 

@@ -19,7 +19,7 @@ pub data Piece { rect: Rect, plate: Size? = none }
 pub type Source = stock | offcut(Size)
 
 // `pieces` is all that's left once the cuts have been made, in their order.
-pub type Nest {
+pub type Sheet {
   pub readonly source: Source,
   pub readonly size: Stock,
   pub readonly kerf: Kerf,
@@ -127,28 +127,28 @@ pub fn Cut.far_part(self, kerf: Kerf) -> Rect? {
   }
 }
 
-pub fn Nest.new(source: Source, size: Stock, kerf: Kerf) -> Nest {
-  Nest { source, size, kerf, cuts: [], pieces: [Piece { rect: Rect.of_size(size) }] }
+pub fn Sheet.new(source: Source, size: Stock, kerf: Kerf) -> Sheet {
+  Sheet { source, size, kerf, cuts: [], pieces: [Piece { rect: Rect.of_size(size) }] }
 }
 
 // Cuts a piece in two. The near part takes its place in the list, and any far part goes at the end.
-pub fn Nest.cut(edit self, piece_at: Size, direction: Direction, at: Distance) {
+pub fn Sheet.cut(edit self, piece_at: Size, direction: Direction, at: Distance) {
   cut = Cut { piece: @pieces[piece_at].rect, direction, at }
   @cuts.push(cut)
   @pieces[piece_at] = Piece { rect: cut.near_part() }
   if cut.far_part(@kerf) is some(rect) { @pieces.push(Piece { rect }) }
 }
 
-pub fn Nest.mark(edit self, piece_at: Size, plate: Size) { @pieces[piece_at].plate = plate }
+pub fn Sheet.mark(edit self, piece_at: Size, plate: Size) { @pieces[piece_at].plate = plate }
 
-pub fn Nest.plates(self) -> List<Size> { @pieces.filter_map(piece => piece.plate).sorted() }
+pub fn Sheet.plates(self) -> List<Size> { @pieces.filter_map(piece => piece.plate).sorted() }
 
 // Whether a plate could still be cut from a spare piece of this size.
 pub fn is_worth_keeping(width: Int, length: Int, rules: Rules) -> Bool {
   width >= rules.min_ring_height and length >= rules.min_plate_length
 }
 
-pub fn Nest.kept(self, rules: Rules) -> List<Rect> {
+pub fn Sheet.kept(self, rules: Rules) -> List<Rect> {
   spare = @pieces.filter(piece => piece.plate is none).map(piece => piece.rect)
   spare.filter(rect => is_worth_keeping(rect.size().width, rect.size().length, rules))
 }
