@@ -2,13 +2,13 @@
 import ./packings { Group, Packings }
 import ./plan { Job }
 import ./sheet { Sheet, Source }
-import ./tank { Stock }
+import ./tank { RectSize }
 
 // Each further plate would take three times as long.
 pub const max_plates = 12
 
 // A sheet, and a group of plates that it can give.
-data Use { group: Group, source: Source, size: Stock }
+data Use { group: Group, source: Source, size: RectSize }
 
 // Costs are compared field by field, in this order.
 data Cost { new_area: Int = 0, offcut_area: Int = 0, sheets: Int = 0 }
@@ -22,7 +22,7 @@ pub fn sheets_for(job: Job) -> List<Sheet> {
   require job.plates.size <= max_plates
 
   all_sizes = job.stock + job.usable_offcuts().map(((_, size)) => size)
-  largest = Stock {
+  largest = RectSize {
     width: all_sizes.map(size => size.width).max() else panic("a tank has stock"),
     length: all_sizes.map(size => size.length).max() else panic("a tank has stock"),
   }

@@ -8,7 +8,7 @@ fn cost_of(job: Job, sheets: [Sheet]) -> (Int, Int, Int) {
 }
 
 fn model_cost(job: Job) -> (Int, Int, Int) {
-  plates = job.plates.map(plate => Stock { width: plate.height, length: plate.cut_length })
+  plates = job.plates.map(plate => RectSize { width: plate.height, length: plate.cut_length })
   own = job.cutting.offcuts.filter(
     offcut => offcut.thickness is none or offcut.thickness == job.thickness
   )

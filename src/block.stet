@@ -1,15 +1,15 @@
 // Plates that are arranged to come from one sheet, and the cuts that part them.
 import ./sheet { Direction, Rect, Sheet, Source, is_worth_keeping }
-import ./tank { Kerf, Rules, Stock }
+import ./tank { Kerf, RectSize, Rules }
 
 pub data Placed { plate: Size, rect: Rect }
 
 // Plates that straight cuts can part. `bounds` is the rectangle around them, and starts at 0, 0.
 pub type Block { bounds: Rect, plates: List<Placed> }
 
-// A cut that leaves `near` strips in the near part. It's a trim if that's all of them. `spare_area`
-// is that of the piece to keep that comes off with this cut or the next, or else 0.
-data Division { direction: Direction, near: Size, is_trim: Bool, spare_area: Int }
+// A cut that leaves `near` strips in the near part. If that's all of them, it frees only spare
+// steel. `spare_area` is that of the piece to keep that comes off with this cut or the next, or 0.
+data Division { direction: Direction, near: Size, frees_only_spare: Bool, spare_area: Int }
 
 fn shifted(rect: Rect, x: Int, y: Int) -> Rect {
   Rect { left: rect.left + x, bottom: rect.bottom + y, right: rect.right + x, top: rect.top + y }
@@ -66,7 +66,7 @@ fn Block.strips(self, direction: Direction, kerf: Kerf) -> List<Block> {
 // Returns the cuts in this direction that could come next, in a piece that holds the block.
 fn Block.divisions(
   self,
-  piece: Stock,
+  piece: RectSize,
   direction: Direction,
   kerf: Kerf,
   rules: Rules,
@@ -85,14 +85,14 @@ fn Block.divisions(
     (x, y) = if direction is :across { (at + kerf, reach) } else { (reach, at + kerf) }
     (width, length) = (piece.width - y, piece.length - x)
     spare_area = if is_worth_keeping(width, length, rules) { width * length } else { 0 }
-    divisions.push(Division { direction, near, is_trim: near == strips.size, spare_area })
+    divisions.push(Division { direction, near, frees_only_spare: near == strips.size, spare_area })
   }
 
   divisions
 }
 
 // Cuts the block's plates from a sheet that it fits, and always makes for the largest spare piece.
-pub fn Block.cut_from(self, source: Source, size: Stock, kerf: Kerf, rules: Rules) -> Sheet {
+pub fn Block.cut_from(self, source: Source, size: RectSize, kerf: Kerf, rules: Rules) -> Sheet {
   var sheet = Sheet(source, size, kerf), waiting: List<(Size, Block)> = [(0, self)]
   while waiting.pop() is some((piece_at, block)) {
     piece = sheet.pieces[piece_at].rect
@@ -101,10 +101,10 @@ pub fn Block.cut_from(self, source: Source, size: Stock, kerf: Kerf, rules: Rule
       continue
     }
 
-    // Scrap is trimmed last, since it may yet be part of a piece that's worth keeping.
+    // Scrap is cut off last, since it may yet be part of a piece that's worth keeping.
     choices = Direction.all.flat_map(way => block.divisions(piece.size(), way, kerf, rules))
     Division { direction, near, .. } = choices.min_by(
-      choice => (-choice.spare_area, choice.is_trim)
+      choice => (-choice.spare_area, choice.frees_only_spare)
     ) else panic("straight cuts can part a block")
 
     strips = block.strips(direction, kerf)

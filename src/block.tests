@@ -1,12 +1,12 @@
 import random
 
-const usual_size = Stock { width: 1500, length: 3000 }
+const usual_size = RectSize { width: 1500, length: 3000 }
 
 fn single(plate: Size, width: Int, length: Int) -> Block {
-  Block.of([Placed { plate, rect: Rect.of_size(Stock { width, length }) }])
+  Block.of([Placed { plate, rect: Rect.of_size(RectSize { width, length }) }])
 }
 
-fn kept_from(block: Block, size: Stock, kerf: Kerf) -> Text {
+fn kept_from(block: Block, size: RectSize, kerf: Kerf) -> Text {
   kept = block.cut_from(:stock, size, kerf, Rules {}).kept(Rules {})
   kept.map(rect => rect.size().text()).sorted().join(", ")
 }
@@ -31,7 +31,7 @@ test "the ends of several rows are left as one piece" {
   expect kept_from(Block.row(rows, :along, 3), usual_size, 3) == "1500 x 997"
 }
 
-fn random_block(edit rng: random.Rng, sizes: [Stock], first: Size, kerf: Kerf) -> Block {
+fn random_block(edit rng: random.Rng, sizes: [RectSize], first: Size, kerf: Kerf) -> Block {
   if sizes.size == 1 { return single(first, sizes[0].width, sizes[0].length) }
   middle = 1 + rng.below(sizes.size - 1)
   near = random_block(edit rng, sizes[..middle], first, kerf)
@@ -44,11 +44,15 @@ test "any block's plates come out at full size, even from a sheet with nothing t
   var rng = random.new(u64(each(0..500)))
   kerf = rng.below(4)
   sizes = List.filled_by(1 + rng.below(14), _ => {
-    Stock { width: 1 + rng.below(6), length: 1 + rng.below(6) }
+    RectSize { width: 1 + rng.below(6), length: 1 + rng.below(6) }
   })
 
   block = random_block(edit rng, sizes, 0, kerf)
-  size = Stock { width: block.bounds.top + rng.below(3), length: block.bounds.right + rng.below(3) }
+  size = RectSize {
+    width: block.bounds.top + rng.below(3),
+    length: block.bounds.right + rng.below(3),
+  }
+
   sheet = block.cut_from(:stock, size, kerf, Rules { min_ring_height: 2, min_plate_length: 2 })
   expect sheet.plates() == List.filled_by(sizes.size, at => at)
   for piece in sheet.pieces {

@@ -4,7 +4,7 @@ import unicode
 import ./layout { Layout }
 import ./plan { Plan, sheet_label }
 import ./plates
-import ./tank { Fine, Stock }
+import ./tank { Fine, RectSize }
 import ./wall { Overlap, Wall, overlap_text }
 
 const cut_length_column = 2
@@ -65,9 +65,9 @@ pub fn counts(approved: Layout) -> Text {
   "{plate_count.with_noun("plate", "plates")} in {approved.rings.size.with_noun("ring", "rings")}"
 }
 
-fn stock_line(sizes: [Stock]) -> Text {
+fn stock_line(sizes: [RectSize]) -> Text {
   if sizes.is_empty() { return "Stock: none" }
-  var needed = Map<Stock, Int>()
+  var needed = Map<RectSize, Int>()
   for size in sizes { needed.increment(size) }
   "Stock: {needed.map((stock, count) => "{count} of {stock.text()}").join(", ")}"
 }

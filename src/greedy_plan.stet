@@ -2,12 +2,12 @@
 import ./block { Block, Placed }
 import ./plan { Job }
 import ./sheet { Cut, Direction, Rect, Sheet, Source, is_worth_keeping }
-import ./tank { Stock }
+import ./tank { RectSize }
 
 // Of the sizes of sheet that hold the next plate, only the smallest few are tried.
 const sizes_tried = 16
 
-data Filling { source: Source, size: Stock, plates: List<Placed> }
+data Filling { source: Source, size: RectSize, plates: List<Placed> }
 
 pub fn sheets_for(job: Job) -> List<Sheet> {
   var waiting = List.filled_by(job.plates.size, at => Size(at))
@@ -30,7 +30,7 @@ pub fn sheets_for(job: Job) -> List<Sheet> {
   sheets
 }
 
-fn smallest_first(take sheets: List<(Source, Stock)>) -> List<(Source, Stock)> {
+fn smallest_first(take sheets: List<(Source, RectSize)>) -> List<(Source, RectSize)> {
   sheets.sort_by(((_, size)) => (size.area(), size.width))
   sheets
 }
@@ -41,7 +41,7 @@ fn cut_up(job: Job, filling: Filling) -> Sheet {
 
 // Chooses a sheet for the first plate that's waiting: the one that does the work of the most stock,
 // for its size. That plate's own stock is among those tried, so sharing never takes more steel.
-fn best_filling(job: Job, sheets: [(Source, Stock)], waiting: [Size]) -> Filling? {
+fn best_filling(job: Job, sheets: [(Source, RectSize)], waiting: [Size]) -> Filling? {
   var choices = sheets.filter(((_, size)) => size.holds(job.plates[waiting[0]].size()))
   choices.dedup_by(((_, size)) => size)
   fillings = choices.first_items(sizes_tried).flat_map(((source, size)) => {
@@ -59,7 +59,7 @@ fn best_filling(job: Job, sheets: [(Source, Stock)], waiting: [Size]) -> Filling
 }
 
 // Puts each plate that still fits in the corner of the smallest spare piece that holds it.
-fn fill(job: Job, size: Stock, first_cut: Direction, waiting: [Size]) -> List<Placed> {
+fn fill(job: Job, size: RectSize, first_cut: Direction, waiting: [Size]) -> List<Placed> {
   var plates = List<Placed>(), spare: List<Rect> = [Rect.of_size(size)]
   for plate in waiting {
     if spare.is_empty() { break }
@@ -79,7 +79,7 @@ fn fill(job: Job, size: Stock, first_cut: Direction, waiting: [Size]) -> List<Pl
   plates
 }
 
-fn smallest_holding(pieces: [Rect], size: Stock) -> Int? {
+fn smallest_holding(pieces: [Rect], size: RectSize) -> Int? {
   at = try pieces.find_min_by(piece => (not piece.size().holds(size), piece.size().area()))
   if pieces[at].size().holds(size) { at } else { none }
 }

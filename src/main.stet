@@ -21,10 +21,11 @@ data Options {
 
 Options is cli.Cli { tank as "TANK", out as "-o --out FOLDER" }
 
-table Exit    | code: u8 {
-  no_layout   | 1
-  bad_input   | 2
-  output_lost | 3
+// A tank can't be built if no layout is found, or if its layout has no room for the trim allowance.
+table Exit     | code: u8 {
+  cannot_build | 1
+  bad_input    | 2
+  output_lost  | 3
 }
 
 const stale_notice =
@@ -47,13 +48,13 @@ fn run(options: Options) {
 
   approved = search.find_layout(flat) else {
     lines = obstructions.find(flat).map(obstruction => "\n  {obstruction.text(flat)}")
-    fail Failure { exit: :no_layout, message: "no layout was found{lines.join("")}" }
+    fail Failure { exit: :cannot_build, message: "no layout was found{lines.join("")}" }
   }
 
   misfits = closing.misfits(approved).map(misfit => "\n  {misfit.text(flat)}")
   if not misfits.is_empty() {
     fail Failure {
-      exit: :no_layout,
+      exit: :cannot_build,
       message: "the trim_allowance of {flat.rules.trim_allowance} mm doesn't fit the stock{misfits.join("")}",
     }
   }
@@ -79,7 +80,7 @@ fn main() -> u8 {
   options = cli.read<Options>("tank-shell") catch e { return cli.report(e) }
   run(options) catch failure {
     io.print_error("tank-shell: {failure.message}")
-    if failure.exit is :no_layout { io.print_error(stale_notice) }
+    if failure.exit is :cannot_build { io.print_error(stale_notice) }
     return failure.exit.code
   }
 

@@ -1,6 +1,6 @@
 import random
 import ./samples { pipe, tank_with }
-import ./tank { Degrees, FineLength, Opening, Rules, Stock, Tank }
+import ./tank { Degrees, FineLength, Opening, RectSize, Rules, Tank }
 import ./wall { unroll }
 
 fn explain(tank: Tank) -> Text {
@@ -35,7 +35,10 @@ test "openings that together are longer than the stock are named, across 0 degre
 
 test "the horizontal welds aren't blamed if it's the wide stock that's too short" {
   // One ring would do for the height, but only the narrow stock is as long as the row of doors.
-  stock: List<Stock> = [Stock { width: 1500, length: 3000 }, Stock { width: 1000, length: 6000 }]
+  stock: List<RectSize> = [
+    RectSize { width: 1500, length: 3000 },
+    RectSize { width: 1000, length: 6000 },
+  ]
   row = [pipe("A", 300, 700, 1000), pipe("B", 0, 700, 1000), pipe("C", 60, 700, 1000)]
   expect explain(Tank { ..tank_with(copy row[..], height: 1400), stock })
     == `"A", "B", "C": wherever the horizontal welds go, some ring has no place for its vertical seams, with plates of at least 300 mm and stock that's wide enough for it`
@@ -43,7 +46,7 @@ test "the horizontal welds aren't blamed if it's the wide stock that's too short
 
 test "openings that force two rings' seams together are named" {
   // In each ring, five doors leave only the stretch around 0 degrees free.
-  var tank = Tank { ..tank_with([]), stock: [Stock { width: 1500, length: 7000 }] }
+  var tank = Tank { ..tank_with([]), stock: [RectSize { width: 1500, length: 7000 }] }
   tank.rules.seam_stagger = 1200
   for level in [750, 2250] {
     for angle in 1..=5 {
@@ -85,7 +88,7 @@ test "an opening that's just far enough from the bottom is blamed on the top" {
 
 test "a reason gives its own rule, and the largest stock" {
   var tank = tank_with([])
-  tank.stock = [Stock { width: 1500, length: 2000 }, Stock { width: 1000, length: 3000 }]
+  tank.stock = [RectSize { width: 1500, length: 2000 }, RectSize { width: 1000, length: 3000 }]
   tank.rules.min_ring_height = 1501
   expect explain(tank).ends_with("with rings of at least 1501 mm and stock up to 1500 mm wide")
   tank.rules.min_plate_length = 2500
@@ -129,7 +132,8 @@ fn has_place_for_horizontal_welds(wall: Wall) -> Bool {
 test "the horizontal welds are only blamed if they have no place" {
   var rng = random.new(u64(each(0..300)))
   var tank = Tank { ..tank_with([], height: 24), inside_diameter: 14 }
-  tank.stock = List.filled_by(2, _ => Stock { width: 4 + rng.below(16), length: 4 + rng.below(24) })
+  tank.stock =
+    List.filled_by(2, _ => RectSize { width: 4 + rng.below(16), length: 4 + rng.below(24) })
   tank.rules = Rules {
     opening_clearance: 1,
     seam_stagger: rng.below(5),

@@ -1,7 +1,7 @@
 // Works out every tightest way to arrange each group of a few plates on one sheet.
 import ./block { Block, Placed }
 import ./sheet { Direction, Rect }
-import ./tank { Kerf, Stock }
+import ./tank { Kerf, RectSize }
 
 // A set of plates, with a bit for each.
 pub type Group = Size
@@ -10,13 +10,13 @@ pub type Group = Size
 data Part { group: Group, at: Size }
 
 // A packing is a single plate, or two packings with a cut between them.
-data Packing { size: Stock, halves: (Direction, Part, Part)? = none }
+data Packing { size: RectSize, halves: (Direction, Part, Part)? = none }
 
 // Each group's packings get longer and narrower, so none of them fits inside another.
 pub type Packings { kerf: Kerf, by_group: List<List<Packing>> }
 
 // Leaves out any packing that's wider or longer than `largest`.
-pub fn Packings.new(plates: [Stock], kerf: Kerf, largest: Stock) -> Packings {
+pub fn Packings.new(plates: [RectSize], kerf: Kerf, largest: RectSize) -> Packings {
   var packings = Packings { kerf, by_group: List.filled(1 << plates.size, List<Packing>()) }
   for at, size in plates { packings.by_group[1 << at].push(Packing { size }) }
   for group in 1..packings.by_group.size {
@@ -33,7 +33,7 @@ pub fn Packings.new(plates: [Stock], kerf: Kerf, largest: Stock) -> Packings {
 
 // Adds the ways to put two groups side by side. It starts with the packings that are thinnest
 // beside the cut. After that, only making the one that reaches further thicker can gain anything.
-fn Packings.join(edit self, first: Group, second: Group, direction: Direction, largest: Stock) {
+fn Packings.join(edit self, first: Group, second: Group, direction: Direction, largest: RectSize) {
   var at = 0, other_at = 0, step = 1
   if direction is :along {
     (at, other_at, step) = (@by_group[first].size - 1, @by_group[second].size - 1, -1)
@@ -50,7 +50,7 @@ fn Packings.join(edit self, first: Group, second: Group, direction: Direction, l
     if width <= largest.width and length <= largest.length {
       halves = (direction, Part { group: first, at }, Part { group: second, at: other_at })
       add_if_tight(edit @by_group[first + second], Packing {
-        size: Stock { width, length },
+        size: RectSize { width, length },
         halves,
       })
     }
@@ -68,17 +68,17 @@ fn add_if_tight(edit packings: List<Packing>, packing: Packing) {
   )
 }
 
-fn has_one_within(packings: [Packing], size: Stock) -> Bool {
+fn has_one_within(packings: [Packing], size: RectSize) -> Bool {
   short_enough = packings.partition_point(packing => packing.size.length <= size.length)
   short_enough > 0 and packings[short_enough - 1].size.width <= size.width
 }
 
-pub fn Packings.fits(self, group: Group, sheet: Stock) -> Bool {
+pub fn Packings.fits(self, group: Group, sheet: RectSize) -> Bool {
   has_one_within(@by_group[group], sheet)
 }
 
 // Returns each of the group's packings that fits the sheet.
-pub fn Packings.blocks(self, group: Group, sheet: Stock) -> List<Block> {
+pub fn Packings.blocks(self, group: Group, sheet: RectSize) -> List<Block> {
   var blocks = List<Block>()
   for at, packing in @by_group[group] {
     if sheet.holds(packing.size) { blocks.push(@block(Part { group, at })) }

@@ -2,13 +2,13 @@
 // decides. No sheet can be listed or drawn without a Plan, and only `approve` makes one.
 import ./plates { Plate }
 import ./sheet { Piece, Sheet, Source }
-import ./tank { Cutting, FineLength, Offcut, Rules, Stock }
+import ./tank { Cutting, FineLength, Offcut, RectSize, Rules }
 
 // The plates to cut, and what there is to cut them from.
 pub data Job {
   plates: List<Plate>,
   thickness: FineLength,
-  stock: List<Stock>,
+  stock: List<RectSize>,
   rules: Rules,
   cutting: Cutting,
 }
@@ -85,8 +85,8 @@ fn Job.thickness_of(self, offcut: Offcut) -> FineLength { offcut.thickness else 
 fn Job.can_use(self, offcut: Offcut) -> Bool { @thickness_of(offcut) == @thickness }
 
 // Returns the offcuts that have the tank's thickness, in their order. The planners see no others.
-pub fn Job.usable_offcuts(self) -> List<(Source, Stock)> {
-  var usable = List<(Source, Stock)>()
+pub fn Job.usable_offcuts(self) -> List<(Source, RectSize)> {
+  var usable = List<(Source, RectSize)>()
   for at, offcut in @cutting.offcuts {
     if @can_use(offcut) { usable.push((:offcut(at), offcut.size())) }
   }
@@ -148,7 +148,7 @@ pub fn offcut_area(sheets: [Sheet]) -> Int {
 pub fn sheet_label(at: Size) -> Text { "S{at + 1}" }
 
 // Returns the name and the size of each plate's sheet.
-pub fn Plan.sheet_of_each_plate(self) -> List<(Text, Stock)> {
+pub fn Plan.sheet_of_each_plate(self) -> List<(Text, RectSize)> {
   var places = List.filled(@job.plates.size, Size(0))
   for at, sheet in @sheets {
     for plate in sheet.plates() { places[plate] = at }

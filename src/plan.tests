@@ -17,7 +17,7 @@ fn sheet_of(
   kerf: Kerf = 2,
   plate_length: Int = 900,
 ) -> Sheet {
-  var sheet = Sheet(source, Stock { width: 1000, length }, kerf)
+  var sheet = Sheet(source, RectSize { width: 1000, length }, kerf)
   for at, plate in plates {
     sheet.cut(at, :across, sheet.pieces[at].rect.left + plate_length)
     sheet.mark(at, plate)

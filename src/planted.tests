@@ -3,7 +3,7 @@
 import random
 import ./layout { Ring }
 import ./samples { pipe }
-import ./tank { Fine, Rules, Stock, Tank }
+import ./tank { Fine, RectSize, Rules, Tank }
 import ./wall { Wall, unroll }
 
 fn between(edit rng: random.Rng, low: Int, high: Int) -> Int { low + rng.below(high - low + 1) }
@@ -38,7 +38,7 @@ pub fn crowded_tank(seed: u64, stagger: Int, drillings: Int) -> Tank {
     inside_diameter: between(edit rng, 1200, 4000),
     thickness: 3,
     height: 1,
-    stock: [Stock { width: 1500, length: 3000 }, Stock { width: 1250, length: 2500 }],
+    stock: [RectSize { width: 1500, length: 3000 }, RectSize { width: 1250, length: 2500 }],
     rules: Rules { seam_stagger: stagger },
     openings: [],
   }

@@ -2,14 +2,19 @@
 import markup
 import ./paper { Area, Page, fine, number }
 import ./plates { Cutout, Plate }
-import ./tank { Name, Stock }
+import ./tank { Name, RectSize }
 import ./wall { Point, Wall }
 
 const room = (235, 100)
 
 // `overlapping` has each of the tank's openings that overlaps another. If there's a cutting plan,
 // `steel` is the name and the size of the plate's sheet.
-pub fn svg(wall: Wall, plate: Plate, overlapping: Set<Name>, steel: (Text, Stock)? = none) -> Text {
+pub fn svg(
+  wall: Wall,
+  plate: Plate,
+  overlapping: Set<Name>,
+  steel: (Text, RectSize)? = none,
+) -> Text {
   (source, size) = match steel {
     some((label, sheet_size)) => ("sheet {label},", sheet_size)
     none => ("stock", plate.stock)

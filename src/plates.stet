@@ -4,7 +4,7 @@ part proofs/plates
 import ./closing
 import ./cost
 import ./layout { Layout, Ring }
-import ./tank { Stock }
+import ./tank { RectSize }
 import ./wall { Coordinate, Hole, Point, Wall }
 
 // `number` is the opening's place in the tank's file. `origin` is where the plate's bottom left
@@ -22,7 +22,7 @@ pub data Plate {
   length: Int,
   cut_length: Int,
   height: Int,
-  stock: Stock,
+  stock: RectSize,
   cutouts: List<Cutout>,
 }
 
@@ -60,7 +60,7 @@ pub fn label(ring: Int, number: Int) -> Text { "R{ring}-P{number}" }
 pub fn Plate.label(self) -> Text { label(@ring, @number) }
 
 // The smallest sheet that the plate could come from.
-pub fn Plate.size(self) -> Stock { Stock { width: @height, length: @cut_length } }
+pub fn Plate.size(self) -> RectSize { RectSize { width: @height, length: @cut_length } }
 
 // The plate is the part of its ring that runs from its own seam to the next.
 spec fn is_in_place(approved: Layout, plate: Plate) -> Bool {

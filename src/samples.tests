@@ -4,7 +4,8 @@ import ./cost
 import ./plan { Job }
 import ./plates { Plate }
 import ./tank {
-  Cutting, Degrees, Distance, FineLength, Kerf, Length, Name, Offcut, Opening, Rules, Stock, Tank,
+  Cutting, Degrees, Distance, FineLength, Kerf, Length, Name, Offcut, Opening, RectSize, Rules,
+  Tank,
 }
 
 pub fn pipe(take name: Name, angle: Degrees, height: Distance, diameter: FineLength) -> Opening {
@@ -17,19 +18,24 @@ pub fn tank_with(take openings: List<Opening>, height: Length = 3000) -> Tank {
     inside_diameter: 2000,
     thickness: 3,
     height,
-    stock: [Stock { width: 1500, length: 3000 }],
+    stock: [RectSize { width: 1500, length: 3000 }],
     openings,
   }
 }
 
 // Each pair is a width and a length.
-pub fn sizes(pairs: [(Int, Int)]) -> List<Stock> {
-  pairs.map(((width, length)) => Stock { width, length })
+pub fn sizes(pairs: [(Int, Int)]) -> List<RectSize> {
+  pairs.map(((width, length)) => RectSize { width, length })
 }
 
 // A job that's 3 thick, and whose plates needn't make up a wall. Its rules just allow the smallest
 // of them.
-pub fn job_for(plates: [Stock], stock: [Stock], offcuts: [Stock] = [], kerf: Kerf = 0) -> Job {
+pub fn job_for(
+  plates: [RectSize],
+  stock: [RectSize],
+  offcuts: [RectSize] = [],
+  kerf: Kerf = 0,
+) -> Job {
   Job {
     plates: List.filled_by(plates.size, at => {
       (length, height) = (plates[at].length, plates[at].width)
@@ -65,7 +71,7 @@ pub fn random_job(seed: Int, plate_count: Int) -> Job {
   stock = random_sizes(edit rng, 1 + rng.below(3), 9)
   kinds = List.filled_by(1 + rng.below(plate_count), _ => {
     sheet = stock[rng.below(stock.size)]
-    Stock { width: 1 + rng.below(sheet.width), length: 1 + rng.below(sheet.length) }
+    RectSize { width: 1 + rng.below(sheet.width), length: 1 + rng.below(sheet.length) }
   })
 
   plates = List.filled_by(plate_count, _ => kinds[rng.below(kinds.size)])
@@ -97,6 +103,6 @@ pub fn with_other_steel(take job: Job, seed: Int) -> Job {
   job
 }
 
-fn random_sizes(edit rng: random.Rng, count: Int, most: Int) -> List<Stock> {
-  List.filled_by(count, _ => Stock { width: 1 + rng.below(most), length: 1 + rng.below(most) })
+fn random_sizes(edit rng: random.Rng, count: Int, most: Int) -> List<RectSize> {
+  List.filled_by(count, _ => RectSize { width: 1 + rng.below(most), length: 1 + rng.below(most) })
 }

@@ -1,6 +1,6 @@
 import ./planted
 import ./samples { pipe, tank_with }
-import ./tank { Degrees, FineLength, Opening, Stock, Tank }
+import ./tank { Degrees, FineLength, Opening, RectSize, Tank }
 import ./wall { unroll }
 
 fn rings_for(tank: Tank) -> List<Ring> {
@@ -21,7 +21,7 @@ test "a bare tank has whole plates, turned well apart" {
 }
 
 test "rings of one plate can be staggered by half a turn, and no more" {
-  var tank = Tank { ..tank_with([]), stock: [Stock { width: 1500, length: 7000 }] }
+  var tank = Tank { ..tank_with([]), stock: [RectSize { width: 1500, length: 7000 }] }
   tank.rules.seam_stagger = 3146
   expect rings_for(tank).map(ring => ring.seams.size) == [1, 1]
   tank.rules.seam_stagger = 3147
@@ -37,14 +37,20 @@ test "any stagger that equal plates allow is found" {
 }
 
 test "narrow stock is used if the wide stock is too short for the stagger" {
-  stock: List<Stock> = [Stock { width: 1500, length: 2000 }, Stock { width: 1000, length: 6000 }]
+  stock: List<RectSize> = [
+    RectSize { width: 1500, length: 2000 },
+    RectSize { width: 1000, length: 6000 },
+  ]
   var tank = Tank { ..tank_with([]), stock }
   tank.rules.seam_stagger = 1200
   expect rings_for(tank).map(ring => ring.top) == [1000, 2000, 3000]
 }
 
 test "stock that can't be staggered doesn't keep the rest from being used" {
-  stock: List<Stock> = [Stock { width: 1250, length: 2500 }, Stock { width: 2000, length: 2000 }]
+  stock: List<RectSize> = [
+    RectSize { width: 1250, length: 2500 },
+    RectSize { width: 2000, length: 2000 },
+  ]
   var tank = Tank { ..tank_with([], height: 4000), inside_diameter: 3400, stock }
   tank.rules.seam_stagger = 1000
   tank.rules.min_ring_height = 800
@@ -52,7 +58,10 @@ test "stock that can't be staggered doesn't keep the rest from being used" {
 }
 
 test "nor does it get an opening blamed" {
-  stock: List<Stock> = [Stock { width: 2000, length: 2000 }, Stock { width: 1000, length: 3000 }]
+  stock: List<RectSize> = [
+    RectSize { width: 2000, length: 2000 },
+    RectSize { width: 1000, length: 3000 },
+  ]
   var tank = Tank {
     ..tank_with([pipe("A", 205, 2615, 530)], height: 3082),
     inside_diameter: 3163,
@@ -66,7 +75,10 @@ test "nor does it get an opening blamed" {
 }
 
 test "listing a shorter size of stock never loses a layout" {
-  sizes: List<Stock> = [Stock { width: 1000, length: 3000 }, Stock { width: 1250, length: 2500 }]
+  sizes: List<RectSize> = [
+    RectSize { width: 1000, length: 3000 },
+    RectSize { width: 1250, length: 2500 },
+  ]
   height = 3100 + 300 * each(0..8)
   var tank = tank_with([pipe("A", 30, height - 500, each<FineLength>(60, 530))], height)
   tank.stock = copy sizes[..each(1, 2)]
@@ -74,7 +86,7 @@ test "listing a shorter size of stock never loses a layout" {
   tank.rules.min_ring_height = each(500, 800)
   if find_layout(unroll(tank)) is none { return }
 
-  tank.stock.insert(0, Stock { width: each(1500, 2000), length: each(1500, 2000) })
+  tank.stock.insert(0, RectSize { width: each(1500, 2000), length: each(1500, 2000) })
   expect find_layout(unroll(tank)) is not none
 }
 
@@ -103,7 +115,7 @@ test "whatever is proposed follows the rules" (
 ) {
   var tank = Tank { ..tank_with([], height: 10 * size.1), inside_diameter: 100 + 5 * size.0 }
   tank.stock =
-    stock.map(((width, length)) => Stock { width: 100 + 7 * width, length: 100 + 19 * length })
+    stock.map(((width, length)) => RectSize { width: 100 + 7 * width, length: 100 + 19 * length })
   tank.rules.opening_clearance = rules.0 / 4
   tank.rules.seam_stagger = rules.1
   tank.rules.min_plate_length = rules.2

@@ -1,6 +1,6 @@
 // One sheet of steel, with the cuts that divide it. Places are in millimeters from the sheet's
 // bottom left corner, and x runs along its length.
-import ./tank { Distance, Kerf, Length, Rules, Stock }
+import ./tank { Distance, Kerf, Length, RectSize, Rules }
 
 // A cut across the sheet is at some x, and a cut along it is at some y.
 pub type Direction = across | along
@@ -21,7 +21,7 @@ pub type Source = stock | offcut(Size)
 // `pieces` is all that's left once the cuts have been made, in their order.
 pub type Sheet {
   pub readonly source: Source,
-  pub readonly size: Stock,
+  pub readonly size: RectSize,
   pub readonly kerf: Kerf,
   pub readonly cuts: List<Cut>,
   pub readonly pieces: List<Piece>,
@@ -39,7 +39,7 @@ pub type Sheet {
   }
 
 // The piece is the whole sheet or a part that one of the cuts made, and no cut has touched it.
-spec fn is_loose(size: Stock, kerf: Int, cuts: [Cut], piece: Rect) -> Bool {
+spec fn is_loose(size: RectSize, kerf: Int, cuts: [Cut], piece: Rect) -> Bool {
   (has_edges(piece, 0, 0, size.length, size.width) or any cut in cuts { makes(cut, kerf, piece) })
     and every cut in cuts { not runs_through(cut, kerf, piece) }
 }
@@ -82,14 +82,14 @@ pub fn Direction.other(self) -> Direction {
   }
 }
 
-pub fn Rect.of_size(size: Stock) -> Rect {
+pub fn Rect.of_size(size: RectSize) -> Rect {
   Rect { left: 0, bottom: 0, right: size.length, top: size.width }
 }
 
-pub fn Rect.size(self) -> Stock { Stock { width: @top - @bottom, length: @right - @left } }
+pub fn Rect.size(self) -> RectSize { RectSize { width: @top - @bottom, length: @right - @left } }
 
 // Returns a rectangle of this size in the bottom left corner.
-pub fn Rect.corner(self, size: Stock) -> Rect {
+pub fn Rect.corner(self, size: RectSize) -> Rect {
   Rect { ..self, right: @left + size.length, top: @bottom + size.width }
 }
 
@@ -127,7 +127,7 @@ pub fn Cut.far_part(self, kerf: Kerf) -> Rect? {
   }
 }
 
-pub fn Sheet.new(source: Source, size: Stock, kerf: Kerf) -> Sheet {
+pub fn Sheet.new(source: Source, size: RectSize, kerf: Kerf) -> Sheet {
   Sheet { source, size, kerf, cuts: [], pieces: [Piece { rect: Rect.of_size(size) }] }
 }
 

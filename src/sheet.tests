@@ -1,4 +1,4 @@
-const usual_size = Stock { width: 1500, length: 3000 }
+const usual_size = RectSize { width: 1500, length: 3000 }
 
 fn sizes(rects: [Rect]) -> Text { rects.map(rect => rect.size().text()).join(", ") }
 

@@ -3,7 +3,7 @@ import markup
 import ./paper { Area, Page, fine, number }
 import ./plan { Job, Plan, sheet_label }
 import ./sheet { Cut, Direction, Rect, Sheet }
-import ./tank { Stock }
+import ./tank { RectSize }
 import ./wall { Point, Wall }
 
 const room = (200, 80)
@@ -70,7 +70,7 @@ pub fn svg(wall: Wall, planned: Plan, sheet_at: Size) -> Text {
   page.svg()
 }
 
-fn size_text(size: Stock) -> Text { "{size.width} wide, {size.length} long" }
+fn size_text(size: RectSize) -> Text { "{size.width} wide, {size.length} long" }
 
 fn scale_for(job: Job, sheet: Sheet) -> Int {
   size = (Int(sheet.size.length), Int(sheet.size.width))

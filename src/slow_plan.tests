@@ -1,12 +1,12 @@
 // A slow model of the cutting rules, for tiny sizes. It shares no code with the planners.
-import ./tank { Stock }
+import ./tank { RectSize }
 
 // Remembers, for some plates and a width and a length, whether they can be cut from such a piece.
-pub type Cutter { kerf: Int, known: Map<(List<Stock>, Int, Int), Bool> }
+pub type Cutter { kerf: Int, known: Map<(List<RectSize>, Int, Int), Bool> }
 
 pub fn Cutter.new(kerf: Int) -> Cutter { Cutter { kerf, known: Map() } }
 
-pub fn Cutter.can_cut(edit self, plates: [Stock], width: Int, length: Int) -> Bool {
+pub fn Cutter.can_cut(edit self, plates: [RectSize], width: Int, length: Int) -> Bool {
   if plates.any(plate => plate.width > width or plate.length > length) { return false }
   if plates.size <= 1 { return true }
   key = (plates.list(), width, length)
@@ -17,9 +17,9 @@ pub fn Cutter.can_cut(edit self, plates: [Stock], width: Int, length: Int) -> Bo
 }
 
 // Tries a cut at every millimeter, with every way to share the plates between its two sides.
-fn Cutter.has_first_cut(edit self, plates: [Stock], width: Int, length: Int) -> Bool {
+fn Cutter.has_first_cut(edit self, plates: [RectSize], width: Int, length: Int) -> Bool {
   for choice in 1..(1 << plates.size) - 1 {
-    var near = List<Stock>(), far = List<Stock>()
+    var near = List<RectSize>(), far = List<RectSize>()
     for at, plate in plates {
       if ((choice >> at) & 1) == 1 { near.push(plate) } else { far.push(plate) }
     }
@@ -37,11 +37,16 @@ fn Cutter.has_first_cut(edit self, plates: [Stock], width: Int, length: Int) -> 
 }
 
 // A sheet that's been taken, with the plates that it has so far.
-data Taken { size: Stock, is_new: Bool, plates: List<Stock> }
+data Taken { size: RectSize, is_new: Bool, plates: List<RectSize> }
 
 // Returns the least new area, offcut area and count of sheets, in that order. It tries each plate
 // on every sheet that's been taken, on every size of stock, and on every offcut that's left.
-pub fn least_cost(plates: [Stock], stock: [Stock], offcuts: [Stock], kerf: Int) -> (Int, Int, Int) {
+pub fn least_cost(
+  plates: [RectSize],
+  stock: [RectSize],
+  offcuts: [RectSize],
+  kerf: Int,
+) -> (Int, Int, Int) {
   var cutter = Cutter(kerf)
   cutter.least_cost([], plates, stock, offcuts) else panic("every plate fits the stock")
 }
@@ -49,9 +54,9 @@ pub fn least_cost(plates: [Stock], stock: [Stock], offcuts: [Stock], kerf: Int) 
 fn Cutter.least_cost(
   edit self,
   taken: [Taken],
-  plates: [Stock],
-  stock: [Stock],
-  offcuts: [Stock],
+  plates: [RectSize],
+  stock: [RectSize],
+  offcuts: [RectSize],
 ) -> (Int, Int, Int)? {
   if not taken.all(sheet => @can_cut(sheet.plates, sheet.size.width, sheet.size.length)) {
     return none

@@ -1,5 +1,5 @@
 import ./samples { pipe, tank_with }
-import ./tank { Stock, Tank }
+import ./tank { RectSize, Tank }
 import ./wall { unroll }
 
 // Follows the cheapest steps, and returns the top of each ring.
@@ -25,7 +25,10 @@ test "a horizontal weld moves out of a hole's way" {
 }
 
 test "widths are mixed to waste the least steel" {
-  stock: List<Stock> = [Stock { width: 1500, length: 3000 }, Stock { width: 1000, length: 3000 }]
+  stock: List<RectSize> = [
+    RectSize { width: 1500, length: 3000 },
+    RectSize { width: 1000, length: 3000 },
+  ]
   tops = cheapest_tops(unroll(Tank { ..tank_with([], height: 2500), stock }))
   expect tops == [1500, 2500] or tops == [1000, 2500]
 }
@@ -40,7 +43,7 @@ test "it finds the fewest rings that trying every height does" (
   levels: [Level; 3],
 ) {
   var tank = tank_with(levels.map(level => pipe("A", 0, level, 2)), height)
-  tank.stock = widths.map(width => Stock { width, length: 3000 })
+  tank.stock = widths.map(width => RectSize { width, length: 3000 })
   tank.rules.min_ring_height = lowest
   tank.rules.opening_clearance = 1
 

@@ -19,10 +19,11 @@ pub type Degrees = Fine where 0 <= it <= 360
 // Names are printed and drawn, so they hold nothing that a terminal or an XML reader would trip on.
 pub type Name = Text where is_printable(it), "must be printable text that isn't blank"
 
-// The size of a plate that can be bought, or of an offcut. Its length goes around the tank.
-pub data Stock { width: Length, length: Length }
+// The size of any rectangle of steel, such as stock, a plate or a spare piece. Its length goes
+// around the tank.
+pub data RectSize { width: Length, length: Length }
 
-pub Stock is Json
+pub RectSize is Json
 
 // One piece on the rack. If it has no thickness, it counts as the tank's.
 pub data Offcut { width: Length, length: Length, thickness: FineLength? = none }
@@ -54,7 +55,7 @@ pub data Tank {
   inside_diameter: Length,
   thickness: FineLength,
   height: Length,
-  stock: List<Stock>,
+  stock: List<RectSize>,
   rules: Rules = Rules {},
   openings: List<Opening>,
   cutting: Cutting? = none,
@@ -69,13 +70,15 @@ fn is_printable(text: Str) -> Bool {
     and text.chars.all(char => not char.is_unsafe_to_print() and Int(char) is not 0xFFFE | 0xFFFF)
 }
 
-pub fn Stock.text(self) -> Text { "{@width} x {@length}" }
+pub fn RectSize.text(self) -> Text { "{@width} x {@length}" }
 
-pub fn Stock.area(self) -> Int { @width * @length }
+pub fn RectSize.area(self) -> Int { @width * @length }
 
-pub fn Stock.holds(self, other: Stock) -> Bool { other.width <= @width and other.length <= @length }
+pub fn RectSize.holds(self, other: RectSize) -> Bool {
+  other.width <= @width and other.length <= @length
+}
 
-pub fn Offcut.size(self) -> Stock { Stock { width: @width, length: @length } }
+pub fn Offcut.size(self) -> RectSize { RectSize { width: @width, length: @length } }
 
 pub fn Shape.width(self) -> FineLength {
   match self {

@@ -14,7 +14,7 @@ fn refusal(before: Str, after: Str) -> Text {
 
 test "reads a tank, with the usual rules if it gives none" {
   tank = read(source)
-  expect tank.thickness == 2.5 and tank.stock == [Stock { width: 1500, length: 3000 }]
+  expect tank.thickness == 2.5 and tank.stock == [RectSize { width: 1500, length: 3000 }]
   expect tank.rules.opening_clearance == 50 and tank.rules.seam_stagger == 300
   expect tank.openings[0]
     == Opening { name: "Valve", angle: 22.5, height: 200, shape: :round(60.3) }

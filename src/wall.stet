@@ -1,7 +1,7 @@
 // The tank's wall, laid flat with its outside face up. x runs to the right from 0 degrees, and y
 // runs up from the bottom edge. Both are in millimeters.
 import math { pi, tau }
-import ./tank { Allowance, Fine, FineLength, Length, Name, Opening, Rules, Shape, Stock, Tank }
+import ./tank { Allowance, Fine, FineLength, Length, Name, Opening, RectSize, Rules, Shape, Tank }
 
 // How far a hole's outline may stray from the true curve between two of its points.
 const outline_tolerance = 0.02
@@ -42,7 +42,7 @@ pub data Wall {
   inside_diameter: Length,
   circumference: Circumference,
   height: Length,
-  stock: List<Stock>,
+  stock: List<RectSize>,
   rules: Rules,
   holes: List<Hole>,
 }
