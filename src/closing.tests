@@ -1,7 +1,6 @@
 import ./layout { Ring }
-import ./samples { sizes, tank_with }
+import ./samples { layout_with, sizes, tank_with }
 import ./tank { Allowance, Tank }
-import ./wall { unroll }
 
 test "the closing plate is the shortest, and on a tie the last of those" {
   expect plate_among([2520]) == 0
@@ -18,7 +17,7 @@ fn misfits_with(allowance: Allowance) -> List<Text> {
     Ring { bottom: 1500, top: 2500, seams: [1000, 3100, 5200] },
   ]
 
-  approved = layout.approve(unroll(tank), rings) else panic("it's valid")
+  approved = layout_with(tank, rings)
   misfits(approved).map(misfit => misfit.text(approved.wall))
 }
 

@@ -1,15 +1,11 @@
-import ./layout { Ring }
 import ./plates
-import ./samples { tank_with }
+import ./samples { one_ring, tank_with }
 import ./tank { Allowance, Opening }
-import ./wall { unroll }
 
 // Draws the plate that runs from 5,000 across 0 degrees to 1,000.
 fn drawing_with(opening: Opening) -> Text {
-  wall = unroll(tank_with([opening], height: 1500))
-  ring = Ring { bottom: 0, top: 1500, seams: [1000, 3000, 5000] }
-  approved = layout.approve(wall, [ring]) else panic("it's valid")
-  svg(wall, plates.of_layout(approved)[2], Set())
+  approved = one_ring(tank_with([opening], height: 1500), [1000, 3000, 5000])
+  svg(approved.wall, plates.of_layout(approved)[2], Set())
 }
 
 test "a plate and its stretched hole are drawn in true millimeters" {
@@ -37,11 +33,10 @@ test "the plate's own size is the one to cut, and it's drawn upright between its
 // Draws a ring whose second plate, of 2,000, is its closing plate.
 fn drawings_with_allowance(allowance: Allowance) -> List<Text> {
   door = Opening { name: "Door", angle: 180, height: 600, shape: :rectangle(400, 400) }
-  var wall = unroll(tank_with([door], height: 1500))
-  wall.rules.trim_allowance = allowance
-  ring = Ring { bottom: 0, top: 1500, seams: [0, 2100, 4100] }
-  approved = layout.approve(wall, [ring]) else panic("it's valid")
-  plates.of_layout(approved).map(plate => svg(wall, plate, Set()))
+  var tank = tank_with([door], height: 1500)
+  tank.rules.trim_allowance = allowance
+  approved = one_ring(tank, [0, 2100, 4100])
+  plates.of_layout(approved).map(plate => svg(approved.wall, plate, Set()))
 }
 
 fn cut_group(drawing: Str) -> Text {

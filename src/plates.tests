@@ -1,15 +1,10 @@
 import ./planted
-import ./samples { pipe, sizes, tank_with }
-import ./search
+import ./samples { found_layout, one_ring, pipe, sizes, tank_with }
 import ./tank { Tank }
-import ./wall { unroll }
 
 test "the plate across 0 degrees gets the holes on both sides of it" {
   openings = [pipe("Before", 350, 500, 50), pipe("On", 0, 700, 50), pipe("After", 10, 900, 50)]
-  ring = Ring { bottom: 0, top: 1500, seams: [1000, 3000, 5000] }
-  approved =
-    layout.approve(unroll(tank_with(openings, height: 1500)), [ring]) else panic("it's valid")
-  plates = of_layout(approved)
+  plates = of_layout(one_ring(tank_with(openings, height: 1500), [1000, 3000, 5000]))
   expect plates.map(plate => "{plate.label()} {plate.length} {plate.cutouts.size}").join(", ")
     == "R1-P1 2000 0, R1-P2 2000 0, R1-P3 2293 3"
   expect plates[2].cutouts.map(cutout => cutout.center().x.to_fixed(1)).join(" ")
@@ -18,7 +13,7 @@ test "the plate across 0 degrees gets the holes on both sides of it" {
 
 test "each opening is cut once, in its place, and clear of its plate's edges" {
   tank = planted.crowded_tank(u64(each(0..20)), stagger: 300, drillings: 80)
-  approved = search.find_layout(unroll(tank)) else panic("this tank has a layout")
+  approved = found_layout(tank)
   var cut = List<Text>()
   for plate in of_layout(approved) {
     for cutout in plate.cutouts {
@@ -42,8 +37,7 @@ test "a closing plate comes from the smallest stock that holds its cut length" {
   (allowance, first) = each((7, "1993 2000 1500 x 2000"), (8, "1993 2001 1500 x 3000"))
   var tank = Tank { ..tank_with([], height: 1500), stock: sizes([(1500, 3000), (1500, 2000)]) }
   tank.rules.trim_allowance = allowance
-  ring = Ring { bottom: 0, top: 1500, seams: [0, 1993, 3993] }
-  approved = layout.approve(unroll(tank), [ring]) else panic("it's valid")
+  approved = one_ring(tank, [0, 1993, 3993])
   plates =
     of_layout(approved).map(plate => "{plate.length} {plate.cut_length} {plate.stock.text()}")
   expect plates.join(", ") == "{first}, 2000 2000 1500 x 2000, 2300 2300 1500 x 3000"

@@ -1,12 +1,15 @@
-// Builds tanks and cutting jobs for the other tests.
+// Builds tanks, layouts and cutting jobs for the other tests.
 import random
 import ./cost
+import ./layout { Layout, Ring }
 import ./plan { Job }
 import ./plates { Plate }
+import ./search
 import ./tank {
   Cutting, Degrees, Distance, FineLength, Kerf, Length, Name, Offcut, Opening, RectSize, Rules,
   Tank,
 }
+import ./wall { unroll }
 
 pub fn pipe(take name: Name, angle: Degrees, height: Distance, diameter: FineLength) -> Opening {
   Opening { name, angle, height, shape: :round(diameter) }
@@ -21,6 +24,18 @@ pub fn tank_with(take openings: List<Opening>, height: Length = 3000) -> Tank {
     stock: [RectSize { width: 1500, length: 3000 }],
     openings,
   }
+}
+
+pub fn layout_with(tank: Tank, take rings: List<Ring>) -> Layout {
+  layout.approve(unroll(tank), rings) else panic("these rings follow the rules")
+}
+
+pub fn one_ring(tank: Tank, take seams: List<Int>) -> Layout {
+  layout_with(tank, [Ring { bottom: 0, top: tank.height, seams }])
+}
+
+pub fn found_layout(tank: Tank) -> Layout {
+  search.find_layout(unroll(tank)) else panic("this tank has a layout")
 }
 
 // Each pair is a width and a length.

@@ -1,12 +1,9 @@
 import ./planted
-import ./samples { pipe, tank_with }
+import ./samples { found_layout, pipe, tank_with }
 import ./tank { Degrees, FineLength, Opening, RectSize, Tank }
 import ./wall { unroll }
 
-fn rings_for(tank: Tank) -> List<Ring> {
-  found = find_layout(unroll(tank)) else panic("this tank has a layout")
-  found.rings
-}
+fn rings_for(tank: Tank) -> List<Ring> { found_layout(tank).rings }
 
 test "a bare tank has whole plates, turned well apart" {
   rings = rings_for(tank_with([], height: 4500))

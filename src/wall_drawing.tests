@@ -1,13 +1,9 @@
-import ./layout { Ring }
-import ./samples { pipe, tank_with }
-import ./search
+import ./samples { found_layout, one_ring, pipe, tank_with }
 import ./tank { Opening }
-import ./wall { unroll }
 
 // The scale is 1:20, and the wall's left edge is 30 mm into the page.
-fn drawing_with(opening: Opening) -> Text {
-  ring = Ring { bottom: 0, top: 1500, seams: [1000, 3000, 5000] }
-  svg(layout.approve(unroll(tank_with([opening], height: 1500)), [ring]) else panic("it's valid"))
+fn drawing_with(opening: Opening, take seams: List<Int> = [1000, 3000, 5000]) -> Text {
+  svg(one_ring(tank_with([opening], height: 1500), seams))
 }
 
 test "each seam is drawn in its place" {
@@ -30,16 +26,13 @@ test "a plate and a hole across 0 degrees show at both edges" {
 }
 
 test "a tall tank is drawn on an upright page" {
-  approved = search.find_layout(unroll(tank_with([], height: 9000))) else panic("it has a layout")
-  expect svg(approved).contains(`width="297mm" height="420mm"`)
+  expect svg(found_layout(tank_with([], height: 9000))).contains(`width="297mm" height="420mm"`)
   expect drawing_with(pipe("Valve", 90, 600, 100)).contains(`width="420mm" height="297mm"`)
 }
 
 test "the number of a wide opening at the wall's left or right edge stays on the paper" {
   door = Opening { name: "Door", angle: each(0, 360), height: 600, shape: :rectangle(1970, 400) }
-  wall = unroll(tank_with([door], height: 1500))
-  ring = Ring { bottom: 0, top: 1500, seams: [1460, 3000, 4833] }
-  drawing = svg(layout.approve(wall, [ring]) else panic("it's valid"))
+  drawing = drawing_with(door, seams: [1460, 3000, 4833])
   (_, some(balloon)) = drawing.cut_text("<circle cx='") else panic("the door has a number")
   x = balloon.cut('\'').0.to_float() else panic("it's a number")
   expect 2.4 <= x <= 417.6
