@@ -1,11 +1,12 @@
 // Each ring has a closing plate, which is cut long, fitted last and trimmed.
-import ./cost
-import ./layout { Layout, Ring }
-import ./plates
+import ./layout { Ring }
 import ./wall { Wall }
 
 // A closing plate that fits no stock once the allowance is added. `length` is the finished one.
 pub data Misfit { label: Text, length: Int, height: Int }
+
+// The allowance may not move a seam, so a layout with any misfit can't be built.
+pub data NoRoomToTrim { misfits: List<Misfit> }
 
 // No plate of the ring is shorter than this one, and those after it are longer.
 pub spec fn closes(wall: Wall, ring: Ring, at: Int) -> Bool {
@@ -21,7 +22,7 @@ pub spec fn length_to_cut(wall: Wall, ring: Ring, at: Int) -> Int {
     + if closes(wall, ring, at) { wall.rules.trim_allowance } else { 0 }
 }
 
-spec fn fits_stock(wall: Wall, ring: Ring) -> Bool {
+pub spec fn fits_stock(wall: Wall, ring: Ring) -> Bool {
   every at in 0..ring.seams.size {
     any stock in wall.stock {
       stock.length >= length_to_cut(wall, ring, at) and stock.width >= ring.top - ring.bottom
@@ -45,27 +46,14 @@ pub fn plate_among(lengths: [Int]) -> Int {
   found
 }
 
-// The allowance may not move a seam, so a layout can't be made if it has any of these.
-pub fn misfits(approved: Layout) -> List<Misfit> {
-  claim result.is_empty() == every ring in approved.rings { fits_stock(approved.wall, ring) }
-
-  wall = approved.wall
-  var found = List<Misfit>()
-  for ring_at, ring in approved.rings {
-    lengths = layout.plate_lengths(ring.seams, wall.circumference)
-    at = plate_among(lengths)
-    (length, height) = (lengths[at], ring.top - ring.bottom)
-    if cost.stock_for(wall.stock, length + wall.rules.trim_allowance, height) is none {
-      found.push(Misfit { label: plates.label(ring_at + 1, at + 1), length, height })
-    }
-  }
-
-  found
-}
-
-pub fn Misfit.text(self, wall: Wall) -> Text {
+fn Misfit.text(self, wall: Wall) -> Text {
   longest = wall.stock.filter(stock => stock.width >= @height).map(stock => stock.length).max()
     else panic("an approved plate fits the stock")
   cut_length = @length + wall.rules.trim_allowance
   "{@label}: it would be cut {cut_length} mm long, but stock that's wide enough is up to {longest} mm long, which leaves room for an allowance of {longest - @length}"
+}
+
+pub fn NoRoomToTrim.text(self, wall: Wall) -> Text {
+  lines = @misfits.map(misfit => "\n  {misfit.text(wall)}")
+  "the trim_allowance of {wall.rules.trim_allowance} mm doesn't fit the stock{lines.join("")}"
 }

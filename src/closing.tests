@@ -1,4 +1,5 @@
 import ./layout { Ring }
+import ./plates
 import ./samples { layout_with, sizes, tank_with }
 import ./tank { Allowance, Tank }
 
@@ -18,7 +19,11 @@ fn misfits_with(allowance: Allowance) -> List<Text> {
   ]
 
   approved = layout_with(tank, rings)
-  misfits(approved).map(misfit => misfit.text(approved.wall))
+  _ = plates.shell_for(approved) catch no_room {
+    return no_room.misfits.map(misfit => misfit.text(approved.wall))
+  }
+
+  []
 }
 
 test "a closing plate may be as long as any stock that's wide enough for it, and no longer" {

@@ -1,22 +1,20 @@
 // The summary that's printed: a line for each plate, any cutting plan's sheets, the stock to
 // fetch, and any warnings.
 import unicode
-import ./layout { Layout }
 import ./plan { Plan, sheet_label }
-import ./plates
+import ./plates { Shell }
 import ./tank { Fine, RectSize }
 import ./wall { Overlap, Wall, overlap_text }
 
 const cut_length_column = 2
 
-pub fn text(approved: Layout, planned: Plan?, overlaps: [Overlap]) -> Text {
-  wall = approved.wall
-  all_plates = plates.of_layout(approved)
+pub fn text(shell: Shell, planned: Plan?, overlaps: [Overlap]) -> Text {
+  wall = shell.layout.wall
   (heading, sources, totals) = match planned {
     none => (
       "Stock",
-      all_plates.map(plate => plate.stock.text()),
-      stock_line(all_plates.map(plate => plate.stock)),
+      shell.plates.map(plate => plate.stock.text()),
+      stock_line(shell.plates.map(plate => plate.stock)),
     )
     some(chosen) =>
       ("Sheet", chosen.sheet_of_each_plate().map(((label, _)) => label), plan_summary(wall, chosen))
@@ -25,7 +23,7 @@ pub fn text(approved: Layout, planned: Plan?, overlaps: [Overlap]) -> Text {
   var rows: List<List<Text>> = [
     ["Plate", "Length", "Cut length", "Height", "Bottom", "Left seam", heading, "Openings"],
   ]
-  for at, plate in all_plates {
+  for at, plate in shell.plates {
     rows.push([
       plate.label(),
       "{plate.length}",
@@ -46,7 +44,7 @@ pub fn text(approved: Layout, planned: Plan?, overlaps: [Overlap]) -> Text {
 
   listing = unicode.format_table(rows, alignments)
   """
-    {wall.name}: {wall.circumference} mm around, {wall.height} mm high, {counts(approved)}
+    {wall.name}: {wall.circumference} mm around, {wall.height} mm high, {counts(shell)}
 
     {listing.trim_end()}
 
@@ -60,9 +58,9 @@ fn warnings(overlaps: [Overlap]) -> Text {
   "\n" + overlaps.map(pair => "Warning: {overlap_text(pair)}\n").join("")
 }
 
-pub fn counts(approved: Layout) -> Text {
-  plate_count = approved.rings.sum(ring => ring.seams.size)
-  "{plate_count.with_noun("plate", "plates")} in {approved.rings.size.with_noun("ring", "rings")}"
+pub fn counts(shell: Shell) -> Text {
+  (plate_count, ring_count) = (shell.plates.size, shell.layout.rings.size)
+  "{plate_count.with_noun("plate", "plates")} in {ring_count.with_noun("ring", "rings")}"
 }
 
 fn stock_line(sizes: [RectSize]) -> Text {

@@ -1,5 +1,6 @@
 // The rules that a layout has to follow. The search only proposes rings, and `approve` decides.
-// Nothing can be listed or drawn without a Layout, and only `approve` makes one.
+// Only `approve` makes a Layout. It settles where the welds go, without regard to the trim
+// allowance, and `plates.shell_for` then turns it into plates to cut.
 import ./wall { Circumference, Hole, Wall }
 
 // A seam is a vertical weld, given by its x. Each plate runs from one seam to the next, and the

@@ -1,11 +1,11 @@
 // tank-shell TANK --out FOLDER
 import cli
 import io
-import ./closing
 import ./cutting_list
 import ./obstructions
 import ./output
 import ./planner
+import ./plates
 import ./search
 import ./tank
 import ./wall
@@ -51,20 +51,16 @@ fn run(options: Options) {
     fail Failure { exit: :cannot_build, message: "no layout was found{lines.join("")}" }
   }
 
-  misfits = closing.misfits(approved).map(misfit => "\n  {misfit.text(flat)}")
-  if not misfits.is_empty() {
-    fail Failure {
-      exit: :cannot_build,
-      message: "the trim_allowance of {flat.rules.trim_allowance} mm doesn't fit the stock{misfits.join("")}",
-    }
+  shell = plates.shell_for(approved) catch no_room {
+    fail Failure { exit: :cannot_build, message: no_room.text(flat) }
   }
 
-  planned = described.cutting.map(cutting => planner.plan_for(approved, cutting))
-  output.save_drawings(options.out.path(), approved, planned, overlaps) catch e {
+  planned = described.cutting.map(cutting => planner.plan_for(shell, cutting))
+  output.save_drawings(options.out.path(), shell, planned, overlaps) catch e {
     fail Failure { exit: :output_lost, message: "the drawings weren't saved: {e}" }
   }
 
-  io.write_stdout(cutting_list.text(approved, planned, overlaps)) catch e {
+  io.write_stdout(cutting_list.text(shell, planned, overlaps)) catch e {
     fail Failure { exit: :output_lost, message: "{e}" }
   }
 }

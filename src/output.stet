@@ -1,10 +1,9 @@
-// Saves a layout's drawings in a folder, with any cutting plan's drawings and leftovers.
+// Saves a shell's drawings in a folder, with any cutting plan's drawings and leftovers.
 import io
 import json
-import ./layout { Layout }
 import ./plan { Plan, sheet_label }
 import ./plate_drawing
-import ./plates
+import ./plates { Shell }
 import ./sheet_drawing
 import ./wall { Overlap }
 import ./wall_drawing
@@ -26,7 +25,7 @@ fn is_drawing(name: Str) -> Bool {
 // A plate cut from an earlier layout's drawing would be scrap, so all the old drawings go before
 // any new one is saved. wall.svg goes first and comes last, so it's only there while the set is
 // whole.
-pub fn save_drawings(path: Path, approved: Layout, planned: Plan?, overlaps: [Overlap]) {
+pub fn save_drawings(path: Path, shell: Shell, planned: Plan?, overlaps: [Overlap]) {
   claim before io.Folder.remove(_, name, _) { is_drawing(name) }
 
   // Nothing is saved until the folder has been locked and cleared, and nothing is removed after.
@@ -55,25 +54,23 @@ pub fn save_drawings(path: Path, approved: Layout, planned: Plan?, overlaps: [Ov
     if is_drawing(name) { folder.remove(name) }
   }
 
+  wall = shell.layout.wall
   overlapping = Set.of(overlaps.flat_map(((first, second)) => [first, second]))
   sheets = planned.map(chosen => chosen.sheet_of_each_plate())
-  for at, plate in plates.of_layout(approved) {
+  for at, plate in shell.plates {
     steel = sheets.map(all => all[at])
-    folder.save(
-      "plate-{plate.label()}.svg",
-      plate_drawing.svg(approved.wall, plate, overlapping, steel),
-    )
+    folder.save("plate-{plate.label()}.svg", plate_drawing.svg(wall, plate, overlapping, steel))
   }
 
   if planned is some(chosen) {
     for at in 0..chosen.sheets.size {
-      folder.save("sheet-{sheet_label(at)}.svg", sheet_drawing.svg(approved.wall, chosen, at))
+      folder.save("sheet-{sheet_label(at)}.svg", sheet_drawing.svg(wall, chosen, at))
     }
 
     folder.save(leftovers_file, "{json.pretty(json.encode(chosen.leftovers()))}\n")
   }
 
-  folder.save(wall_file, wall_drawing.svg(approved))
+  folder.save(wall_file, wall_drawing.svg(shell))
 }
 
 test "only the program's own names count as drawings" {

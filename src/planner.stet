@@ -1,20 +1,19 @@
-// Plans how to cut a layout's plates. The layout is settled by then, so the plan can't affect it.
+// Plans how to cut a shell's plates. The layout is settled by then, so the plan can't affect it.
 import ./best_plan
 import ./greedy_plan
-import ./layout { Layout }
 import ./plan { Job, Plan }
-import ./plates
+import ./plates { Shell }
 import ./tank { Cutting }
 
 // The sheets are in the order of their first plates.
-pub fn plan_for(approved: Layout, cutting: Cutting) -> Plan {
-  claim identical(result.job.plates, plates.of_layout(approved))
-  claim result.job.stock == approved.wall.stock and result.job.rules == approved.wall.rules
-  claim result.job.thickness == approved.wall.thickness and result.job.cutting == cutting
+pub fn plan_for(shell: Shell, cutting: Cutting) -> Plan {
+  claim identical(result.job.plates, shell.plates)
+  claim result.job.stock == shell.layout.wall.stock and result.job.rules == shell.layout.wall.rules
+  claim result.job.thickness == shell.layout.wall.thickness and result.job.cutting == cutting
 
-  wall = approved.wall
+  wall = shell.layout.wall
   job = Job {
-    plates: plates.of_layout(approved),
+    plates: shell.plates,
     thickness: wall.thickness,
     stock: wall.stock,
     rules: wall.rules,

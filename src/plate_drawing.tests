@@ -4,8 +4,8 @@ import ./tank { Allowance, Opening }
 
 // Draws the plate that runs from 5,000 across 0 degrees to 1,000.
 fn drawing_with(opening: Opening) -> Text {
-  approved = one_ring(tank_with([opening], height: 1500), [1000, 3000, 5000])
-  svg(approved.wall, plates.of_layout(approved)[2], Set())
+  shell = plates.shell_for(one_ring(tank_with([opening], height: 1500), [1000, 3000, 5000]))
+  svg(shell.layout.wall, shell.plates[2], Set())
 }
 
 test "a plate and its stretched hole are drawn in true millimeters" {
@@ -35,8 +35,8 @@ fn drawings_with_allowance(allowance: Allowance) -> List<Text> {
   door = Opening { name: "Door", angle: 180, height: 600, shape: :rectangle(400, 400) }
   var tank = tank_with([door], height: 1500)
   tank.rules.trim_allowance = allowance
-  approved = one_ring(tank, [0, 2100, 4100])
-  plates.of_layout(approved).map(plate => svg(approved.wall, plate, Set()))
+  shell = plates.shell_for(one_ring(tank, [0, 2100, 4100]))
+  shell.plates.map(plate => svg(shell.layout.wall, plate, Set()))
 }
 
 fn cut_group(drawing: Str) -> Text {

@@ -1,7 +1,7 @@
 // The plates of a layout, as the workshop cuts them.
 part proofs/plates
 
-import ./closing
+import ./closing { Misfit, NoRoomToTrim }
 import ./cost
 import ./layout { Layout, Ring }
 import ./tank { RectSize }
@@ -25,6 +25,36 @@ pub data Plate {
   stock: RectSize,
   cutouts: List<Cutout>,
 }
+
+// A layout with all its plates, ready to cut. The list, the cutting plan and the drawings are made
+// from a Shell, and only `shell_for` makes one.
+pub type Shell { pub readonly layout: Layout, pub readonly plates: List<Plate> }
+  claim every plate in @plates {
+    is_in_place(@layout, plate) and can_be_cut(@layout.wall, plate)
+  }
+  claim every ring in 1..=@layout.rings.size {
+    length_of_ring(@plates, ring) == @layout.wall.circumference
+  }
+
+  // Only the closing plates are cut long, and no ring goes without its allowance or gets it twice.
+  claim every plate in @plates { has_its_allowance(@layout, plate) }
+  claim every ring in 1..=@layout.rings.size {
+    cut_length_of_ring(@plates, ring)
+      == @layout.wall.circumference + @layout.wall.rules.trim_allowance
+  }
+
+  // Put where they say they go, the plates leave no gap in the wall, and don't overlap.
+  claim every x in 0..@layout.wall.circumference {
+    every y in 0..@layout.wall.height { layers_at(@layout.wall, @plates, x, y) == 1 }
+  }
+
+  // Every opening is cut exactly once, in its place, and nothing else is cut.
+  claim every number in 1..=@layout.wall.holes.size { times_cut(@plates, number) == 1 }
+  claim every plate in @plates {
+    every cutout in plate.cutouts {
+      is_placed(@layout.wall, plate, cutout) and is_clear_of_edges(@layout.wall, plate, cutout)
+    }
+  }
 
 // Measures a point of the hole from the plate's bottom left corner.
 fn Cutout.on_plate(self, point: Point) -> Point {
@@ -55,7 +85,7 @@ pub fn Cutout.outline(self) -> List<Point> {
   @hole.outline.value.map(point => @on_plate(point))
 }
 
-pub fn label(ring: Int, number: Int) -> Text { "R{ring}-P{number}" }
+fn label(ring: Int, number: Int) -> Text { "R{ring}-P{number}" }
 
 pub fn Plate.label(self) -> Text { label(@ring, @number) }
 
@@ -124,7 +154,7 @@ spec fn is_clear_of_edges(wall: Wall, plate: Plate, cutout: Cutout) -> Bool {
 }
 
 // The harm to prevent: a line to cut that comes near an edge of its plate, where there'll be a
-// weld. `of_layout` claims what this requires, for every cutout.
+// weld. A Shell claims what this requires, for every cutout.
 pub proof fn no_cut_is_near_an_edge(wall: Wall, plate: Plate, cutout: Cutout) {
   require can_be_cut(wall, plate), is_clear_of_edges(wall, plate, cutout)
 
@@ -140,77 +170,90 @@ pub proof fn no_cut_is_near_an_edge(wall: Wall, plate: Plate, cutout: Cutout) {
   }
 }
 
-// The cutting list and all the drawings are made from these plates. The layout must have no
-// `closing.misfits`.
-pub fn of_layout(approved: Layout) -> List<Plate> {
+// Fails, and names each closing plate that fits no stock, if there's no room for the allowance.
+pub fn shell_for(approved: Layout) -> Shell {
+  claim succeeds == every ring in approved.rings { closing.fits_stock(approved.wall, ring) }
+  claim if succeeds { identical(result.layout, approved) }
+
   spec wall = approved.wall
-  claim every plate in result { is_in_place(approved, plate) and can_be_cut(wall, plate) }
-  claim every ring in 1..=approved.rings.size { length_of_ring(result, ring) == wall.circumference }
-
-  // Only the closing plates are cut long, and no ring goes without its allowance or gets it twice.
-  claim every plate in result { has_its_allowance(approved, plate) }
-  claim every ring in 1..=approved.rings.size {
-    cut_length_of_ring(result, ring) == wall.circumference + wall.rules.trim_allowance
-  }
-
-  // Put where they say they go, the plates leave no gap in the wall, and don't overlap.
-  claim every x in 0..wall.circumference {
-    every y in 0..wall.height { layers_at(wall, result, x, y) == 1 }
-  }
-
-  // Every opening is cut exactly once, in its place, and nothing else is cut.
-  claim every number in 1..=wall.holes.size { times_cut(result, number) == 1 }
-  claim every plate in result {
-    every cutout in plate.cutouts {
-      is_placed(wall, plate, cutout) and is_clear_of_edges(wall, plate, cutout)
-    }
-  }
-
-  var plates = List<Plate>()
+  var plates = List<Plate>(), misfits = List<Misfit>()
   for at in 0..approved.rings.size {
-    invariant every ring in 1..=approved.rings.size {
-      length_of_ring(plates, ring) == if ring <= at { wall.circumference } else { 0 }
-    }
-
-    invariant every ring in 1..=approved.rings.size {
-      cut_length_of_ring(plates, ring)
-        == if ring <= at { wall.circumference + wall.rules.trim_allowance } else { 0 }
-    }
-
-    invariant every x in 0..wall.circumference {
-      every y in 0..wall.height {
-        layers_at(wall, plates, x, y) == Int(at > 0 and y < approved.rings[at - 1].top)
+    invariant misfits.is_empty()
+      == every ring in approved.rings[..at] { closing.fits_stock(wall, ring) }
+    invariant if misfits.is_empty() {
+      every ring in 1..=approved.rings.size {
+        length_of_ring(plates, ring) == if ring <= at { wall.circumference } else { 0 }
       }
     }
 
-    plates.append(of_ring(approved, at))
+    invariant if misfits.is_empty() {
+      every ring in 1..=approved.rings.size {
+        cut_length_of_ring(plates, ring)
+          == if ring <= at { wall.circumference + wall.rules.trim_allowance } else { 0 }
+      }
+    }
+
+    invariant if misfits.is_empty() {
+      every x in 0..wall.circumference {
+        every y in 0..wall.height {
+          layers_at(wall, plates, x, y) == Int(at > 0 and y < approved.rings[at - 1].top)
+        }
+      }
+    }
+
+    row = of_ring(approved, at) catch misfit {
+      misfits.push(misfit)
+      continue
+    }
+
+    plates.append(row)
   }
 
+  if not misfits.is_empty() { fail NoRoomToTrim { misfits } }
   prove every number in 1..=wall.holes.size { times_cut(plates, number) == 1 } by {
     cut_where_covered(wall, plates, number)
   }
 
-  plates
+  Shell { layout: approved, plates }
 }
 
-pub fn of_ring(approved: Layout, ring_at: Size) -> List<Plate> {
+// Every finished plate of a Layout fits the stock, so only the closing plate can be a Misfit.
+fn of_ring(approved: Layout, ring_at: Size) -> List<Plate> {
   require ring_at < approved.rings.size
-  claim result.sum(plate => plate.length) == approved.wall.circumference
-  claim result.sum(plate => plate.cut_length)
-    == approved.wall.circumference + approved.wall.rules.trim_allowance
-  claim result.map(plate => plate.start) == approved.rings[ring_at].seams
-  claim every plate in result {
-    plate.ring == ring_at + 1 and is_in_place(approved, plate) and can_be_cut(approved.wall, plate)
+  claim succeeds == closing.fits_stock(approved.wall, approved.rings[ring_at])
+  claim if succeeds {
+    result.sum(plate => plate.length) == approved.wall.circumference
   }
 
-  claim every plate in result {
-    has_its_holes(approved.wall, plate) and has_its_allowance(approved, plate)
+  claim if succeeds {
+    result.sum(plate => plate.cut_length)
+      == approved.wall.circumference + approved.wall.rules.trim_allowance
   }
 
-  claim every x in 0..approved.wall.circumference {
-    every y in 0..approved.wall.height {
-      layers_at(approved.wall, result, x, y)
-        == Int(approved.rings[ring_at].bottom <= y < approved.rings[ring_at].top)
+  claim if succeeds {
+    result.map(plate => plate.start) == approved.rings[ring_at].seams
+  }
+
+  claim if succeeds {
+    every plate in result {
+      plate.ring == ring_at + 1
+        and is_in_place(approved, plate)
+        and can_be_cut(approved.wall, plate)
+    }
+  }
+
+  claim if succeeds {
+    every plate in result {
+      has_its_holes(approved.wall, plate) and has_its_allowance(approved, plate)
+    }
+  }
+
+  claim if succeeds {
+    every x in 0..approved.wall.circumference {
+      every y in 0..approved.wall.height {
+        layers_at(approved.wall, result, x, y)
+          == Int(approved.rings[ring_at].bottom <= y < approved.rings[ring_at].top)
+      }
     }
   }
 
@@ -225,6 +268,8 @@ pub fn of_ring(approved: Layout, ring_at: Size) -> List<Plate> {
       == lengths[..at].sum() + if closing_at < at { wall.rules.trim_allowance } else { 0 }
 
     cut_length = if at == closing_at { length + wall.rules.trim_allowance } else { length }
+    stock = cost.stock_for(wall.stock, cut_length, height)
+      else fail Misfit { label: label(ring_at + 1, at + 1), length, height }
     blank = Plate {
       ring: ring_at + 1,
       number: at + 1,
@@ -233,8 +278,7 @@ pub fn of_ring(approved: Layout, ring_at: Size) -> List<Plate> {
       length,
       cut_length,
       height,
-      stock: cost.stock_for(wall.stock, cut_length, height)
-        else panic("a layout with misfits is refused"),
+      stock,
       cutouts: [],
     }
 

@@ -3,7 +3,7 @@ import markup
 import ./cutting_list
 import ./layout { Layout }
 import ./paper { Area, Page, fine, number }
-import ./plates { Plate }
+import ./plates { Plate, Shell }
 import ./wall { Wall }
 
 // The page's size, and how much of it the wall may take.
@@ -28,8 +28,8 @@ fn View.area(self, left: Int, right: Int, bottom: Int, top: Int) -> Area {
   }
 }
 
-pub fn svg(approved: Layout) -> Text {
-  wall = approved.wall
+pub fn svg(shell: Shell) -> Text {
+  wall = shell.layout.wall
   orientation: Orientation = if 4 * wall.height > 3 * wall.circumference {
     :portrait
   } else {
@@ -38,7 +38,7 @@ pub fn svg(approved: Layout) -> Text {
 
   scale = paper.scale_to_fit((wall.circumference, wall.height), orientation.room)
   var page = Page(orientation.width, orientation.height, "Unrolled wall · {wall.name}", [
-    "Inside diameter {wall.inside_diameter}, height {wall.height}, thickness {fine(wall.thickness)}, {cutting_list.counts(approved)}. Millimeters, scale 1:{scale}.",
+    "Inside diameter {wall.inside_diameter}, height {wall.height}, thickness {fine(wall.thickness)}, {cutting_list.counts(shell)}. Millimeters, scale 1:{scale}.",
     "This is the OUTSIDE face. Angles run counterclockwise seen from above. The left and right edges meet when the wall is rolled.",
     "Welds (red) keep {wall.rules.opening_clearance} from the openings (yellow), and seams keep {wall.rules.seam_stagger} from those of the next ring.",
   ])
@@ -49,15 +49,14 @@ pub fn svg(approved: Layout) -> Text {
     scale: F64(scale),
   }
 
-  all_plates = plates.of_layout(approved)
-  draw_steel(edit page, view, wall, all_plates)
+  draw_steel(edit page, view, wall, shell.plates)
   draw_holes(edit page, view, wall)
-  draw_welds(edit page, view, approved)
-  draw_scales(edit page, view, approved)
-  label_plates(edit page, view, wall, all_plates)
+  draw_welds(edit page, view, shell.layout)
+  draw_scales(edit page, view, shell.layout)
+  label_plates(edit page, view, wall, shell.plates)
   label_holes(edit page, view, wall)
   if not wall.holes.is_empty() {
-    page.table(view.face.bottom() + 20.0, opening_table(all_plates))
+    page.table(view.face.bottom() + 20.0, opening_table(shell.plates))
   }
 
   page.svg()

@@ -3,7 +3,7 @@ import ./tank { Opening }
 
 // The scale is 1:20, and the wall's left edge is 30 mm into the page.
 fn drawing_with(opening: Opening, take seams: List<Int> = [1000, 3000, 5000]) -> Text {
-  svg(one_ring(tank_with([opening], height: 1500), seams))
+  svg(plates.shell_for(one_ring(tank_with([opening], height: 1500), seams)))
 }
 
 test "each seam is drawn in its place" {
@@ -26,7 +26,8 @@ test "a plate and a hole across 0 degrees show at both edges" {
 }
 
 test "a tall tank is drawn on an upright page" {
-  expect svg(found_layout(tank_with([], height: 9000))).contains(`width="297mm" height="420mm"`)
+  shell = plates.shell_for(found_layout(tank_with([], height: 9000)))
+  expect svg(shell).contains(`width="297mm" height="420mm"`)
   expect drawing_with(pipe("Valve", 90, 600, 100)).contains(`width="420mm" height="297mm"`)
 }
 
