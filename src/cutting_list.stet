@@ -2,55 +2,69 @@
 // fetch, and any warnings.
 import unicode
 import ./plan { Plan, sheet_label }
-import ./plates { Shell }
+import ./plates { Plate, Shell }
 import ./tank { Fine, RectSize }
 import ./wall { Overlap, Wall, overlap_text }
 
-const cut_length_column = 2
+data Column { heading: Text, align: unicode.Align, cells: List<Text> }
 
 pub fn text(shell: Shell, planned: Plan?, overlaps: [Overlap]) -> Text {
   wall = shell.layout.wall
-  (heading, sources, totals) = match planned {
-    none => (
-      "Stock",
-      shell.plates.map(plate => plate.stock.text()),
-      stock_line(shell.plates.map(plate => plate.stock)),
-    )
-    some(chosen) =>
-      ("Sheet", chosen.sheet_of_each_plate().map(((label, _)) => label), plan_summary(wall, chosen))
+  totals = match planned {
+    none => stock_line(shell.plates.map(plate => plate.stock))
+    some(chosen) => plan_summary(wall, chosen)
   }
 
-  var rows: List<List<Text>> = [
-    ["Plate", "Length", "Cut length", "Height", "Bottom", "Left seam", heading, "Openings"],
-  ]
-  for at, plate in shell.plates {
-    rows.push([
-      plate.label(),
-      "{plate.length}",
-      "{plate.cut_length}",
-      "{plate.height}",
-      "{plate.bottom}",
-      "{plate.start}",
-      sources[at],
-      plate.cutouts.map(cutout => "{cutout.hole.opening.name}").join(", "),
-    ])
-  }
-
-  var alignments: List<unicode.Align> = [:left, :right, :right, :right, :right, :right]
-  if wall.rules.trim_allowance == 0 {
-    for edit row in rows { _ = row.remove(cut_length_column) }
-    _ = alignments.remove(cut_length_column)
-  }
-
-  listing = unicode.format_table(rows, alignments)
   """
     {wall.name}: {wall.circumference} mm around, {wall.height} mm high, {counts(shell)}
 
-    {listing.trim_end()}
+    {table_of(plate_columns(shell, planned))}
 
     {totals}
     {warnings(overlaps)}
     """
+}
+
+fn plate_columns(shell: Shell, planned: Plan?) -> List<Column> {
+  plates = shell.plates
+  var columns = List<Column>()
+  columns.push(words("Plate", plates.map(plate => plate.label())))
+  columns.push(numbers("Length", plates.map(plate => plate.length)))
+  if shell.layout.wall.rules.trim_allowance > 0 {
+    columns.push(numbers("Cut length", plates.map(plate => plate.cut_length)))
+  }
+
+  columns.push(numbers("Height", plates.map(plate => plate.height)))
+  columns.push(numbers("Bottom", plates.map(plate => plate.bottom)))
+  columns.push(numbers("Left seam", plates.map(plate => plate.start)))
+  columns.push(match planned {
+    none => words("Stock", plates.map(plate => plate.stock.text()))
+    some(chosen) => words("Sheet", chosen.sheet_of_each_plate().map(((label, _)) => label))
+  })
+
+  columns.push(words("Openings", plates.map(opening_names)))
+  columns
+}
+
+fn opening_names(plate: Plate) -> Text {
+  plate.cutouts.map(cutout => "{cutout.hole.opening.name}").join(", ")
+}
+
+fn words(heading: Str, take cells: List<Text>) -> Column { Column { heading, align: :left, cells } }
+
+fn numbers(heading: Str, values: [Int]) -> Column {
+  Column { heading, align: :right, cells: values.map(value => "{value}") }
+}
+
+fn table_of(take columns: List<Column>) -> Text {
+  alignments = columns.map(column => column.align)
+  var rows = List.filled(1 + columns[0].cells.size, List<Text>())
+  for column in take columns {
+    rows[0].push(column.heading)
+    for at, cell in take column.cells { rows[1 + at].push(cell) }
+  }
+
+  unicode.format_table(rows, alignments).trim_end()
 }
 
 fn warnings(overlaps: [Overlap]) -> Text {
