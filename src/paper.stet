@@ -6,7 +6,11 @@ import ./tank { Fine, Shape }
 import ./wall { Point }
 
 const style: Html = embed "paper.html"
+
+// These rules are apart from the others because only a page that has a warning gets them, next to
+// its frame. In paper.html they would be written into every drawing.
 const warning_style: Html = embed "warning.html"
+
 pub const margin = 15.0
 const row_height = 5.0
 const line_height = 4.5
@@ -58,12 +62,6 @@ pub fn Area.center(self) -> Point { Point { x: @left + @width / 2.0, y: @top + @
 
 pub fn Area.rectangle(self, class: Str) -> Html {
   "<rect x='{number(@left)}' y='{number(@top)}' width='{number(@width)}' height='{number(@height)}' class='{class}'/>"
-}
-
-// Returns the transform that puts true millimeters in this area, from its bottom left corner.
-pub fn Area.placing(self, scale: Int) -> Text {
-  shrink = number(1.0 / F64(scale), 8)
-  "translate({number(@left)} {number(@bottom())}) scale({shrink} -{shrink})"
 }
 
 fn Area.overlaps(self, other: Area) -> Bool {

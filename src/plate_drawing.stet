@@ -3,7 +3,8 @@ import markup
 import ./paper { Area, Page, fine, number }
 import ./plates { Cutout, Plate }
 import ./tank { Name, RectSize }
-import ./wall { Point, Wall }
+import ./view { View }
+import ./wall { Wall }
 
 const room = (235, 100)
 
@@ -41,13 +42,18 @@ pub fn svg(
     names.filter(name => overlapping.has(name)).map(name => "“{name}”"),
   )
 
-  (width, height) = (F64(plate.cut_length) / F64(scale), F64(plate.height) / F64(scale))
-  face = Area { left: paper.margin + 8.0, top: max(48.0, page.header_bottom + 8.0), width, height }
-  page.add(cut_lines(plate, face, scale))
+  view = View(
+    (plate.cut_length, plate.height),
+    scale,
+    left: paper.margin + 8.0,
+    top: max(48.0, page.header_bottom + 8.0),
+  )
+  face = view.face
+  page.add(view.cut_group(edge_and_holes(plate), fill: "#fff"))
   page.text(face.center().x, face.top - 2.0, "▲ TOP", "middle note")
   var dimension_y = face.bottom() + 9.0
   if allowance > 0 {
-    mark_trim(edit page, plate, face, F64(scale), dimension_y)
+    mark_trim(edit page, view, plate, dimension_y)
     dimension_y += 7.0
     page.text(face.right() + 3.0, dimension_y + 1.0, "as cut")
   }
@@ -55,51 +61,43 @@ pub fn svg(
   page.dimension_across(face.left, face.right(), dimension_y, "{plate.cut_length}")
   page.dimension_up(face.right() + 6.0, face.top, face.bottom(), "{plate.height}")
   if not plate.cutouts.is_empty() {
-    mark_holes(edit page, plate, face, F64(scale))
+    mark_holes(edit page, view, plate)
     page.table(dimension_y + 10.0, hole_table(plate))
   }
 
   page.svg()
 }
 
-// Inside this group, coordinates are true millimeters from the plate's bottom left corner, so that
-// a cutting program can take them as they are.
-fn cut_lines(plate: Plate, face: Area, scale: Int) -> Html {
-  var holes = List<Html>()
+// The lines to cut, in true millimeters. On the page they're scaled down by `View.cut_group`.
+fn edge_and_holes(plate: Plate) -> List<Html> {
+  var shapes: List<Html> = [
+    "<rect width=\"{plate.cut_length}\" height=\"{plate.height}\" style=\"fill: #e3e9ef\"/>\n",
+  ]
   for cutout in plate.cutouts {
     points = cutout.outline().map(point => "{number(point.x, 3)},{number(point.y, 3)}")
-    holes.push("<polygon data-opening='{cutout.number}' points='{points.join(" ")}'/>\n")
+    shapes.push("<polygon data-opening='{cutout.number}' points='{points.join(" ")}'/>\n")
   }
 
-  """
-    <g id="cut" class="cut" transform="{face.placing(scale)}" stroke-width="{number(0.35 * F64(scale))}" fill="#fff">
-    <rect width="{plate.cut_length}" height="{plate.height}" style="fill: #e3e9ef"/>
-    {holes}</g>
-    """
+  shapes
 }
 
 // The dashed line runs on down to the finished length's dimension, so that it shows even if it's
 // too near the plate's edge to be told from it. It's outside the group `cut`, or a machine would
 // cut it.
-fn mark_trim(edit page: Page, plate: Plate, face: Area, scale: F64, dimension_y: F64) {
-  x = face.left + F64(plate.length) / scale
+fn mark_trim(edit page: Page, view: View, plate: Plate, dimension_y: F64) {
+  (face, x) = (view.face, view.x(plate.length))
   page.line(x, face.top, x, dimension_y, "dashed")
   page.reserve(Area { ..face, left: x, width: 0.0 })
   page.dimension_across(face.left, x, dimension_y, "{plate.length}")
   page.text(face.right() + 3.0, dimension_y + 1.0, "after trimming")
 }
 
-fn mark_holes(edit page: Page, plate: Plate, face: Area, scale: F64) {
+fn mark_holes(edit page: Page, view: View, plate: Plate) {
   areas = plate.cutouts.map(cutout => {
-    center = Point {
-      x: face.left + cutout.center().x / scale,
-      y: face.bottom() - cutout.center().y / scale,
-    }
-
-    Area.around(center, cutout.hole.flat_width / scale, cutout.hole.flat_height() / scale)
+    view.area_around(cutout.center(), cutout.hole.flat_width, cutout.hole.flat_height())
   })
 
-  page.reserve_around(face)
+  page.reserve_around(view.face)
   for area in areas {
     page.reserve(area)
     page.line(area.left - 1.5, area.center().y, area.right() + 1.5, area.center().y, "faint")

@@ -4,7 +4,8 @@ import ./paper { Area, Page, fine, number }
 import ./plan { Job, Plan, sheet_label }
 import ./sheet { Cut, Direction, Rect, Sheet }
 import ./tank { RectSize }
-import ./wall { Point, Wall }
+import ./view { View }
+import ./wall { Wall }
 
 const room = (200, 80)
 
@@ -15,20 +16,6 @@ const plate_room = (10, 10)
 // Dimensions are in lanes, below the sheet and to its right.
 const lane_height = 7.0
 const lane_width = 14.0
-
-// Where the steel is on the paper.
-data View { face: Area, scale: F64 }
-
-fn View.x(self, x: Int) -> F64 { @face.left + F64(x) / @scale }
-
-fn View.y(self, y: Int) -> F64 { @face.bottom() - F64(y) / @scale }
-
-fn View.point(self, place: (Int, Int)) -> Point { Point { x: @x(place.0), y: @y(place.1) } }
-
-fn View.area(self, rect: Rect) -> Area {
-  (width, height) = (F64(rect.size().length) / @scale, F64(rect.size().width) / @scale)
-  Area { left: @x(rect.left), top: @y(rect.top), width, height }
-}
 
 pub fn svg(wall: Wall, planned: Plan, sheet_at: Size) -> Text {
   (job, sheet) = (planned.job, planned.sheets[sheet_at])
@@ -53,19 +40,26 @@ pub fn svg(wall: Wall, planned: Plan, sheet_at: Size) -> Text {
     with_holes.map(plate => plate.label()),
   )
 
-  (width, height) = (F64(sheet.size.length) / F64(scale), F64(sheet.size.width) / F64(scale))
-  face = Area { left: paper.margin + 8.0, top: max(44.0, page.header_bottom + 3.0), width, height }
-  view = View { face, scale: F64(scale) }
+  view = View(
+    (sheet.size.length, sheet.size.width),
+    scale,
+    left: paper.margin + 8.0,
+    top: max(44.0, page.header_bottom + 3.0),
+  )
+  face = view.face
 
   (below, beside) = (lanes(sheet, :across, 12 * scale), lanes(sheet, :along, 4 * scale))
   table_top = face.bottom() + 12.0 + lane_height * F64(below.size)
   page.grow_to(face.right() + 6.0 + lane_width * F64(beside.size), table_top)
 
-  page.add(cut_lines(job, sheet, face, scale))
+  page.add(view.cut_group(pieces_and_cuts(job, sheet), fill: "none"))
   draw_dimensions(edit page, view, below, beside)
   number_cuts(edit page, view, sheet.cuts)
   names = piece_names(job, sheet)
-  for rect, name in names { page.label(view.area(rect), name) }
+  for rect, name in names {
+    page.label(view.area(rect.left, rect.right, rect.bottom, rect.top), name)
+  }
+
   if not sheet.cuts.is_empty() { page.table(table_top, cut_table(sheet, names)) }
   page.svg()
 }
@@ -89,8 +83,8 @@ fn ends_of(cut: Cut) -> ((Int, Int), (Int, Int)) {
   }
 }
 
-// Inside this group, coordinates are true millimeters from the sheet's bottom left corner.
-fn cut_lines(job: Job, sheet: Sheet, face: Area, scale: Int) -> Html {
+// The plates, the kept pieces, the cuts and the sheet's edge, in true millimeters.
+fn pieces_and_cuts(job: Job, sheet: Sheet) -> List<Html> {
   var shapes = List<Html>()
   for piece in sheet.pieces {
     (rect, label) = (piece.rect, job.plates[piece.plate else continue].label())
@@ -112,11 +106,8 @@ fn cut_lines(job: Job, sheet: Sheet, face: Area, scale: Int) -> Html {
     )
   }
 
-  """
-    <g id="cut" class="cut" transform="{face.placing(scale)}" stroke-width="{number(0.35 * F64(scale))}" fill="none">
-    {shapes}<rect width="{sheet.size.length}" height="{sheet.size.width}"/>
-    </g>
-    """
+  shapes.push("<rect width=\"{sheet.size.length}\" height=\"{sheet.size.width}\"/>\n")
+  shapes
 }
 
 // Returns the stretches to dimension: one from its piece's edge to each cut in this direction, and
@@ -162,7 +153,11 @@ fn draw_dimensions(
 
 // A number keeps clear of the places where cuts meet, so that it's plain which one it's on.
 fn number_cuts(edit page: Page, view: View, cuts: [Cut]) {
-  lines = cuts.map(cut => (view.point(ends_of(cut).0), view.point(ends_of(cut).1)))
+  lines = cuts.map(cut => {
+    ((x1, y1), (x2, y2)) = ends_of(cut)
+    (view.point_at(x1, y1), view.point_at(x2, y2))
+  })
+
   for (from, to) in lines {
     for end in [from, to] { page.reserve(Area.around(end, 0.0, 0.0)) }
   }

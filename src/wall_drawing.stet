@@ -4,28 +4,13 @@ import ./cutting_list
 import ./layout { Layout }
 import ./paper { Area, Page, fine, number }
 import ./plates { Plate, Shell }
-import ./wall { Wall }
+import ./view { View }
+import ./wall { Point, Wall }
 
 // The page's size, and how much of it the wall may take.
 table Orientation | width: F64 | height: F64 | room: (Int, Int) {
   landscape       | 420.0      | 297.0       | (350, 175)
   portrait        | 297.0      | 420.0       | (230, 290)
-}
-
-// Where the wall is on the paper.
-data View { face: Area, scale: F64 }
-
-fn View.x(self, x: F64) -> F64 { @face.left + x / @scale }
-
-fn View.y(self, y: F64) -> F64 { @face.bottom() - y / @scale }
-
-fn View.area(self, left: Int, right: Int, bottom: Int, top: Int) -> Area {
-  Area {
-    left: @x(F64(left)),
-    top: @y(F64(top)),
-    width: F64(right - left) / @scale,
-    height: F64(top - bottom) / @scale,
-  }
 }
 
 pub fn svg(shell: Shell) -> Text {
@@ -36,19 +21,15 @@ pub fn svg(shell: Shell) -> Text {
     :landscape
   }
 
-  scale = paper.scale_to_fit((wall.circumference, wall.height), orientation.room)
+  size: (Int, Int) = (wall.circumference, wall.height)
+  scale = paper.scale_to_fit(size, orientation.room)
   var page = Page(orientation.width, orientation.height, "Unrolled wall · {wall.name}", [
     "Inside diameter {wall.inside_diameter}, height {wall.height}, thickness {fine(wall.thickness)}, {cutting_list.counts(shell)}. Millimeters, scale 1:{scale}.",
     "This is the OUTSIDE face. Angles run counterclockwise seen from above. The left and right edges meet when the wall is rolled.",
     "Welds (red) keep {wall.rules.opening_clearance} from the openings (yellow), and seams keep {wall.rules.seam_stagger} from those of the next ring.",
   ])
 
-  (width, height) = (F64(wall.circumference) / F64(scale), F64(wall.height) / F64(scale))
-  view = View {
-    face: Area { left: paper.margin + 15.0, top: 52.0, width, height },
-    scale: F64(scale),
-  }
-
+  view = View(size, scale, left: paper.margin + 15.0, top: 52.0)
   draw_steel(edit page, view, wall, shell.plates)
   draw_holes(edit page, view, wall)
   draw_welds(edit page, view, shell.layout)
@@ -93,7 +74,8 @@ fn draw_holes(edit page: Page, view: View, wall: Wall) {
       )
       page.reserve(view.area(hole.left + shift, hole.right + shift, hole.bottom, hole.top))
       points = hole.outline.value.map(point => {
-        "{number(view.x(point.x + F64(shift)))},{number(view.y(point.y))}"
+        spot = view.point(Point { ..point, x: point.x + F64(shift) })
+        "{number(spot.x)},{number(spot.y)}"
       })
 
       outlines.push("<polygon points='{points.join(" ")}' class='hole'/>\n")
@@ -109,14 +91,14 @@ fn draw_welds(edit page: Page, view: View, approved: Layout) {
   for x in [face.left, face.right()] { page.line(x, face.top, x, face.bottom(), "dashed") }
   page.line(face.left, face.bottom(), face.right(), face.bottom(), "weld")
   for ring in approved.rings {
-    top = view.y(F64(ring.top))
+    top = view.y(ring.top)
     page.line(face.left, top, face.right(), top, "weld")
     page.reserve(Area { ..face, top, height: 0.0 })
     for seam in ring.seams {
-      x = view.x(F64(seam))
-      page.line(x, top, x, view.y(F64(ring.bottom)), "weld")
+      x = view.x(seam)
+      page.line(x, top, x, view.y(ring.bottom), "weld")
       if seam == 0 {
-        page.line(face.right(), top, face.right(), view.y(F64(ring.bottom)), "weld")
+        page.line(face.right(), top, face.right(), view.y(ring.bottom), "weld")
       }
 
       page.reserve(view.area(seam, seam, ring.bottom, ring.top))
@@ -136,9 +118,9 @@ fn draw_scales(edit page: Page, view: View, approved: Layout) {
 
   page.text(face.left - 2.0, face.bottom() + 1.0, "0", "end")
   for ring in approved.rings {
-    top = view.y(F64(ring.top))
+    top = view.y(ring.top)
     page.text(face.left - 2.0, top + 1.0, "{ring.top}", "end")
-    page.dimension_up(face.right() + 6.0, top, view.y(F64(ring.bottom)), "{ring.top - ring.bottom}")
+    page.dimension_up(face.right() + 6.0, top, view.y(ring.bottom), "{ring.top - ring.bottom}")
   }
 
   page.dimension_across(
