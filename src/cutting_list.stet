@@ -39,7 +39,7 @@ fn plate_columns(shell: Shell, planned: Plan?) -> List<Column> {
   columns.push(numbers("Left seam", plates.map(plate => plate.start)))
   columns.push(match planned {
     none => words("Stock", plates.map(plate => plate.stock.text()))
-    some(chosen) => words("Sheet", chosen.sheet_of_each_plate().map(((label, _)) => label))
+    some(chosen) => words("Sheet", chosen.sheet_of_each_plate().map(sheet => sheet.label))
   })
 
   columns.push(words("Openings", plates.map(opening_names)))

@@ -58,8 +58,8 @@ pub fn save_drawings(path: Path, shell: Shell, planned: Plan?, overlaps: [Overla
   overlapping = Set.of(overlaps.flat_map(((first, second)) => [first, second]))
   sheets = planned.map(chosen => chosen.sheet_of_each_plate())
   for at, plate in shell.plates {
-    steel = sheets.map(all => all[at])
-    folder.save("plate-{plate.label()}.svg", plate_drawing.svg(wall, plate, overlapping, steel))
+    sheet = sheets.map(all => all[at])
+    folder.save("plate-{plate.label()}.svg", plate_drawing.svg(wall, plate, overlapping, sheet))
   }
 
   if planned is some(chosen) {

@@ -147,14 +147,16 @@ pub fn offcut_area(sheets: [Sheet]) -> Int {
 
 pub fn sheet_label(at: Size) -> Text { "S{at + 1}" }
 
-// Returns the name and the size of each plate's sheet.
-pub fn Plan.sheet_of_each_plate(self) -> List<(Text, RectSize)> {
+// What the list and a plate's drawing say of the sheet that the plate is cut from.
+pub data LabeledSheet { label: Text, size: RectSize }
+
+pub fn Plan.sheet_of_each_plate(self) -> List<LabeledSheet> {
   var places = List.filled(@job.plates.size, Size(0))
   for at, sheet in @sheets {
     for plate in sheet.plates() { places[plate] = at }
   }
 
-  places.map(at => (sheet_label(at), @sheets[at].size))
+  places.map(at => LabeledSheet { label: sheet_label(at), size: @sheets[at].size })
 }
 
 // Returns the rack after the job: the unused offcuts, and then the kept pieces.

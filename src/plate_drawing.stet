@@ -1,71 +1,66 @@
 // The drawing that one plate is cut from, on A4.
 import markup
 import ./paper { Area, Page, fine, number }
+import ./plan { LabeledSheet }
 import ./plates { Cutout, Plate }
-import ./tank { Name, RectSize }
+import ./tank { Name }
 import ./view { View }
 import ./wall { Wall }
 
 const room = (235, 100)
 
-// `overlapping` has each of the tank's openings that overlaps another. If there's a cutting plan,
-// `steel` is the name and the size of the plate's sheet.
-pub fn svg(
-  wall: Wall,
-  plate: Plate,
-  overlapping: Set<Name>,
-  steel: (Text, RectSize)? = none,
-) -> Text {
-  (source, size) = match steel {
-    some((label, sheet_size)) => ("sheet {label},", sheet_size)
+// `overlapping` has each of the tank's openings that overlaps another. A plate has a `sheet` only
+// if there's a cutting plan.
+pub fn svg(wall: Wall, plate: Plate, overlapping: Set<Name>, sheet: LabeledSheet? = none) -> Text {
+  size = (plate.cut_length, plate.height)
+  scale = paper.scale_to_fit(size, room)
+  var page = Page(297.0, 210.0, "{plate.label()} · {wall.name}", notes(wall, plate, sheet, scale))
+  warn_of_overlaps(edit page, plate, overlapping)
+
+  view = View(size, scale, left: paper.margin + 8.0, top: max(48.0, page.header_bottom + 8.0))
+  draw_plate(edit page, view, plate)
+  lengths_bottom = draw_lengths(edit page, view, plate)
+  page.dimension_up(view.face.right() + 6.0, view.face.top, view.face.bottom(), "{plate.height}")
+  if not plate.cutouts.is_empty() {
+    mark_holes(edit page, view, plate)
+    page.table(lengths_bottom + 10.0, hole_table(plate))
+  }
+
+  page.svg()
+}
+
+fn notes(wall: Wall, plate: Plate, sheet: LabeledSheet?, scale: Int) -> List<Text> {
+  (source, size) = match sheet {
+    some(planned) => ("sheet {planned.label},", planned.size)
     none => ("stock", plate.stock)
   }
 
-  scale = paper.scale_to_fit((plate.cut_length, plate.height), room)
-  var notes: List<Text> = [
+  var lines: List<Text> = [
     "Cut {plate.cut_length} × {plate.height} × {fine(wall.thickness)} from {source} {size.width} wide and {size.length} long. Millimeters, scale 1:{scale}.",
     "This is the OUTSIDE face. Roll it along its length to an inside diameter of {wall.inside_diameter}. The holes are already stretched for rolling.",
     "The bottom edge goes {plate.bottom} up the wall, and the left edge {plate.start} around it, at {number(wall.angle_at(plate.start))}°.",
   ]
 
-  allowance = plate.cut_length - plate.length
-  if allowance > 0 {
-    notes.push(
-      "This plate closes its ring, and has {allowance} extra at its right end. Fit it last, and trim it along the dashed line at fit-up."
+  if plate.allowance() > 0 {
+    lines.push(
+      "This plate closes its ring, and has {plate.allowance()} extra at its right end. Fit it last, and trim it along the dashed line at fit-up."
     )
   }
 
-  var page = Page(297.0, 210.0, "{plate.label()} · {wall.name}", notes)
+  lines
+}
+
+fn warn_of_overlaps(edit page: Page, plate: Plate, overlapping: Set<Name>) {
   names = plate.cutouts.map(cutout => cutout.hole.opening.name)
   page.warn_of(
     "WARNING! Each of these openings overlaps another",
     names.filter(name => overlapping.has(name)).map(name => "“{name}”"),
   )
+}
 
-  view = View(
-    (plate.cut_length, plate.height),
-    scale,
-    left: paper.margin + 8.0,
-    top: max(48.0, page.header_bottom + 8.0),
-  )
-  face = view.face
+fn draw_plate(edit page: Page, view: View, plate: Plate) {
   page.add(view.cut_group(edge_and_holes(plate), fill: "#fff"))
-  page.text(face.center().x, face.top - 2.0, "▲ TOP", "middle note")
-  var dimension_y = face.bottom() + 9.0
-  if allowance > 0 {
-    mark_trim(edit page, view, plate, dimension_y)
-    dimension_y += 7.0
-    page.text(face.right() + 3.0, dimension_y + 1.0, "as cut")
-  }
-
-  page.dimension_across(face.left, face.right(), dimension_y, "{plate.cut_length}")
-  page.dimension_up(face.right() + 6.0, face.top, face.bottom(), "{plate.height}")
-  if not plate.cutouts.is_empty() {
-    mark_holes(edit page, view, plate)
-    page.table(dimension_y + 10.0, hole_table(plate))
-  }
-
-  page.svg()
+  page.text(view.face.center().x, view.face.top - 2.0, "▲ TOP", "middle note")
 }
 
 // The lines to cut, in true millimeters. On the page they're scaled down by `View.cut_group`.
@@ -81,15 +76,28 @@ fn edge_and_holes(plate: Plate) -> List<Html> {
   shapes
 }
 
-// The dashed line runs on down to the finished length's dimension, so that it shows even if it's
-// too near the plate's edge to be told from it. It's outside the group `cut`, or a machine would
-// cut it.
-fn mark_trim(edit page: Page, view: View, plate: Plate, dimension_y: F64) {
-  (face, x) = (view.face, view.x(plate.length))
-  page.line(x, face.top, x, dimension_y, "dashed")
-  page.reserve(Area { ..face, left: x, width: 0.0 })
-  page.dimension_across(face.left, x, dimension_y, "{plate.length}")
-  page.text(face.right() + 3.0, dimension_y + 1.0, "after trimming")
+// Dimensions the plate's length, or both lengths if it's to be trimmed. Returns the y of the lowest
+// dimension line.
+fn draw_lengths(edit page: Page, view: View, plate: Plate) -> F64 {
+  face = view.face
+  (finished_x, finished_y) = (view.x(plate.length), face.bottom() + 9.0)
+  if plate.allowance() == 0 {
+    page.dimension_across(face.left, finished_x, finished_y, "{plate.length}")
+    return finished_y
+  }
+
+  // The dashed line runs on down to the finished length's dimension, so that it shows even if it's
+  // too near the plate's edge to be told from it. It's outside the group `cut`, or a machine would
+  // cut it.
+  page.line(finished_x, face.top, finished_x, finished_y, "dashed")
+  page.reserve(Area { ..face, left: finished_x, width: 0.0 })
+  page.dimension_across(face.left, finished_x, finished_y, "{plate.length}")
+  page.text(face.right() + 3.0, finished_y + 1.0, "after trimming")
+
+  cut_y = finished_y + 7.0
+  page.text(face.right() + 3.0, cut_y + 1.0, "as cut")
+  page.dimension_across(face.left, face.right(), cut_y, "{plate.cut_length}")
+  cut_y
 }
 
 fn mark_holes(edit page: Page, view: View, plate: Plate) {

@@ -89,6 +89,9 @@ fn label(ring: Int, number: Int) -> Text { "R{ring}-P{number}" }
 
 pub fn Plate.label(self) -> Text { label(@ring, @number) }
 
+// How much is trimmed off at fit-up. It's 0 for all but a closing plate.
+pub fn Plate.allowance(self) -> Int { @cut_length - @length }
+
 // The smallest sheet that the plate could come from.
 pub fn Plate.size(self) -> RectSize { RectSize { width: @height, length: @cut_length } }
 
