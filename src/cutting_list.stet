@@ -1,14 +1,15 @@
 // The summary that's printed: a line for each plate, any cutting plan's sheets, the stock to
 // fetch, and any warnings.
 import unicode
+import ./overlap { Overlaps }
 import ./plan { Plan, sheet_label }
 import ./plates { Plate, Shell }
 import ./tank { Fine, RectSize }
-import ./wall { Overlap, Wall, overlap_text }
+import ./wall { Wall }
 
 data Column { heading: Text, align: unicode.Align, cells: List<Text> }
 
-pub fn text(shell: Shell, planned: Plan?, overlaps: [Overlap]) -> Text {
+pub fn text(shell: Shell, planned: Plan?, overlaps: Overlaps) -> Text {
   wall = shell.layout.wall
   totals = match planned {
     none => stock_line(shell.plates.map(plate => plate.stock))
@@ -67,9 +68,9 @@ fn table_of(take columns: List<Column>) -> Text {
   unicode.format_table(rows, alignments).trim_end()
 }
 
-fn warnings(overlaps: [Overlap]) -> Text {
-  if overlaps.is_empty() { return "" }
-  "\n" + overlaps.map(pair => "Warning: {overlap_text(pair)}\n").join("")
+fn warnings(overlaps: Overlaps) -> Text {
+  if overlaps.pairs.is_empty() { return "" }
+  "\n" + overlaps.pairs.map(pair => "Warning: {pair.text()}\n").join("")
 }
 
 pub fn counts(shell: Shell) -> Text {

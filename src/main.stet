@@ -4,6 +4,7 @@ import io
 import ./cutting_list
 import ./obstructions
 import ./output
+import ./overlap
 import ./planner
 import ./plates
 import ./search
@@ -41,10 +42,8 @@ fn read_tank(path: Path) -> tank.Tank {
 fn run(options: Options) {
   described = read_tank(options.tank.path())
   flat = wall.unroll(described)
-  overlaps = flat.overlaps()
-  for pair in overlaps {
-    io.print_error("tank-shell: warning: {wall.overlap_text(pair)}")
-  }
+  overlaps = overlap.find_all(flat)
+  for pair in overlaps.pairs { io.print_error("tank-shell: warning: {pair.text()}") }
 
   approved = search.find_layout(flat) else {
     lines = obstructions.find(flat).map(obstruction => "\n  {obstruction.text(flat)}")

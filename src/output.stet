@@ -1,11 +1,11 @@
 // Saves a shell's drawings in a folder, with any cutting plan's drawings and leftovers.
 import io
 import json
+import ./overlap { Overlaps }
 import ./plan { Plan, sheet_label }
 import ./plate_drawing
 import ./plates { Shell }
 import ./sheet_drawing
-import ./wall { Overlap }
 import ./wall_drawing
 
 const wall_file = "wall.svg"
@@ -25,7 +25,7 @@ fn is_drawing(name: Str) -> Bool {
 // A plate cut from an earlier layout's drawing would be scrap, so all the old drawings go before
 // any new one is saved. wall.svg goes first and comes last, so it's only there while the set is
 // whole.
-pub fn save_drawings(path: Path, shell: Shell, planned: Plan?, overlaps: [Overlap]) {
+pub fn save_drawings(path: Path, shell: Shell, planned: Plan?, overlaps: Overlaps) {
   claim before io.Folder.remove(_, name, _) { is_drawing(name) }
 
   // Nothing is saved until the folder has been locked and cleared, and nothing is removed after.
@@ -55,11 +55,10 @@ pub fn save_drawings(path: Path, shell: Shell, planned: Plan?, overlaps: [Overla
   }
 
   wall = shell.layout.wall
-  overlapping = Set.of(overlaps.flat_map(((first, second)) => [first, second]))
   sheets = planned.map(chosen => chosen.sheet_of_each_plate())
   for at, plate in shell.plates {
     sheet = sheets.map(all => all[at])
-    folder.save("plate-{plate.label()}.svg", plate_drawing.svg(wall, plate, overlapping, sheet))
+    folder.save("plate-{plate.label()}.svg", plate_drawing.svg(wall, plate, overlaps, sheet))
   }
 
   if planned is some(chosen) {

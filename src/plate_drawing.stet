@@ -1,21 +1,20 @@
 // The drawing that one plate is cut from, on A4.
 import markup
+import ./overlap { Overlaps }
 import ./paper { Area, Page, fine, number }
 import ./plan { LabeledSheet }
 import ./plates { Cutout, Plate }
-import ./tank { Name }
 import ./view { View }
 import ./wall { Wall }
 
 const room = (235, 100)
 
-// `overlapping` has each of the tank's openings that overlaps another. A plate has a `sheet` only
-// if there's a cutting plan.
-pub fn svg(wall: Wall, plate: Plate, overlapping: Set<Name>, sheet: LabeledSheet? = none) -> Text {
+// A plate has a `sheet` only if there's a cutting plan.
+pub fn svg(wall: Wall, plate: Plate, overlaps: Overlaps, sheet: LabeledSheet? = none) -> Text {
   size = (plate.cut_length, plate.height)
   scale = paper.scale_to_fit(size, room)
   var page = Page(297.0, 210.0, "{plate.label()} · {wall.name}", notes(wall, plate, sheet, scale))
-  warn_of_overlaps(edit page, plate, overlapping)
+  warn_of_overlaps(edit page, plate, overlaps)
 
   view = View(size, scale, left: paper.margin + 8.0, top: max(48.0, page.header_bottom + 8.0))
   draw_plate(edit page, view, plate)
@@ -50,11 +49,11 @@ fn notes(wall: Wall, plate: Plate, sheet: LabeledSheet?, scale: Int) -> List<Tex
   lines
 }
 
-fn warn_of_overlaps(edit page: Page, plate: Plate, overlapping: Set<Name>) {
+fn warn_of_overlaps(edit page: Page, plate: Plate, overlaps: Overlaps) {
   names = plate.cutouts.map(cutout => cutout.hole.opening.name)
   page.warn_of(
     "WARNING! Each of these openings overlaps another",
-    names.filter(name => overlapping.has(name)).map(name => "“{name}”"),
+    names.filter(name => overlaps.has_opening(name)).map(name => "“{name}”"),
   )
 }
 

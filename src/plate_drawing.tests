@@ -1,11 +1,16 @@
+import ./layout { Layout }
 import ./plates
 import ./samples { one_ring, tank_with }
 import ./tank { Allowance, Opening }
 
+fn drawings_of(approved: Layout) -> List<Text> {
+  overlaps = overlap.find_all(approved.wall)
+  plates.shell_for(approved).plates.map(plate => svg(approved.wall, plate, overlaps))
+}
+
 // Draws the plate that runs from 5,000 across 0 degrees to 1,000.
 fn drawing_with(opening: Opening) -> Text {
-  shell = plates.shell_for(one_ring(tank_with([opening], height: 1500), [1000, 3000, 5000]))
-  svg(shell.layout.wall, shell.plates[2], Set())
+  drawings_of(one_ring(tank_with([opening], height: 1500), [1000, 3000, 5000]))[2]
 }
 
 test "a plate and its stretched hole are drawn in true millimeters" {
@@ -35,8 +40,7 @@ fn drawings_with_allowance(allowance: Allowance) -> List<Text> {
   door = Opening { name: "Door", angle: 180, height: 600, shape: :rectangle(400, 400) }
   var tank = tank_with([door], height: 1500)
   tank.rules.trim_allowance = allowance
-  shell = plates.shell_for(one_ring(tank, [0, 2100, 4100]))
-  shell.plates.map(plate => svg(shell.layout.wall, plate, Set()))
+  drawings_of(one_ring(tank, [0, 2100, 4100]))
 }
 
 fn cut_group(drawing: Str) -> Text {

@@ -1,4 +1,5 @@
 // Builds tanks, layouts and cutting jobs for the other tests.
+import math { tau }
 import random
 import ./cost
 import ./layout { Layout, Ring }
@@ -9,7 +10,7 @@ import ./tank {
   Cutting, Degrees, Distance, FineLength, Kerf, Length, Name, Offcut, Opening, RectSize, Rules,
   Tank,
 }
-import ./wall { unroll }
+import ./wall { Point, unroll }
 
 pub fn pipe(take name: Name, angle: Degrees, height: Distance, diameter: FineLength) -> Opening {
   Opening { name, angle, height, shape: :round(diameter) }
@@ -24,6 +25,11 @@ pub fn tank_with(take openings: List<Opening>, height: Length = 3000) -> Tank {
     stock: [RectSize { width: 1500, length: 3000 }],
     openings,
   }
+}
+
+// Rolls a point onto that tank's inside face, and measures from there to a spot on the pipe.
+pub fn gap(flat: Point, side: F64, up: F64) -> F64 {
+  (1000.0 * (tau * flat.x / 6293.0).sin() - side).hypot(flat.y - up)
 }
 
 pub fn layout_with(tank: Tank, take rings: List<Ring>) -> Layout {

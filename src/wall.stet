@@ -6,9 +6,6 @@ import ./tank { Allowance, Fine, FineLength, Length, Name, Opening, RectSize, Ru
 // How far a hole's outline may stray from the true curve between two of its points.
 const outline_tolerance = 0.02
 
-// Each step keeps two thirds of a stretch of wall, so this many bring 100 m down to a micrometer.
-const overlap_steps = 46
-
 pub data Point { x: F64, y: F64 }
 
 // The largest tank is 628 m around, and a hole hangs over its edge by less than a quarter of that.
@@ -47,7 +44,7 @@ pub data Wall {
   holes: List<Hole>,
 }
 
-fn to_float(number: Fine) -> F64 { F64(number.units) / 100.0 }
+pub fn to_float(number: Fine) -> F64 { F64(number.units) / 100.0 }
 
 fn whole(number: F64) -> Int { number.to_int() else panic("a tank's lengths are limited") }
 
@@ -146,52 +143,4 @@ fn Wall.point_count(self, half_width: F64, half_height: F64) -> Int {
   sideways = F64(@circumference) / tau * share / (1.0 - share * share).sqrt()
   step = (8.0 * outline_tolerance / sideways.hypot(half_height)).sqrt()
   whole((tau / step).ceil()).round_up(4)
-}
-
-// Two holes that run into each other, which is most likely a slip in an angle or a height.
-pub type Overlap = (Name, Name)
-
-pub fn overlap_text(pair: Overlap) -> Text { "\"{pair.0}\" and \"{pair.1}\" overlap" }
-
-pub fn Wall.overlaps(self) -> List<Overlap> {
-  var pairs = List<Overlap>()
-  for at, second in @holes {
-    for first in @holes[..at] {
-      if @overlap(first, second) { pairs.push((first.opening.name, second.opening.name)) }
-    }
-  }
-
-  pairs
-}
-
-// Across the stretch of wall that the holes share, their heights add up to a curve with one peak.
-// This closes in on the peak, which is where they come nearest.
-fn Wall.overlap(self, first: Hole, second: Hole) -> Bool {
-  if first.top <= second.bottom or second.top <= first.bottom { return false }
-  around = F64(@circumference)
-  apart = (first.center.x - second.center.x).abs()
-  second_x = min(apart, around - apart)
-  var left = max(-first.flat_width / 2.0, second_x - second.flat_width / 2.0)
-  var right = min(first.flat_width / 2.0, second_x + second.flat_width / 2.0)
-  if right <= left { return false }
-
-  for _ in 0..overlap_steps {
-    third = (right - left) / 3.0
-    reaches = [left + third, right - third].map(x => {
-      @half_height_at(first, x) + @half_height_at(second, x - second_x)
-    })
-
-    if reaches.any(reach => (first.center.y - second.center.y).abs() < reach) { return true }
-    if reaches[0] < reaches[1] { left += third } else { right -= third }
-  }
-
-  false
-}
-
-// `offset` is measured on the flat wall from the hole's center, and is inside the hole.
-fn Wall.half_height_at(self, hole: Hole, offset: F64) -> F64 {
-  if hole.opening.shape is :rectangle(_, _) { return hole.flat_height() / 2.0 }
-  rolled = F64(@inside_diameter) * (tau * offset / F64(@circumference)).sin()
-  share = rolled / to_float(hole.opening.shape.width())
-  hole.flat_height() / 2.0 * (1.0 - share * share).sqrt()
 }

@@ -1,4 +1,4 @@
-import ./samples { pipe, tank_with }
+import ./samples { gap, pipe, tank_with }
 import ./tank { Degrees, FineLength, Shape }
 
 test "the circumference is measured at the middle of the plate" {
@@ -63,53 +63,4 @@ test "once it's rolled, the outline hugs the pipe" (width: Across, height: Acros
     between = turn + pi / F64(outline.size)
     expect gap(middle, half_width * between.cos(), half_height * between.sin()) <= 0.02
   }
-}
-
-// Rolls a point onto the sample tank's inside face, and measures from there to a spot on the pipe.
-fn gap(flat: Point, side: F64, up: F64) -> F64 {
-  (1000.0 * (tau * flat.x / 6293.0).sin() - side).hypot(flat.y - up)
-}
-
-test "holes that run into each other are found, even across 0 degrees" {
-  overlaps_with = [
-    pipe("Beside", 355, 800, 200),
-    pipe("Above", 5, 999, 200),
-    pipe("Within", 5, 800, 20),
-  ]
-  for other in overlaps_with {
-    expect unroll(tank_with([pipe("A", 5, 800, 200), other])).overlaps() == [("A", other.name)]
-  }
-
-  // The last is close enough for the squares around the two holes to overlap.
-  for other in [pipe("B", 353, 800, 200), pipe("C", 5, 1000, 200), pipe("D", 14, 950, 200)] {
-    expect unroll(tank_with([pipe("A", 5, 800, 200), other])).overlaps().is_empty()
-  }
-
-  corner = Opening { name: "Door", angle: 14, height: 950, shape: :rectangle(200, 200) }
-  expect unroll(tank_with([pipe("A", 5, 800, 200), corner])).overlaps().size == 1
-}
-
-test "a pipe that cuts half a millimeter off a door's corner overlaps it" {
-  door = Opening { name: "Door", angle: 0, height: 500, shape: :rectangle(530, 410) }
-  expect unroll(tank_with([door, pipe("Pipe", 25.22, 1066, 800)])).overlaps() == [("Door", "Pipe")]
-}
-
-test "from any side, a pipe overlaps a hole as soon as it reaches the outline" {
-  shape = each<Shape>(:rectangle(530, 410), :oval(440, 310), :oval(900, 60), :round(60.3))
-  first = Opening { name: "A", angle: 0, height: 1500, shape }
-  (angle, height) =
-    (each<Degrees>(27.5, 31.07, 36, 325, 332.33), 1500 + each(-520, -333, 210, 401, 650))
-
-  // This is how far the nearest point of the outline is from the pipe's axis, after rolling.
-  axis = 6293.0 * F64(angle.units) / 36_000.0
-  distances = unroll(tank_with([first])).holes[0].outline.value.map(point => {
-    gap(Point { x: point.x - axis, y: point.y }, 0.0, F64(height))
-  })
-
-  touching =
-    Fine.units(whole((200.0 * (distances.min() else panic("an outline has points"))).round()))
-  expect unroll(tank_with([first, pipe("B", angle, height, touching + 0.02)])).overlaps().size == 1
-
-  // The true curve bulges a little between the outline's points.
-  expect unroll(tank_with([first, pipe("B", angle, height, touching - 0.2)])).overlaps().is_empty()
 }
