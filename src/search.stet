@@ -38,13 +38,14 @@ pub fn find_layout(wall: Wall) -> Layout? {
   layout.approve(wall, rings) else panic("the search proposed rings that break a rule")
 }
 
-// The trim allowance moves no weld, and has no say in whether a layout is found. This is only here
-// to be proved.
-pub fn allowance_leaves_the_rings_alone(wall: Wall, trim_allowance: Allowance) -> Bool {
+// The trim allowance moves no weld, and has no say in whether a layout is found.
+// `wall.cutting_leaves_the_wall_alone` says why this has the form that it does.
+pub fn allowance_leaves_the_rings_alone(wall: Wall, trim_allowance: Allowance) -> ProofOnly<Bool> {
   claim result
 
-  other = Wall { ..wall, rules: Rules { ..wall.rules, trim_allowance } }
-  find_layout(other)?.rings == find_layout(wall)?.rings
+  rules = Rules { ..wall.rules, trim_allowance }
+  (before, after) = (find_layout(wall), find_layout(Wall { ..wall, rules }))
+  proof_only(after?.rings == before?.rings)
 }
 
 // The heights are worked out before the seams are staggered, so they may count on stock that turns

@@ -71,12 +71,19 @@ pub fn unroll(tank: Tank) -> Wall {
 }
 
 // The search and its refusals see only the wall, so `cutting` can't affect them.
-pub proof fn cutting_leaves_the_wall_alone(tank: Tank) {
-  claim identical(unroll(tank), unroll(Tank { ..tank, cutting: none }))
+//
+// This, the next function and `search.allowance_leaves_the_rings_alone` are only there to be
+// proved. Each makes two calls, and claims that the results agree if both calls return. As a
+// `proof fn`, either of those about the allowance would need its calls never to panic, and `unroll`
+// does panic on some tanks that `tank.read` refuses.
+pub fn cutting_leaves_the_wall_alone(tank: Tank) -> ProofOnly<Bool> {
+  claim result
+
+  (before, after) = (unroll(tank), unroll(Tank { ..tank, cutting: none }))
+  proof_only(identical(after, before))
 }
 
-// The trim allowance moves no hole, and changes nothing else about the wall. This is only here to
-// be proved.
+// The trim allowance moves no hole, and changes nothing else about the wall.
 pub fn allowance_leaves_the_wall_alone(tank: Tank, trim_allowance: Allowance) -> ProofOnly<Bool> {
   claim result
 
