@@ -1,16 +1,13 @@
 // These tests run the real main on a simulated machine.
 import json
 import server/scenarios { CommandResult, read_file, run_command, write_file }
+import ./tank_file { TankFile, huge_valve, near_miss, small_tank, small_tank_with_rack }
 
-const small_tank = """
-  \{"name": "Vat", "inside_diameter": 1000, "thickness": 2, "height": 1800,
-   "stock": [\{"width": 1000, "length": 2000}],
-   "openings": [\{"name": "Valve", "angle": 0, "height": 1000, "shape": \{"round": 100}}]}
-  """
-
-fn with_tank(description: Str, scene: fn()) {
-  scenarios.run(main, autostart: false, files: [("tank.json", description)], scene)
+fn with_tank(vat: TankFile, scene: fn()) {
+  scenarios.run(main, autostart: false, files: [("tank.json", vat.json())], scene)
 }
+
+fn write_tank(path: Str, vat: TankFile) { write_file(path, vat.json()) }
 
 const small_listing = """
   Vat: 3148 mm around, 1800 mm high, 4 plates in 2 rings
@@ -32,7 +29,7 @@ test "prints the cutting list" with scenarios {
 }
 
 test "a missing or invalid tank exits with 2" with scenarios {
-  with_tank(small_tank.replace("1800", "-1"), () => {
+  with_tank(TankFile { ..small_tank, height: -1 }, () => {
     expect run_command("x --out out")
       == CommandResult { exit_code: 2, stderr: "tank-shell: \"x\": no such file or folder\n" }
     expect run_command("tank.json --out out")
@@ -44,7 +41,7 @@ const stale_line =
   "tank-shell: nothing was saved, so any drawings in the output folder are from an earlier run"
 
 test "a tank with no layout exits with 1, and names what is in the way" with scenarios {
-  with_tank(small_tank.replace(`"round": 100`, `"round": 901`), () => {
+  with_tank(TankFile { ..small_tank, openings: [huge_valve] }, () => {
     stderr = """
       tank-shell: no layout was found
         "Valve": no place for the horizontal welds, with rings of at least 300 mm and stock up to 1000 mm wide
@@ -56,31 +53,25 @@ test "a tank with no layout exits with 1, and names what is in the way" with sce
 }
 
 test "every obstruction gets a line" with scenarios {
-  drain = `{"name": "Drain", "angle": 90, "height": 30, "shape": {"round": 20}}, {"name": "Valve"`
-  with_tank(
-    small_tank.replace(`"round": 100`, `"round": 901`).replace(`{"name": "Valve"`, drain),
-    () => {
-      stderr = """
-        tank-shell: no layout was found
-          "Drain": its edge must be at least 50 mm above the wall's bottom
-          "Valve": no place for the horizontal welds, with rings of at least 300 mm and stock up to 1000 mm wide
-        {stale_line}
+  drain = `{"name": "Drain", "angle": 90, "height": 30, "shape": {"round": 20}}`
+  with_tank(TankFile { ..small_tank, openings: [drain, huge_valve] }, () => {
+    stderr = """
+      tank-shell: no layout was found
+        "Drain": its edge must be at least 50 mm above the wall's bottom
+        "Valve": no place for the horizontal welds, with rings of at least 300 mm and stock up to 1000 mm wide
+      {stale_line}
 
-        """
-      expect run_command("tank.json --out out") == CommandResult { exit_code: 1, stderr }
-    },
-  )
+      """
+    expect run_command("tank.json --out out") == CommandResult { exit_code: 1, stderr }
+  })
 }
 
 const plate_labels: List<Text> = ["R1-P1", "R1-P2", "R2-P1", "R2-P2"]
 
 // Another tank, which has only the first two of those plates.
 fn save_low_tank() {
-  low = small_tank
-    .replace("Vat", "Tub")
-    .replace("1800", "900")
-    .replace(`"height": 1000`, `"height": 400`)
-  write_file("low.json", low)
+  valve = `{"name": "Valve", "angle": 0, "height": 400, "shape": {"round": 100}}`
+  write_tank("low.json", TankFile { ..small_tank, name: "Tub", height: 900, openings: [valve] })
 }
 
 // Returns the first letter of the tank that each plate's drawing is for, and then the wall's, or a
@@ -104,7 +95,7 @@ test "a new layout replaces the old drawings, and leaves other files alone" with
     expect run_command("low.json --out out").exit_code == 0 and saved_drawings() == "TT--T"
     expect read_file("out/roof.svg") == "mine"
 
-    write_file("low.json", small_tank.replace(`"round": 100`, `"round": 901`))
+    write_tank("low.json", TankFile { ..small_tank, openings: [huge_valve] })
     expect run_command("low.json --out out").exit_code == 1 and saved_drawings() == "TT--T"
   })
 }
@@ -136,35 +127,30 @@ test "whatever fails, two layouts are never mixed, and wall.svg means a whole se
 }
 
 test "overlapping openings are drawn, with a warning" with scenarios {
-  twin = `{"name": "Tap", "angle": 359, "height": 1000, "shape": {"round": 20}}, {"name": "Valve"`
-  with_tank(small_tank.replace(`{"name": "Valve"`, twin), () => {
+  tap = `{"name": "Tap", "angle": 359, "height": 1000, "shape": {"round": 20}}`
+  with_tank(TankFile { ..small_tank, openings: [tap, small_tank.openings[0]] }, () => {
     result = run_command("tank.json --out out")
     expect result.exit_code == 0 and saved_drawings() == "VVVVV"
     expect result.stderr == "tank-shell: warning: \"Tap\" and \"Valve\" overlap\n"
   })
 }
 
-fn expect_listing(description: Str, stdout: Str) {
-  with_tank(description, () => {
+fn expect_listing(vat: TankFile, stdout: Str) {
+  with_tank(vat, () => {
     expect run_command("tank.json --out drawings") == CommandResult { stdout }
   })
 }
 
-fn expect_refusal(description: Str, exit_code: Int, named: Str) {
-  with_tank(description, () => {
+fn expect_refusal(vat: TankFile, exit_code: Int, named: Str) {
+  with_tank(vat, () => {
     result = run_command("tank.json --out drawings")
     expect result.exit_code == exit_code and result.stdout == "" and result.stderr.contains(named)
   })
 }
 
 test "two plates share a sheet if the kerf just fits between them" with scenarios {
-  description = """
-    \{"name": "Vat", "inside_diameter": 1430, "thickness": 2, "height": 3000,
-     "stock": [\{"width": 1500, "length": 3000}],
-     "openings": [],
-     "cutting": \{"kerf": 2}}
-    """
-  expect_listing(description, """
+  vat = TankFile { height: 3000, cutting: `{"kerf": 2}` }
+  expect_listing(vat, """
     Vat: 4499 mm around, 3000 mm high, 4 plates in 2 rings
 
     Plate  Length  Height  Bottom  Left seam  Sheet  Openings
@@ -185,13 +171,8 @@ test "two plates share a sheet if the kerf just fits between them" with scenario
 }
 
 test "a kerf that's one wider keeps them apart" with scenarios {
-  description = """
-    \{"name": "Vat", "inside_diameter": 1430, "thickness": 2, "height": 3000,
-     "stock": [\{"width": 1500, "length": 3000}],
-     "openings": [],
-     "cutting": \{"kerf": 3}}
-    """
-  expect_listing(description, """
+  vat = TankFile { height: 3000, cutting: `{"kerf": 3}` }
+  expect_listing(vat, """
     Vat: 4499 mm around, 3000 mm high, 4 plates in 2 rings
 
     Plate  Length  Height  Bottom  Left seam  Sheet  Openings
@@ -213,13 +194,14 @@ test "a kerf that's one wider keeps them apart" with scenarios {
 }
 
 test "a sheet's pieces are cut again, in the other direction" with scenarios {
-  description = """
-    \{"name": "Vat", "inside_diameter": 1200, "thickness": 2, "height": 2100,
-     "stock": [\{"width": 1500, "length": 3000}, \{"width": 1000, "length": 2000}],
-     "openings": [],
-     "cutting": \{}}
-    """
-  expect_listing(description, """
+  vat = TankFile {
+    inside_diameter: 1200,
+    height: 2100,
+    stock: [(1500, 3000), (1000, 2000)],
+    cutting: `{}`,
+  }
+
+  expect_listing(vat, """
     Vat: 3776 mm around, 2100 mm high, 4 plates in 2 rings
 
     Plate  Length  Height  Bottom  Left seam  Sheet  Openings
@@ -239,13 +221,14 @@ test "a sheet's pieces are cut again, in the other direction" with scenarios {
 }
 
 test "a larger sheet is taken if that saves steel in all" with scenarios {
-  description = """
-    \{"name": "Vat", "inside_diameter": 1100, "thickness": 2, "height": 3300,
-     "stock": [\{"width": 1500, "length": 3000}, \{"width": 1250, "length": 2500}],
-     "openings": [],
-     "cutting": \{"kerf": 2}}
-    """
-  expect_listing(description, """
+  vat = TankFile {
+    inside_diameter: 1100,
+    height: 3300,
+    stock: [(1500, 3000), (1250, 2500)],
+    cutting: `{"kerf": 2}`,
+  }
+
+  expect_listing(vat, """
     Vat: 3462 mm around, 3300 mm high, 6 plates in 3 rings
 
     Plate  Length  Height  Bottom  Left seam  Sheet  Openings
@@ -269,28 +252,34 @@ test "a larger sheet is taken if that saves steel in all" with scenarios {
 }
 
 test "offcuts are used, the smallest that will do, and never turned" with scenarios {
-  description = """
-    \{"name": "Fermentatore 190 hl", "inside_diameter": 2400, "thickness": 3, "height": 4250,
-     "stock": [
-       \{"width": 1000, "length": 2000},
-       \{"width": 1250, "length": 2500},
-       \{"width": 1500, "length": 3000}],
-     "rules": \{"opening_clearance": 75, "seam_stagger": 400},
-     "openings": [
-       \{"name": "Portella", "angle": 0, "height": 450, "shape": \{"rectangle": [530, 410]}},
-       \{"name": "Scarico totale", "angle": 30, "height": 120, "shape": \{"round": 76.1}},
-       \{"name": "Scarico parziale", "angle": 330, "height": 520, "shape": \{"round": 60.3}},
-       \{"name": "Passo d'uomo", "angle": 140, "height": 900, "shape": \{"oval": [440, 310]}},
-       \{"name": "Assaggiavino", "angle": 20, "height": 1500, "shape": \{"round": 21.3}},
-       \{"name": "Termometro", "angle": 340, "height": 1650, "shape": \{"round": 26.9}},
-       \{"name": "Rimontaggio", "angle": 200, "height": 2900, "shape": \{"round": 88.9}},
-       \{"name": "Livello", "angle": 285, "height": 4050, "shape": \{"round": 33.7}}],
-     "cutting": \{"kerf": 2, "offcuts": [
-       \{"width": 1549, "length": 1470}, \{"width": 1500, "length": 2900},
-       \{"width": 1500, "length": 1600}, \{"width": 1366, "length": 1549},
-       \{"width": 1420, "length": 2000}]}}
-    """
-  expect_listing(description, """
+  vat = TankFile {
+    name: "Fermentatore 190 hl",
+    inside_diameter: 2400,
+    thickness: 3.0,
+    height: 4250,
+    stock: [(1000, 2000), (1250, 2500), (1500, 3000)],
+    rules: `{"opening_clearance": 75, "seam_stagger": 400}`,
+    openings: [
+      `{"name": "Portella", "angle": 0, "height": 450, "shape": {"rectangle": [530, 410]}}`,
+      `{"name": "Scarico totale", "angle": 30, "height": 120, "shape": {"round": 76.1}}`,
+      `{"name": "Scarico parziale", "angle": 330, "height": 520, "shape": {"round": 60.3}}`,
+      `{"name": "Passo d'uomo", "angle": 140, "height": 900, "shape": {"oval": [440, 310]}}`,
+      `{"name": "Assaggiavino", "angle": 20, "height": 1500, "shape": {"round": 21.3}}`,
+      `{"name": "Termometro", "angle": 340, "height": 1650, "shape": {"round": 26.9}}`,
+      `{"name": "Rimontaggio", "angle": 200, "height": 2900, "shape": {"round": 88.9}}`,
+      `{"name": "Livello", "angle": 285, "height": 4050, "shape": {"round": 33.7}}`,
+    ],
+    cutting: """
+      \{"kerf": 2, "offcuts": [
+        \{"width": 1549, "length": 1470},
+        \{"width": 1500, "length": 2900},
+        \{"width": 1500, "length": 1600},
+        \{"width": 1366, "length": 1549},
+        \{"width": 1420, "length": 2000}]}
+      """,
+  }
+
+  expect_listing(vat, """
     Fermentatore 190 hl: 7549 mm around, 4250 mm high, 9 plates in 3 rings
 
     Plate  Length  Height  Bottom  Left seam  Sheet  Openings
@@ -322,15 +311,19 @@ test "offcuts are used, the smallest that will do, and never turned" with scenar
 }
 
 test "a tank may need no new stock at all" with scenarios {
-  description = """
-    \{"name": "Vat", "inside_diameter": 1200, "thickness": 2, "height": 1000,
-     "stock": [\{"width": 1500, "length": 3000}, \{"width": 1000, "length": 2000}],
-     "openings": [
-       \{"name": "Door", "angle": 0, "height": 500, "shape": \{"rectangle": [530, 410]}}],
-     "cutting": \{"kerf": 2, "offcuts": [
-       \{"width": 1000, "length": 1776}, \{"width": 2000, "length": 6000}]}}
-    """
-  expect_listing(description, """
+  vat = TankFile {
+    inside_diameter: 1200,
+    height: 1000,
+    stock: [(1500, 3000), (1000, 2000)],
+    openings: [`{"name": "Door", "angle": 0, "height": 500, "shape": {"rectangle": [530, 410]}}`],
+    cutting: """
+      \{"kerf": 2, "offcuts": [
+        \{"width": 1000, "length": 1776},
+        \{"width": 2000, "length": 6000}]}
+      """,
+  }
+
+  expect_listing(vat, """
     Vat: 3776 mm around, 1000 mm high, 2 plates in 1 ring
 
     Plate  Length  Height  Bottom  Left seam  Sheet  Openings
@@ -347,34 +340,24 @@ test "a tank may need no new stock at all" with scenarios {
 }
 
 test "an offcut doesn't give a layout to a tank that has none" with scenarios {
-  description = """
-    \{"name": "Vat", "inside_diameter": 2000, "thickness": 2, "height": 2000,
-     "stock": [\{"width": 1000, "length": 2000}],
-     "openings": [
-       \{"name": "Door", "angle": 0, "height": 1000, "shape": \{"rectangle": [530, 950]}}],
-     "cutting": \{"offcuts": [\{"width": 2000, "length": 6500}]}}
-    """
-  expect_refusal(description, 1, "Door")
+  vat = TankFile {
+    inside_diameter: 2000,
+    height: 2000,
+    stock: [(1000, 2000)],
+    openings: [`{"name": "Door", "angle": 0, "height": 1000, "shape": {"rectangle": [530, 950]}}`],
+    cutting: `{"offcuts": [{"width": 2000, "length": 6500}]}`,
+  }
+
+  expect_refusal(vat, 1, "Door")
 }
 
 test "a kerf over 50 exits with 2" with scenarios {
-  description = """
-    \{"name": "Vat", "inside_diameter": 1430, "thickness": 2, "height": 3000,
-     "stock": [\{"width": 1500, "length": 3000}],
-     "openings": [],
-     "cutting": \{"kerf": 51}}
-    """
-  expect_refusal(description, 2, "kerf")
-}
-
-// The small tank, with a rack that has room for its two short plates on the second offcut.
-fn with_rack() -> Text {
-  rack = `"offcuts": [{"width": 100, "length": 200}, {"width": 900, "length": 2700}]`
-  small_tank.replace(`"stock"`, "\"cutting\": \{\"kerf\": 2, {rack}}, \"stock\"")
+  vat = TankFile { height: 3000, cutting: `{"kerf": 51}` }
+  expect_refusal(vat, 2, "kerf")
 }
 
 test "a plate's drawing names its sheet, in place of its stock" with scenarios {
-  with_tank(with_rack(), () => {
+  with_tank(small_tank_with_rack, () => {
     expect run_command("tank.json --out out").exit_code == 0
     (label, note) = each(
       ("R2-P1", ">Cut 1148 × 900 × 2 from sheet S1, 900 wide and 2700 long. "),
@@ -386,14 +369,14 @@ test "a plate's drawing names its sheet, in place of its stock" with scenarios {
 }
 
 test "the leftovers can be pasted in as the next tank's offcuts" with scenarios {
-  with_tank(with_rack(), () => {
+  with_tank(small_tank_with_rack, () => {
     expect run_command("tank.json --out out").exit_code == 0
     leftovers = read_file("out/leftovers.json") else panic("it was saved")
     expect leftovers.words().list().join("")
       == `[{"width":100,"length":200,"thickness":2.00},{"width":900,"length":400,"thickness":2.00}]`
 
-    cutting = "\"cutting\": \{\"offcuts\": {leftovers}}, \"stock\""
-    write_file("next.json", small_tank.replace(`"stock"`, cutting))
+    cutting = "\{\"offcuts\": {leftovers}}"
+    write_tank("next.json", TankFile { ..small_tank, cutting })
     expect run_command("next.json --out out").exit_code == 0
     expect read_file("out/leftovers.json") is some(next) and next.count(`"width"`) == 4
   })
@@ -408,12 +391,12 @@ fn saved_files(folder: Str) -> List<Text?> {
 
 // Saves the small tank with no rack, which takes a sheet more, and with no cutting plan at all.
 fn save_other_plans() {
-  write_file("no-rack.json", small_tank.replace(`"stock"`, `"cutting": {}, "stock"`))
-  write_file("plain.json", small_tank)
+  write_tank("no-rack.json", TankFile { ..small_tank, cutting: `{}` })
+  write_tank("plain.json", small_tank)
 }
 
 test "an earlier plan's files are removed, even by a run without cutting" with scenarios {
-  with_tank(with_rack(), () => {
+  with_tank(small_tank_with_rack, () => {
     save_other_plans()
     expect run_command("no-rack.json --out out").exit_code == 0
     expect saved_files("out").all(file => file is not none)
@@ -426,14 +409,14 @@ test "an earlier plan's files are removed, even by a run without cutting" with s
 }
 
 test "two runs at once leave one whole plan" with scenarios {
-  with_tank(with_rack(), () => {
+  with_tank(small_tank_with_rack, () => {
     save_other_plans()
     scenarios.check_concurrent("tank.json --out out", "{each("no-rack", "plain")}.json --out out")
   })
 }
 
 test "whatever fails, two plans are never mixed, and wall.svg means a whole set" with scenarios {
-  with_tank(with_rack(), () => {
+  with_tank(small_tank_with_rack, () => {
     save_other_plans()
     expect run_command("tank.json --out fresh").exit_code == 0
     expect run_command("no-rack.json --out out").exit_code == 0
@@ -446,30 +429,28 @@ test "whatever fails, two plans are never mixed, and wall.svg means a whole set"
   })
 }
 
-// A bare tank from stock of 1500 x 3000. `more` is any further fields, each after a comma.
-fn bare_vat(diameter: Int, height: Int, rules: Str, more: Str = "") -> Text {
-  """
-    \{"name": "Vat", "inside_diameter": {diameter}, "thickness": 2, "height": {height},
-     "stock": [\{"width": 1500, "length": 3000}], "rules": {rules}, "openings": []{more}}
-    """
-}
-
 test "a trim allowance over 200 exits with 2" with scenarios {
-  expect_refusal(bare_vat(1430, 3000, `{"trim_allowance": 201}`), 2, "trim_allowance")
+  expect_refusal(TankFile { height: 3000, rules: `{"trim_allowance": 201}` }, 2, "trim_allowance")
 }
 
 test "with a trim allowance, an opening that's in the way is still named" with scenarios {
-  drain = `[{"name": "Drain", "angle": 0, "height": 60, "shape": {"round": 60.3}}]`
-  expect_refusal(bare_vat(1430, 3000, `{"trim_allowance": 20}`).replace("[]", drain), 1, "Drain")
+  drain = `{"name": "Drain", "angle": 0, "height": 60, "shape": {"round": 60.3}}`
+  vat = TankFile { height: 3000, rules: `{"trim_allowance": 20}`, openings: [drain] }
+  expect_refusal(vat, 1, "Drain")
 }
 
 test "an allowance that fits no stock exits with 1, and leaves the folder alone" with scenarios {
-  more = each("", `, "cutting": {}`, `, "cutting": {"offcuts": [{"width": 3000, "length": 9000}]}`)
-  with_tank(bare_vat(1900, 3000, `{"trim_allowance": 25}`, more), () => {
+  vat = TankFile {
+    inside_diameter: 1900,
+    height: 3000,
+    cutting: each<Text?>(none, `{}`, `{"offcuts": [{"width": 3000, "length": 9000}]}`),
+  }
+
+  with_tank(TankFile { ..vat, rules: `{"trim_allowance": 25}` }, () => {
     expect run_command("tank.json --out out").exit_code == 0
     earlier = saved_files("out")
 
-    write_file("tank.json", bare_vat(1900, 3000, `{"trim_allowance": 26}`, more))
+    write_tank("tank.json", TankFile { ..vat, rules: `{"trim_allowance": 26}` })
     stderr = """
       tank-shell: the trim_allowance of 26 mm doesn't fit the stock
         R1-P1: it would be cut 3001 mm long, but stock that's wide enough is up to 3000 mm long, which leaves room for an allowance of 25
@@ -482,13 +463,13 @@ test "an allowance that fits no stock exits with 1, and leaves the folder alone"
   })
 }
 
-fn vat_with_openings(rules: Str) -> Text {
-  openings = """
-    [\{"name": "Door", "angle": 0, "height": 700, "shape": \{"rectangle": [530, 410]}},
-     \{"name": "Valve", "angle": 180, "height": 200, "shape": \{"round": 60.3}},
-     \{"name": "Level", "angle": 90, "height": 2700, "shape": \{"round": 33.7}}]
-    """
-  bare_vat(1430, 3000, rules).replace("[]", openings)
+fn vat_with_openings(take rules: Text) -> TankFile {
+  openings: List<Text> = [
+    `{"name": "Door", "angle": 0, "height": 700, "shape": {"rectangle": [530, 410]}}`,
+    `{"name": "Valve", "angle": 180, "height": 200, "shape": {"round": 60.3}}`,
+    `{"name": "Level", "angle": 90, "height": 2700, "shape": {"round": 33.7}}`,
+  ]
+  TankFile { height: 3000, rules, openings }
 }
 
 test "each ring's shortest plate is cut longer by the allowance" with scenarios {
@@ -522,7 +503,8 @@ test "with an allowance of 0, the list has no cut lengths" with scenarios {
 }
 
 test "of two plates that tie, the second closes the ring" with scenarios {
-  expect_listing(bare_vat(1023, 1500, `{"min_plate_length": 1610, "trim_allowance": 15}`), """
+  rules = `{"min_plate_length": 1610, "trim_allowance": 15}`
+  expect_listing(TankFile { inside_diameter: 1023, rules }, """
     Vat: 3220 mm around, 1500 mm high, 2 plates in 1 ring
 
     Plate  Length  Cut length  Height  Bottom  Left seam  Stock        Openings
@@ -535,7 +517,8 @@ test "of two plates that tie, the second closes the ring" with scenarios {
 }
 
 test "a ring's only plate is its closing plate" with scenarios {
-  expect_listing(bare_vat(800, 3000, `{"trim_allowance": 200}`), """
+  vat = TankFile { inside_diameter: 800, height: 3000, rules: `{"trim_allowance": 200}` }
+  expect_listing(vat, """
     Vat: 2520 mm around, 3000 mm high, 2 plates in 2 rings
 
     Plate  Length  Cut length  Height  Bottom  Left seam  Stock        Openings
@@ -548,7 +531,8 @@ test "a ring's only plate is its closing plate" with scenarios {
 }
 
 test "an allowance of 1 keeps two plates from sharing a sheet" with scenarios {
-  expect_listing(bare_vat(1430, 3000, `{"trim_allowance": 1}`, `, "cutting": {"kerf": 2}`), """
+  vat = TankFile { height: 3000, rules: `{"trim_allowance": 1}`, cutting: `{"kerf": 2}` }
+  expect_listing(vat, """
     Vat: 4499 mm around, 3000 mm high, 4 plates in 2 rings
 
     Plate  Length  Cut length  Height  Bottom  Left seam  Sheet  Openings
@@ -571,7 +555,7 @@ test "an allowance of 1 keeps two plates from sharing a sheet" with scenarios {
 
 test "an offcut has to hold the cut length, and the sheet's drawing gives it" with scenarios {
   cutting = """
-    , "cutting": \{"kerf": 2, "offcuts": [\{"width": 1500, "length": 1518},
+    \{"kerf": 2, "offcuts": [\{"width": 1500, "length": 1518},
       \{"width": 1500, "length": 1519}, \{"width": 1500, "length": 1600}]}
     """
   stdout = """
@@ -589,7 +573,7 @@ test "an offcut has to hold the cut length, and the sheet's drawing gives it" wi
     Steel: 4.50 m2 new, 2.28 m2 of offcuts, 6.75 m2 in the wall
 
     """
-  with_tank(bare_vat(1430, 1500, `{"trim_allowance": 20}`, cutting), () => {
+  with_tank(TankFile { rules: `{"trim_allowance": 20}`, cutting }, () => {
     expect run_command("tank.json --out drawings") == CommandResult { stdout }
     drawing = read_file("drawings/sheet-S1.svg") else panic("it was saved")
     expect drawing.contains("id='R1-P1' x='0' y='0' width='1519' height='1500'")
@@ -598,9 +582,8 @@ test "an offcut has to hold the cut length, and the sheet's drawing gives it" wi
 }
 
 // A bare tank that's 4 thick, and needs plates of 1411 and 3000.
-fn thick_vat(cutting: Str) -> Text {
-  bare_vat(1400, 1500, `{}`, ", \"cutting\": {cutting}")
-    .replace(`"thickness": 2,`, `"thickness": 4,`)
+fn thick_vat(take cutting: Text) -> TankFile {
+  TankFile { inside_diameter: 1400, thickness: 4.0, cutting }
 }
 
 const thick_vat_from_stock = """
@@ -620,10 +603,10 @@ const thick_vat_from_stock = """
   """
 
 test "a thin tank's leftovers don't go into a thick wall" with scenarios {
-  with_tank(bare_vat(1430, 1500, `{}`, `, "cutting": {}`), () => {
+  with_tank(TankFile { cutting: `{}` }, () => {
     expect run_command("tank.json --out out").exit_code == 0
     leftovers = read_file("out/leftovers.json") else panic("it was saved")
-    write_file("next.json", thick_vat("\{\"offcuts\": {leftovers}}"))
+    write_tank("next.json", thick_vat("\{\"offcuts\": {leftovers}}"))
     expect run_command("next.json --out out") == CommandResult { stdout: thick_vat_from_stock }
   })
 }
@@ -671,14 +654,13 @@ test "only offcuts of the tank's thickness are used, and the others stay in orde
 }
 
 test "an offcut's bad thickness exits with 2" with scenarios {
-  cutting = `, "cutting": {"offcuts": [{"width": 1500, "length": 1501, "thickness": 0}]}`
-  expect_refusal(bare_vat(1430, 1500, `{}`, cutting), 2, "offcuts[0].thickness")
+  cutting = `{"offcuts": [{"width": 1500, "length": 1501, "thickness": 0}]}`
+  expect_refusal(TankFile { cutting }, 2, "offcuts[0].thickness")
 }
 
-const door = `{"name": "Door", "angle": 0, "height": 700, "shape": {"rectangle": [530, 410]}}`
-
 test "a plate that's a whole sheet still has its door to cut" with scenarios {
-  with_tank(bare_vat(1430, 1500, `{}`, `, "cutting": {}`).replace("[]", "[{door}]"), () => {
+  door = `{"name": "Door", "angle": 0, "height": 700, "shape": {"rectangle": [530, 410]}}`
+  with_tank(TankFile { openings: [door], cutting: `{}` }, () => {
     expect run_command("tank.json --out out").exit_code == 0
     drawing = read_file("out/sheet-S2.svg") else panic("it was saved")
     expect not drawing.contains("nothing to cut")
@@ -687,12 +669,9 @@ test "a plate that's a whole sheet still has its door to cut" with scenarios {
   })
 }
 
-const door_and_probe = """
-  \{"name": "Door", "angle": 0, "height": 500, "shape": \{"rectangle": [530, 410]}},
-  \{"name": "Probe", "angle": 0, "height": 500, "shape": \{"round": 60}}
-  """
-
 test "an overlap is in the list and on its plate's drawing too" with scenarios {
+  door = `{"name": "Door", "angle": 0, "height": 500, "shape": {"rectangle": [530, 410]}}`
+  probe = `{"name": "Probe", "angle": 0, "height": 500, "shape": {"round": 60}}`
   stdout = """
     Vat: 4499 mm around, 1500 mm high, 2 plates in 1 ring
 
@@ -706,7 +685,7 @@ test "an overlap is in the list and on its plate's drawing too" with scenarios {
 
     """
   stderr = "tank-shell: warning: \"Door\" and \"Probe\" overlap\n"
-  with_tank(bare_vat(1430, 1500, `{}`).replace("[]", "[{door_and_probe}]"), () => {
+  with_tank(TankFile { openings: [door, probe] }, () => {
     expect run_command("tank.json --out out") == CommandResult { stdout, stderr }
     drawing = read_file("out/plate-R1-P2.svg") else panic("it was saved")
     expect drawing.contains(">WARNING! Each of these openings overlaps another: “Door”, “Probe”<")
@@ -715,13 +694,13 @@ test "an overlap is in the list and on its plate's drawing too" with scenarios {
 }
 
 test "the list ends with every pair that overlaps, in the terminal's order" with scenarios {
-  openings = """
-    [\{"name": "Probe", "angle": 0, "height": 500, "shape": \{"round": 60}},
-     \{"name": "Valve", "angle": 180, "height": 200, "shape": \{"round": 60}},
-     \{"name": "Door", "angle": 0, "height": 500, "shape": \{"rectangle": [530, 410]}},
-     \{"name": "Tap", "angle": 359, "height": 510, "shape": \{"round": 60}},
-     \{"name": "Drain", "angle": 181, "height": 210, "shape": \{"round": 60}}]
-    """
+  openings: List<Text> = [
+    `{"name": "Probe", "angle": 0, "height": 500, "shape": {"round": 60}}`,
+    `{"name": "Valve", "angle": 180, "height": 200, "shape": {"round": 60}}`,
+    `{"name": "Door", "angle": 0, "height": 500, "shape": {"rectangle": [530, 410]}}`,
+    `{"name": "Tap", "angle": 359, "height": 510, "shape": {"round": 60}}`,
+    `{"name": "Drain", "angle": 181, "height": 210, "shape": {"round": 60}}`,
+  ]
   stdout = """
     Vat: 4499 mm around, 1500 mm high, 2 plates in 1 ring
 
@@ -749,16 +728,10 @@ test "the list ends with every pair that overlaps, in the terminal's order" with
     tank-shell: warning: "Valve" and "Drain" overlap
 
     """
-  vat = bare_vat(1430, 1500, `{"trim_allowance": 20}`, `, "cutting": {"kerf": 2}`)
-  with_tank(vat.replace("[]", openings), () => {
+  vat = TankFile { rules: `{"trim_allowance": 20}`, openings, cutting: `{"kerf": 2}` }
+  with_tank(vat, () => {
     expect run_command("tank.json --out out") == CommandResult { stdout, stderr }
   })
-}
-
-// The probe is 1 mm above the door.
-fn vat_with_near_miss() -> Text {
-  openings = door_and_probe.replace(`500, "shape": {"round"`, `736, "shape": {"round"`)
-  bare_vat(1430, 1500, `{}`, `, "cutting": {}`).replace("[]", "[{openings}]")
 }
 
 test "openings with any steel between them get no warning" with scenarios {
@@ -777,20 +750,20 @@ test "openings with any steel between them get no warning" with scenarios {
     Steel: 9.00 m2 new, 0.00 m2 of offcuts, 6.75 m2 in the wall
 
     """
-  with_tank(vat_with_near_miss(), () => {
+  with_tank(near_miss, () => {
     expect run_command("tank.json --out out") == CommandResult { stdout }
     expect read_file("out/plate-R1-P2.svg") is some(drawing) and not drawing.contains("overlap")
   })
 }
 
 test "a refusal says that any drawings are stale, whatever the folder holds" with scenarios {
-  drain = `}}, {"name": "Drain", "angle": 30, "height": 40, "shape": {"round": 60}}]`
-  with_tank(vat_with_near_miss(), () => {
+  drain = `{"name": "Drain", "angle": 30, "height": 40, "shape": {"round": 60}}`
+  with_tank(near_miss, () => {
     expect run_command("tank.json --out out").exit_code == 0
     folder = each("out", "fresh")
     earlier = saved_files(folder)
 
-    write_file("tank.json", vat_with_near_miss().replace("}}]", drain))
+    write_tank("tank.json", TankFile { ..near_miss, openings: near_miss.openings + [drain] })
     stderr = """
       tank-shell: no layout was found
         "Drain": its edge must be at least 50 mm above the wall's bottom
@@ -804,10 +777,14 @@ test "a refusal says that any drawings are stale, whatever the folder holds" wit
 
 // This is README.md's example, in which a ring of one plate has no room for the allowance.
 test "longer stock can get an allowance refused, and leaving it out is a cure" with scenarios {
-  more = each("", `, "cutting": {"offcuts": [{"width": 1500, "length": 6500}]}`)
-  vat = bare_vat(1900, 1500, `{"trim_allowance": 50}`, more)
-    .replace("3000}", `3000}, {"width": 1500, "length": 4000}`)
-  with_tank(vat.replace("4000}", `4000}, {"width": 1500, "length": 6000}`), () => {
+  vat = TankFile {
+    inside_diameter: 1900,
+    stock: [(1500, 3000), (1500, 4000)],
+    rules: `{"trim_allowance": 50}`,
+    cutting: each<Text?>(none, `{"offcuts": [{"width": 1500, "length": 6500}]}`),
+  }
+
+  with_tank(TankFile { ..vat, stock: [(1500, 3000), (1500, 4000), (1500, 6000)] }, () => {
     stderr = """
       tank-shell: the trim_allowance of 50 mm doesn't fit the stock
         R1-P1: it would be cut 6025 mm long, but stock that's wide enough is up to 6000 mm long, which leaves room for an allowance of 25
@@ -816,7 +793,7 @@ test "longer stock can get an allowance refused, and leaving it out is a cure" w
       """
     expect run_command("tank.json --out out") == CommandResult { exit_code: 1, stderr }
 
-    write_file("tank.json", vat)
+    write_tank("tank.json", vat)
     expect run_command("tank.json --out out").exit_code == 0
   })
 }
