@@ -1,4 +1,5 @@
 // tank-shell TANK --out FOLDER
+// The tests that run this whole command are in command/.
 import cli
 import io
 import ./cutting_list
