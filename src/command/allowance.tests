@@ -1,6 +1,6 @@
 // Tanks with a trim allowance that fits. Those where it doesn't are in refusals.tests.
 import server/scenarios { CommandResult, read_file, run_command }
-import ./machine { expect_listing, with_tank }
+import ./machine { expect_listing, expect_wall_and_plates, with_tank }
 import ./tank_file { TankFile }
 
 fn vat_with_openings(take rules: Text) -> TankFile {
@@ -68,6 +68,42 @@ test "a ring's only plate is its closing plate" with scenarios {
     Stock: 2 of 1500 x 3000
 
     """)
+}
+
+test "an allowance can move a closing plate to larger stock" with scenarios {
+  vat = TankFile { stock: [(1500, 3000), (1500, 1500)], rules: `{"trim_allowance": 2}` }
+  stdout = """
+    Vat: 4499 mm around, 1500 mm high, 2 plates in 1 ring
+
+    Plate  Length  Cut length  Height  Bottom  Left seam  Stock        Openings
+    R1-P1    1499        1501    1500       0          0  1500 x 3000
+    R1-P2    3000        3000    1500       0       1499  1500 x 3000
+
+    Stock: 2 of 1500 x 3000
+
+    """
+  with_tank(vat, () => {
+    expect run_command("tank.json --out out") == CommandResult { stdout }
+    expect_wall_and_plates(rings: 1, plates_per_ring: 2)
+  })
+}
+
+test "a closing plate may be cut just as long as the stock" with scenarios {
+  vat = TankFile { inside_diameter: 1900, rules: `{"trim_allowance": 25}` }
+  stdout = """
+    Vat: 5975 mm around, 1500 mm high, 2 plates in 1 ring
+
+    Plate  Length  Cut length  Height  Bottom  Left seam  Stock        Openings
+    R1-P1    2975        3000    1500       0          0  1500 x 3000
+    R1-P2    3000        3000    1500       0       2975  1500 x 3000
+
+    Stock: 2 of 1500 x 3000
+
+    """
+  with_tank(vat, () => {
+    expect run_command("tank.json --out out") == CommandResult { stdout }
+    expect_wall_and_plates(rings: 1, plates_per_ring: 2)
+  })
 }
 
 test "an allowance of 1 keeps two plates from sharing a sheet" with scenarios {

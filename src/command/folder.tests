@@ -42,10 +42,12 @@ test "an earlier plan's files are removed, even by a run without cutting" with s
 }
 
 test "a folder that can't be made exits with 3, and prints no list" with scenarios {
-  with_tank(small_tank, () => {
+  vat = each(small_tank, TankFile {})
+  with_tank(vat, () => {
     result = run_command("tank.json --out tank.json")
     expect result.exit_code == 3 and result.stdout == ""
     expect result.stderr.starts_with("tank-shell: the drawings weren't saved")
+    expect read_file("tank.json") == vat.json()
   })
 }
 

@@ -36,3 +36,12 @@ pub fn saved_drawings() -> Text {
     })
     .join("")
 }
+
+pub fn expect_wall_and_plates(rings: Int, plates_per_ring: Int) {
+  expect read_file("out/wall.svg") is not none
+  for ring in 1..=rings {
+    for plate in 1..=plates_per_ring {
+      expect read_file("out/plate-R{ring}-P{plate}.svg") is not none
+    }
+  }
+}

@@ -2,7 +2,7 @@
 import json
 import server/scenarios { CommandResult, read_file, run_command }
 import ../tank
-import ./machine { expect_listing, with_tank, write_tank }
+import ./machine { expect_listing, expect_wall_and_plates, with_tank, write_tank }
 import ./tank_file { TankFile, small_tank, small_tank_with_rack }
 
 test "offcuts are used, the smallest that will do, and never turned" with scenarios {
@@ -176,5 +176,56 @@ test "only offcuts of the tank's thickness are used, and the others stay in orde
       tank.Offcut { width: 1500, length: 3000, thickness: 4.5 },
       tank.Offcut { width: 1500, length: 1600, thickness: 5 },
     ]
+  })
+}
+
+test "a plan of over twelve plates leaves other steel on the rack too" with scenarios {
+  vat = TankFile {
+    inside_diameter: 1080,
+    height: 10500,
+    rules: `{"trim_allowance": 20}`,
+    cutting: `{"kerf": 2, "offcuts": [{"width": 1500, "length": 3000, "thickness": 3}]}`,
+  }
+
+  stdout = """
+    Vat: 3399 mm around, 10500 mm high, 14 plates in 7 rings
+
+    Plate  Length  Cut length  Height  Bottom  Left seam  Sheet  Openings
+    R1-P1     399         419    1500       0          0  S1
+    R1-P2    3000        3000    1500       0        399  S2
+    R2-P1     399         419    1500    1500       1699  S1
+    R2-P2    3000        3000    1500    1500       2098  S3
+    R3-P1     399         419    1500    3000          0  S1
+    R3-P2    3000        3000    1500    3000        399  S4
+    R4-P1     399         419    1500    4500       1699  S1
+    R4-P2    3000        3000    1500    4500       2098  S5
+    R5-P1     399         419    1500    6000          0  S1
+    R5-P2    3000        3000    1500    6000        399  S6
+    R6-P1     399         419    1500    7500       1699  S1
+    R6-P2    3000        3000    1500    7500       2098  S7
+    R7-P1     399         419    1500    9000          0  S1
+    R7-P2    3000        3000    1500    9000        399  S8
+
+    Sheet  From   Size         Plates
+    S1     stock  1500 x 3000  R1-P1, R2-P1, R3-P1, R4-P1, R5-P1, R6-P1, R7-P1
+    S2     stock  1500 x 3000  R1-P2
+    S3     stock  1500 x 3000  R2-P2
+    S4     stock  1500 x 3000  R3-P2
+    S5     stock  1500 x 3000  R4-P2
+    S6     stock  1500 x 3000  R5-P2
+    S7     stock  1500 x 3000  R6-P2
+    S8     stock  1500 x 3000  R7-P2
+
+    Stock: 8 of 1500 x 3000
+    Steel: 36.00 m2 new, 0.00 m2 of offcuts, 35.69 m2 in the wall
+
+    """
+  with_tank(vat, () => {
+    expect run_command("tank.json --out out") == CommandResult { stdout }
+    expect_wall_and_plates(rings: 7, plates_per_ring: 2)
+    for number in 1..=8 { expect read_file("out/sheet-S{number}.svg") is not none }
+    leftovers = read_file("out/leftovers.json") else panic("it was saved")
+    expect json.decode_strict<List<tank.Offcut>>(leftovers)
+      == [tank.Offcut { width: 1500, length: 3000, thickness: 3 }]
   })
 }

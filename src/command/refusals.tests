@@ -10,6 +10,7 @@ fn expect_refusal(vat: TankFile, exit_code: Int, named: Str) {
   with_tank(vat, () => {
     result = run_command("tank.json --out drawings")
     expect result.exit_code == exit_code and result.stdout == "" and result.stderr.contains(named)
+    expect saved_files("drawings").all(file => file is none)
   })
 }
 
@@ -20,6 +21,17 @@ test "a missing or invalid tank exits with 2" with scenarios {
     expect run_command("tank.json --out out")
       == CommandResult { exit_code: 2, stderr: "tank-shell: \"height\": must be 1 to 100000\n" }
   })
+}
+
+test "two openings with one name exit with 2" with scenarios {
+  vat = TankFile {
+    openings: [
+      `{"name": "Valve", "angle": 0, "height": 300, "shape": {"round": 60}}`,
+      `{"name": "Valve", "angle": 90, "height": 300, "shape": {"round": 60}}`,
+    ],
+  }
+
+  expect_refusal(vat, 2, "Valve")
 }
 
 test "a kerf over 50 exits with 2" with scenarios {
@@ -60,6 +72,10 @@ test "every obstruction gets a line" with scenarios {
       """
     expect run_command("tank.json --out out") == CommandResult { exit_code: 1, stderr }
   })
+}
+
+test "a stagger that's too wide is blamed, even with no openings" with scenarios {
+  expect_refusal(TankFile { height: 3000, rules: `{"seam_stagger": 1600}` }, 1, "neighboring")
 }
 
 test "an offcut doesn't give a layout to a tank that has none" with scenarios {
