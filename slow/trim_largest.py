@@ -7,6 +7,7 @@ import pathlib
 import sys
 
 sys.path.insert(0, str(pathlib.Path(__file__).resolve().parent.parent / "test"))
-from roll_up import check, scattered
+from tanks import scattered
+from workshop import check_trimming
 
-check("largest", scattered(100_000, 100_000, 200), 200)
+check_trimming("largest", scattered(100_000, 100_000, 200), 200)

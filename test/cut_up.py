@@ -6,25 +6,21 @@ The tank is also run without `cutting`, which has to give the same wall.
 import collections
 import json
 import math
-import os
 import pathlib
 import random
 import re
-import resource
-import subprocess
 
+from program import run, split_warnings
 from sheet_drawing import read_sheet
-from roll_up import EXAMPLE, build, odd, room_to_trim, scattered, split_warnings, with_allowance
+from tanks import fermenter, odd, random_rack, scattered, with_allowance
+from workshop import build, room_to_trim
 
 
-def run(tank, folder):
-    """Returns the list's paragraphs before any warnings, and the seconds of processor time that the run took."""
-    pathlib.Path("tank.json").write_text(json.dumps(tank))
-    before = resource.getrusage(resource.RUSAGE_CHILDREN).ru_utime
-    result = subprocess.run([os.environ["PROGRAM"], "tank.json", "--out", folder], encoding="utf-8", capture_output=True)
-    assert result.returncode == 0, result.stderr
+def paragraphs(result):
+    """Returns the list's paragraphs before any warnings."""
+    assert result.exit_code == 0, result.stderr
     listing, _ = split_warnings(result)
-    return listing.removesuffix("\n").split("\n\n"), resource.getrusage(resource.RUSAGE_CHILDREN).ru_utime - before
+    return listing.removesuffix("\n").split("\n\n")
 
 
 def cells(table):
@@ -84,18 +80,20 @@ def check_other_steel_is_ignored(tank, listing):
     own, offcuts = tank["thickness"], tank["cutting"]["offcuts"]
     usable = [{"width": piece["width"], "length": piece["length"]} for piece in offcuts if piece.get("thickness", own) == own]
     if usable != offcuts:
-        assert run({**tank, "cutting": {**tank["cutting"], "offcuts": usable}}, "own")[0] == listing
+        assert paragraphs(run({**tank, "cutting": {**tank["cutting"], "offcuts": usable}}, "own")) == listing
         assert drawings("own") == drawings("out")
 
 
 def check(name, tank, cutting):
     """Returns the leftovers."""
     print(name, flush=True)
-    (plain_summary, plain_table, _), plain_seconds = run(tank, "plain")
+    plain = run(tank, "plain")
+    plain_summary, plain_table, _ = paragraphs(plain)
     tank = {**tank, "cutting": cutting}
-    listing, seconds = run(tank, "out")
+    planned = run(tank, "out")
+    listing = paragraphs(planned)
     summary, table, sheet_table, totals = listing
-    assert summary == plain_summary and seconds < 2 * plain_seconds + 10, seconds
+    assert summary == plain_summary and planned.seconds < 2 * plain.seconds + 10, planned.seconds
 
     count = len(list(pathlib.Path("out").glob("sheet-*")))
     sheets = [read_sheet(pathlib.Path(f"out/sheet-S{at + 1}.svg"), tank) for at in range(count)]
@@ -131,13 +129,9 @@ def check(name, tank, cutting):
     return json.loads(pathlib.Path("out/leftovers.json").read_text())
 
 
-def random_rack(rng, count, width, length):
-    return [{"width": rng.randint(1, width), "length": rng.randint(1, length)} for _ in range(count)]
-
-
 # A workshop makes one tank after another, and each starts from the last one's leftovers.
 rng = random.Random(1)
-rack = check("fermenter", json.loads(EXAMPLE.read_text()), {"kerf": 2, "offcuts": []})
+rack = check("fermenter", fermenter(), {"kerf": 2, "offcuts": []})
 for diameter in range(900, 6000, 270):
     rack = check(f"vat-{diameter}", scattered(diameter, rng.randrange(1500, 9000), 3), {"kerf": 3, "offcuts": rack})
 
