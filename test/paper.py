@@ -1,4 +1,5 @@
 """Reads a drawing as a person would: by what's written on the paper, and where."""
+import re
 import xml.etree.ElementTree as xml
 from collections import namedtuple
 
@@ -80,6 +81,14 @@ class Page:
             assert [text for text in self.texts if top <= text.y <= top + height + 3] == lines
             assert all(left < text.x and text.x + 2 * len(text.words) < left + width for text in lines)
         return " ".join(text.words for text in lines)
+
+    def cut_placing(self, scale):
+        """Returns a function that follows a point of the group `cut` through its transform, onto the paper."""
+        (group,) = self.all("g")
+        parts = re.fullmatch(r"translate\((\S+) (\S+)\) scale\((\S+) (\S+)\)", group.get("transform"))
+        x0, y0, across, down = map(float, parts.groups())
+        assert near((across, down), (1 / scale, -1 / scale), 1e-8), "to scale, upright and not mirrored"
+        return lambda x, y: (x0 + across * x, y0 + down * y)
 
     def lines_of(self, style):
         return [ends for found, ends in self.lines if found == style]

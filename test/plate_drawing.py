@@ -47,19 +47,14 @@ def read_plate(path, tank, around):
         warned_of = re.fullmatch("WARNING! Each of these openings overlaps another: “(.+)”", warning)[1].split("”, “")
 
     plate = Plate(label, bottom, start, length, cut_length, height, (stock_width, stock_length), holes, warned_of)
-    check_picture(page, plate, cut.get("transform"), scale)
+    check_picture(page, plate, scale)
     check_table(page, plate, tank)
     return plate
 
 
-def check_picture(page, plate, transform, scale):
+def check_picture(page, plate, scale):
     """Follows the lines to cut through their transform, to where they're seen on the paper."""
-    x0, y0, across, down = map(float, re.fullmatch(r"translate\((\S+) (\S+)\) scale\((\S+) (\S+)\)", transform).groups())
-    assert near((across, down), (1 / scale, -1 / scale), 1e-8), "to scale, upright and not mirrored"
-
-    def on_paper(x, y):
-        return x0 + across * x, y0 + down * y
-
+    on_paper = page.cut_placing(scale)
     (left, bottom), (right, top) = on_paper(0, 0), on_paper(plate.cut_length, plate.height)
     if plate.length == plate.cut_length:
         assert page.dimension_across(left, right) == str(plate.length) and not page.lines_of("dashed")

@@ -93,12 +93,10 @@ def check_true_lines(page, named, cuts, width, length):
 
 def check_picture(page, labels, named, cuts, width, length, scale):
     """Returns where the picture starts, from the top of the paper."""
-    transform = page.all("g")[0].get("transform")
-    x0, y0, across, down = map(float, re.fullmatch(r"translate\((\S+) (\S+)\) scale\((\S+) (\S+)\)", transform).groups())
-    assert near((across, down), (1 / scale, -1 / scale), 1e-8), "to scale, upright and not mirrored"
+    place = page.cut_placing(scale)
 
     def on_paper(left, bottom, right, top):
-        return x0 + left / scale, y0 - top / scale, x0 + right / scale, y0 - bottom / scale
+        return place(left, top) + place(right, bottom)
 
     def is_on(area, x, y):
         left, top, right, bottom = on_paper(*area)
@@ -126,4 +124,4 @@ def check_picture(page, labels, named, cuts, width, length, scale):
         else:
             spots = [(x1 + 1.5, (top + bottom) / 2 + 1) for x1, y1, x2, y2 in ruled if x1 == x2 and near((y1, y2), (top, bottom))]
         assert any(text.words == str(end - start) and near(text[:2], spot) for spot in spots for text in page.texts)
-    return y0 - width / scale
+    return place(0, width)[1]
