@@ -1,15 +1,9 @@
 # tank-shell
 
-Unrolls a cylindrical tank's wall into rings of plates, and turns each ring so that welds miss the pipe openings and each other. It prints a cutting list, and saves an SVG of the unrolled wall and one of each plate, with holes stretched to come out right after rolling. It can also leave extra length on each ring's closing plate, plan how to cut several plates from one sheet, and use up offcuts.
+tank-shell is for a workshop that rolls cylindrical tanks from flat steel plates, stacked in rings. You give it a tank's size, its openings and the plate sizes that you stock. It divides the wall into plates, and turns each ring so that the welds miss the openings and each other. It then prints a cutting list, and draws the unrolled wall and each plate, with the holes stretched to come out right after rolling.
 
-Build it with `stet release -o out/tank-shell`, and then run:
-
-    out/tank-shell examples/fermenter.json --out drawings
-
-That writes drawings/wall.svg, drawings/plate-R1-P1.svg and so on, and **removes any earlier drawings with such names**, along with those of an earlier cutting plan and its leftovers.json. The exit code is 1 if no layout is found or its trim allowance doesn't fit the stock, 2 for a mistake in the input, and 3 if the output can't be saved. **A run that exits with 1 leaves the earlier drawings,** so the folder may still hold a whole set for the tank as it was. Its last line says so, whatever the folder holds.
-
-## Describing a tank
-Lengths are in millimeters. Angles run from 0 to 360, counterclockwise seen from above.
+## Running it
+Save this as tank.json:
 
 ```json
 {
@@ -27,11 +21,41 @@ Lengths are in millimeters. Angles run from 0 to 360, counterclockwise seen from
 }
 ```
 
-- The tank's `name` and any of the `rules` may be left out. The values above are the rules' defaults.
-- A stock plate's `length` goes around the tank. A size may be used any number of times.
-- An opening's `angle` and `height` are those of its center. Its `shape` is a diameter, or a width and a height, as seen along the pipe.
-- `opening_clearance` is from any weld to a hole's edge, and `seam_stagger` is from a vertical seam to those of the next ring.
-- Openings that overlap are still drawn, with a warning on the terminal, at the end of the list, and in a red frame on their plate's drawing. Those with any steel between them get none, however little it is.
+Then build the program, and run it:
+
+    stet release -o out/tank-shell
+    out/tank-shell tank.json --out drawings
+
+It prints this list, in which R2-P1 is the first plate of the second ring from the bottom:
+
+    Vat: 6291 mm around, 2900 mm high, 6 plates in 2 rings
+
+    Plate  Length  Height  Bottom  Left seam  Stock        Openings
+    R1-P1     300    1500       0       1572  1500 x 3000
+    R1-P2    2991    1500       0       1872  1500 x 3000  Hatch
+    R1-P3    3000    1500       0       4863  1500 x 3000  Valve, Door
+    R2-P1    2991    1400    1500        299  1500 x 3000
+    R2-P2    3000    1400    1500       3290  1500 x 3000
+    R2-P3     300    1400    1500       6290  1500 x 3000
+
+    Stock: 6 of 1500 x 3000
+
+It also saves drawings/wall.svg, drawings/plate-R1-P1.svg and so on. There is a larger tank to try in examples/fermenter.json.
+
+**Each drawing is scaled to its paper.** On the drawing of a plate or a sheet, the lines to cut are in the SVG group `cut`. Their coordinates are millimeters from the bottom left corner, but the group's transform shrinks them and turns y upward. So the group is true size only without its transform.
+
+**A run that saves drawings first removes the earlier ones** from its folder, along with any leftovers.json. It knows them by their names, and leaves other files alone.
+
+The exit code is 1 if no layout is found or its trim allowance doesn't fit the stock, 2 for a mistake in the input, and 3 if the output can't be saved. **A run that exits with 1 leaves the earlier drawings,** so the folder may still hold a whole set for the tank as it was. Its last line says so, whatever the folder holds.
+
+## Describing a tank
+Lengths are in millimeters, and none may be over 100 m. Angles run from 0 to 360, counterclockwise seen from above. Thicknesses, angles and openings' sizes may have two decimals, and all other numbers are whole.
+
+- The tank's `name` and any of the `rules` may be left out. The values above are the rules' defaults, and **they come from no welding code.**
+- `opening_clearance` is the least distance from a hole's edge to any weld, including the wall's bottom and top edges. `seam_stagger` is the least from a vertical seam to those of the next ring.
+- A stock plate's `length` goes around the tank, and it's never turned sideways. A size may be used any number of times.
+- An opening's `angle` and `height` are those of its center. Its `shape` is a diameter, or a width and a height, as seen along the pipe. Pipes are level and point at the tank's axis.
+- Openings that overlap are still drawn, with a warning on the terminal, at the end of the list, and in a red frame on their plate's drawing. Those with any steel between them get no warning, however little it is.
 
 If no layout is found, each line names openings that are in the way together. With the hatch above at a height of 1400 and a size of `[440, 1100]`, it says:
 
@@ -64,59 +88,35 @@ Each plate takes a stock plate of its own, unless the tank has `cutting`:
 "cutting": {"kerf": 2, "offcuts": [{"width": 1000, "length": 1700, "thickness": 2.5}]}
 ```
 
-`kerf` is the width that a cut eats, from 0 to 50, and is 0 if it's left out. Each offcut is one piece on the rack, and by default there are none. The rings, seams and plates stay the same, and a cutting plan is added.
+`kerf` is the width that a cut eats, from 0 to 50, and is 0 if it's left out. Each offcut is one piece on the rack, and by default there are none. The program then plans how to cut the same plates from less steel, where it can.
 
 - Only offcuts of exactly the tank's `thickness` are used, and the plan is the one that it would get without the others. **An offcut with no `thickness` counts as the tank's,** so give one to any piece that may differ. Stock has none.
 - A sheet is a new stock plate or an offcut. Plates are never turned, and each cut runs straight across the piece that it divides.
 - The plan takes the least new steel, then the least area of offcuts, then the fewest sheets. With up to 12 plates it's the best there is. With more it may not be, but no plate gets a new sheet to itself if it fits an unused offcut of its thickness or a piece that's kept from another sheet.
 - The list and the plates' drawings name each plate's sheet, and the list goes on to give the sheets and the steel that they take.
-- sheet-S1.svg and so on show the plates, the pieces to keep and the cuts, with a table of the cuts in their order. The coordinates in the group `cut` are true millimeters from the sheet's bottom left corner. Its lines are on the edge of the part to their left or below, and the kerf falls on the other side.
+- sheet-S1.svg and so on show the plates, the pieces to keep and the cuts, with a table of the cuts in their order. A cut is measured from the left or bottom edge of the piece that it divides, and its kerf falls beyond the line.
 - A sheet's drawing doesn't show holes. It names its plates that have any, in a red frame, and their holes are on each plate's own drawing.
 - A spare piece is kept if it's at least `min_ring_height` wide and `min_plate_length` long.
 - leftovers.json is the rack after the job: the unused offcuts of every thickness, and then the kept pieces. Each has its `thickness`, which is the tank's for a kept piece or an offcut that had none. Paste it in as the next tank's `offcuts`, **before the next run into that folder removes it.**
 
 ## How sure it is
-The proofs about plates and sheets cover their numbers. Working out the circumference and each hole's place and stretched shape comes before that, and writing the list and the drawings comes after. Both are only tested.
+The search and the planner aren't proved, but **their answers are checked on every run,** by checks that are proved to enforce these rules:
+- In a layout, the rings fill the height, and every finished plate fits the stock and is no smaller than the rules allow. Welds keep their distance from holes, and seams from those of the next ring, across 0 degrees too.
+- In a cutting plan, each plate is cut once, at full size, from stock or an offcut. No offcut is used twice, or if it's listed with another thickness. The plan takes no more new steel than a stock plate for each plate would.
 
-**Checked on every run, by a check that's proved.** The search itself isn't proved. But its layout is listed and drawn only if it follows these rules, and the check refuses none that does:
-- the rings fill the height, with no gap or overlap, and every finished plate fits the stock and is no smaller than the rules allow
-- every weld keeps its distance from the rectangle around every hole, across 0 degrees too
-- every seam keeps its distance from the seams of the next ring, across 0 degrees too.
+**These are proved** of the numbers that the list and the drawings are made from:
+- Each ring's finished plates add up exactly to the circumference, and together the plates cover the wall once.
+- Every opening is cut once, where the unrolled wall has it, and clear of its plate's edges.
+- Just the closing plates are cut long, by the trim allowance, and they still fit their stock. Neither the allowance nor `cutting` moves a weld or a hole.
+- A sheet's cuts can be made in their order, and none runs through a plate.
+- Leftovers of another thickness keep it, and the rest get the tank's.
 
-**Proved,** of the plates that the list and the drawings are made from:
-- Each has the ring, number, place and finished size that the layout gives it, and fits its stock size at its cut length. Each ring's finished plates add up exactly to the circumference, and the finished plates cover every place on the wall once.
-- Each ring's closing plate is longer to cut by the trim allowance, and no other plate is. So a ring's cut lengths add up to the circumference and one allowance.
-- Every opening in the tank is cut exactly once, in one plate, at the place that its hole has on the unrolled wall.
-- The rectangle around a hole holds every point of the outline that's cut. So each of those points keeps the required distance from its finished plate's edges, to a millionth of a millimeter.
+It's also proved that a failed search gets at least one reason, and that a run that exits with 1 hasn't begun to save or remove drawings. Nothing is saved until the folder is locked and the drawings found in it are removed.
 
-**Proved,** of the trim allowance: it doesn't change the wall's size, its holes, its rings or its seams, or whether the search finds a layout. The layout is then checked against the stock, and fails exactly when some plate's cut length fits no stock size. That the command then stops, and what it says, are only tested.
+**These are only tested:**
+- Reading the tank's file is tested, as is working out the circumference, the holes' places and stretched shapes, and the overlaps.
+- So is all that's printed, drawn or saved. test/roll_up.py rolls up tanks from their drawings and measures them, and test/cut_up.py follows each sheet's cuts. They don't judge colors, or whether lettering overlaps.
+- Tests check that layouts and plans are found and are cheap, that the right spare pieces are kept, and that a layout is found without the openings that a refusal names. Only plans of up to 6 plates are compared with trying every cut.
+- Tests check that your other files are left alone, and that a crash, a failing disk or two runs at once never mix two sets of drawings.
 
-**Proved,** when no layout is found: at least one reason is given. An opening that's blamed on the bottom or top edge is too near one of them. Any other group of openings that's named stops the search by itself, and no longer does if any one of them is left out. That's about what this search finds, and not about whether a layout exists.
-
-**Checked on every run with `cutting`, by a check that's proved.** The planning itself isn't proved. But its plan is listed and drawn only if it follows these rules, and the check refuses none that does:
-- each of the layout's plates is cut exactly once, at its own height and cut length, and isn't turned
-- every sheet is a size in stock or an offcut on the rack, and is cut with the tank's kerf. No offcut is used twice, and none that's listed with another thickness than the tank's is used at all
-- the plan takes no more new steel, by area, than cutting each plate from a stock plate of its own.
-
-**Proved,** of each sheet: its cuts can be made in their order, each straight across a piece that's there by then. They leave its plates and spare pieces inside the sheet and at least the kerf apart, and no cut runs through one. Picking out the spare pieces to keep is only tested.
-
-**Proved,** of the rack after the job: its pieces of other thicknesses are just those that were listed, unchanged and in their order, and every other piece is marked with the tank's thickness. Writing it to leftovers.json and reading it back are only tested.
-
-**Proved:** the wall that's given to the search is the same with `cutting` as without it.
-
-**Proved,** of the output folder: nothing is saved until the folder has been locked and every earlier drawing found in it has been removed. Drawings are known by their names, and leftovers.json counts as one. Only the step that saves the drawings can change any file. That it leaves your other files in the folder alone is only tested.
-
-**Proved,** of a run that exits with 1: it hasn't begun to save or remove drawings, and it has printed the notice that nothing was saved. The notice's wording, that nothing follows it, and that a refusal exits with 1 are only tested.
-
-**Only tested:**
-- reading the tank's file, the circumference, the holes' places and shapes, and finding the overlaps
-- that each overlap that the terminal warns of is in the list and on its plate's drawing
-- all that's written and drawn. test/roll_up.py reads the plate drawings back, rolls them into a tank and measures it. It then checks their notes, tables, dimensions and scale, and wall.svg and the list, against those plates. It doesn't judge colors, or whether lettering overlaps
-- that the list and the drawings agree on each length to cut. test/roll_up.py also trims the closing plates as their drawings say, and compares the plates, the holes and wall.svg with a run that has no allowance. slow/trim_largest.py does so for the largest tank
-- that the search finds a layout, and a cheap one
-- all that's written and drawn for a cutting plan. test/cut_up.py follows each sheet's table of cuts, and checks the picture, the list and leftovers.json against the pieces that it gets, the plates that are said to have holes against their own drawings, and the wall against a run without `cutting`
-- that offcuts of other thicknesses don't affect the plan. test/cut_up.py passes one rack among tanks of several thicknesses, and compares each with a run that lists only its own
-- that a plan is found, and is the best. Plans of up to 6 plates are compared with a slow model that tries every cut, and those of 12 only with the quick plan that's used for more
-- that no plate has a new sheet to itself needlessly, and, on a few examples, that spare steel is left in few, large pieces
-- that a layout is found without the named openings, and the wording and choice of each reason
-- which names count as drawings, and that the folder never mixes two layouts or plans through a crash, a failing disk or two runs at once.
+To check all this, run `stet prove --thorough` and `stet test --thorough --scripts`. `stet prove --list-claims` prints exactly what's proved. slow/trim_largest.py tries the largest tank with an allowance, and is run by hand.
