@@ -102,7 +102,7 @@ Each plate takes a stock plate of its own, unless the tank has `cutting`:
 ## How sure it is
 The search and the planner aren't proved, but **their answers are checked on every run,** by checks that are proved to enforce these rules:
 - In a layout, the rings fill the height, and every finished plate fits the stock and is no smaller than the rules allow. Welds keep their distance from holes, and seams from those of the next ring, across 0 degrees too.
-- In a cutting plan, each plate is cut once, at full size, from stock or an offcut. No offcut is used twice, or if it's listed with another thickness. The plan takes no more new steel than a stock plate for each plate would.
+- In a cutting plan, each plate is cut once, at full size, from stock or an offcut. No offcut is used twice, and none that's listed with another thickness is used at all. The plan takes no more new steel than a stock plate for each plate would.
 
 **These are proved** of the numbers that the list and the drawings are made from:
 - Each ring's finished plates add up exactly to the circumference, and together the plates cover the wall once.
